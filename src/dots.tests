@@ -1,0 +1,31 @@
+const low = Ink { color: :red, layer: 1 }
+const high = Ink { color: :green, layer: 2 }
+
+fn Picture.text(self) -> Text {
+  var frame = Frame.new((@columns, @rows))
+  @paint(edit frame)
+  frame.text().trim_end()
+}
+
+test "a line is drawn from end to end, and cut off at the edges" {
+  var picture = Picture.new(3, 1)
+  picture.line(Dot { x: -9, y: 0 }, Dot { x: 9, y: 0 }, low)
+  picture.line(Dot { x: 0, y: 9 }, Dot { x: 0, y: -9 }, low)
+  expect picture.text() == "⡏⠉⠉"
+}
+
+test "a slanted line has one dot in each row" {
+  var picture = Picture.new(2, 1)
+  picture.line(Dot { x: 0, y: 0 }, Dot { x: 3, y: 3 }, low)
+  expect picture.text() == "⠑⢄"
+}
+
+test "the higher layer takes a cell, whichever is drawn first" {
+  var picture = Picture.new(1, 1)
+  picture.plot(Dot { x: 0, y: 0 }, low)
+  picture.plot(Dot { x: 1, y: 3 }, high)
+  picture.plot(Dot { x: 1, y: 0 }, low)
+  expect picture.text() == "⢀"
+}
+
+expect rounded_div(5, 2) == 3 and rounded_div(-5, 2) == -3 and rounded_div(4, 3) == 1

@@ -1,0 +1,65 @@
+// Draws a game on the terminal, as large as it fits.
+import extra/tui { Frame }
+import ./dots { Dot, Ink, Picture, rounded_div }
+import ./floor { Spot }
+import ./game { Game }
+import ./tunnel { Point, half_height, half_width }
+
+// From the back to the front.
+type Layer = border | player
+
+// A shape is a list of straight strokes, each from (x, y) to (x, y) around its own middle.
+type Stroke = (Int, Int, Int, Int)
+
+const border: List<Stroke> = [
+  (-half_width, -half_height, half_width, -half_height),
+  (half_width, -half_height, half_width, half_height),
+  (half_width, half_height, -half_width, half_height),
+  (-half_width, half_height, -half_width, -half_height),
+]
+
+const figure: List<Stroke> = [
+  (-50, -250, 50, -250),
+  (-50, -200, 50, -200),
+  (-50, -150, 50, -150),
+  (0, -150, 0, 80),
+  (-200, -50, 200, -50),
+  (0, 80, -150, 250),
+  (0, 80, 150, 250),
+]
+
+// `span` is how many dots there are from the outermost frame's left edge to its right.
+type Scene { picture: Picture, span: Int }
+
+fn Scene.new(columns: Size, rows: Size) -> Scene {
+  picture = Picture.new(columns, rows)
+  span = min(picture.width() - 2, (picture.height() - 2) * half_width / half_height)
+  Scene { picture, span }
+}
+
+fn Scene.in_dots(self, length: Int) -> Int { rounded_div(length * @span, 2 * half_width) }
+
+fn Scene.dot_beside(self, dot: Dot, offset: Point) -> Dot {
+  Dot { x: dot.x + @in_dots(offset.x), y: dot.y + @in_dots(offset.y) }
+}
+
+fn Scene.dot_at(self, point: Point) -> Dot {
+  @dot_beside(Dot { x: @picture.width() / 2, y: @picture.height() / 2 }, point)
+}
+
+// The middle is rounded once for the whole shape, so that it doesn't wobble as it moves.
+fn Scene.shape(edit self, strokes: [Stroke], spot: Spot, ink: Ink) {
+  middle = @dot_at(tunnel.point_of(spot))
+  for (x1, y1, x2, y2) in strokes {
+    from = @dot_beside(middle, Point { x: x1, y: y1 })
+    to = @dot_beside(middle, Point { x: x2, y: y2 })
+    @picture.line(from, to, ink)
+  }
+}
+
+pub fn draw(edit frame: Frame, run: Game) {
+  var scene = Scene.new(frame.columns, frame.rows)
+  scene.shape(border, floor.middle, Ink { color: :white, layer: Int(Layer.border) })
+  scene.shape(figure, run.player, Ink { color: :white, layer: Int(Layer.player) })
+  scene.picture.paint(edit frame)
+}

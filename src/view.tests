@@ -1,0 +1,39 @@
+// A Session runs the view with no terminal.
+type Player { run: Game = Game.new(), session: ui.Session = ui.Session.new((80, 24)) }
+
+fn Player.screen(edit self) -> Text {
+  edit run = @run
+  @session.render((edit provider) => with ui.View = edit provider { show(edit run) }).text()
+}
+
+fn Player.press(edit self, keys: Str) {
+  @session.send_keys(keys)
+  _ = @screen()
+}
+
+fn Player.wait(edit self, ticks: Int) {
+  for _ in 0..ticks {
+    @session.advance(game.tick_time)
+    _ = @screen()
+  }
+}
+
+test "the figure keeps walking until Space stops it" {
+  var player = Player {}
+  before = player.screen()
+  player.press("\x1b[C")
+  player.wait(5)
+  player.press("\x1b[A")
+  player.wait(2)
+  player.press(" ")
+  player.wait(3)
+  expect player.run.player == floor.Spot { x: 5, y: -2 }
+  expect player.screen() != before
+}
+
+test "it draws on a terminal of any size" {
+  columns = each(0, 1, 7, 300)
+  rows = each(0, 1, 3, 90)
+  var player = Player { session: ui.Session.new((columns, rows)) }
+  expect player.screen().lines().all(line => line.char_count() <= columns)
+}
