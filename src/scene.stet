@@ -1,12 +1,13 @@
 // Draws a game on the terminal, as large as it fits.
-import extra/tui { Frame }
+import extra/tui { Color, Frame }
 import ./dots { Dot, Ink, Picture, rounded_div }
 import ./floor { Spot }
 import ./game { Game }
-import ./tunnel { Point, half_height, half_width }
+import ./palette
+import ./tunnel { Depth, Point, half_height, half_width }
 
 // From the back to the front.
-type Layer = border | player
+type Layer = border | copies | player
 
 // A shape is a list of straight strokes, each from (x, y) to (x, y) around its own middle.
 type Stroke = (Int, Int, Int, Int)
@@ -47,19 +48,33 @@ fn Scene.dot_at(self, point: Point) -> Dot {
   @dot_beside(Dot { x: @picture.width() / 2, y: @picture.height() / 2 }, point)
 }
 
-// The middle is rounded once for the whole shape, so that it doesn't wobble as it moves.
-fn Scene.shape(edit self, strokes: [Stroke], spot: Spot, ink: Ink) {
-  middle = @dot_at(tunnel.point_of(spot))
+// Draws a shape as it looks in the frame at this depth. Its middle is rounded once for all the
+// strokes, so that it doesn't wobble as it moves.
+fn Scene.shape(edit self, strokes: [Stroke], depth: Depth, spot: Spot, color: Color, layer: Layer) {
+  middle = @dot_at(tunnel.point_of(depth, spot))
   for (x1, y1, x2, y2) in strokes {
-    from = @dot_beside(middle, Point { x: x1, y: y1 })
-    to = @dot_beside(middle, Point { x: x2, y: y2 })
-    @picture.line(from, to, ink)
+    from = @dot_beside(middle, tunnel.project(depth, Point { x: x1, y: y1 }))
+    to = @dot_beside(middle, tunnel.project(depth, Point { x: x2, y: y2 }))
+    @picture.line(from, to, Ink { color, layer: Int(layer) })
+  }
+}
+
+fn Scene.frames(edit self, run: Game) {
+  for depth in 0..=run.deepest() {
+    @shape(border, depth, floor.middle, palette.faint(depth), :border)
+  }
+}
+
+fn Scene.figures(edit self, run: Game) {
+  for depth in 0..=run.deepest() {
+    layer: Layer = if depth == 0 { :player } else { :copies }
+    @shape(figure, depth, run.trail.figure(depth), palette.bright(depth), layer)
   }
 }
 
 pub fn draw(edit frame: Frame, run: Game) {
   var scene = Scene.new(frame.columns, frame.rows)
-  scene.shape(border, floor.middle, Ink { color: :white, layer: Int(Layer.border) })
-  scene.shape(figure, run.player, Ink { color: :white, layer: Int(Layer.player) })
+  scene.frames(run)
+  scene.figures(run)
   scene.picture.paint(edit frame)
 }

@@ -1,4 +1,5 @@
-// Where things are on the display. The rules use these units whatever the terminal's size is.
+// The nested frames: where each one lies on the display, how late it runs and when it opens. The
+// rules use the display's own units, whatever the terminal's size is.
 import ./floor { Spot }
 
 // A step on the outermost floor is this many units long.
@@ -11,4 +12,76 @@ pub const half_height = 2200
 // (0, 0) is the middle, and y grows downward.
 pub data Point { x: Int, y: Int }
 
-pub fn point_of(spot: Spot) -> Point { Point { x: spot.x * step_size, y: spot.y * step_size } }
+pub const max_depth = 6
+
+// The player's frame has depth 0.
+pub type Depth = Int where 0 <= it <= max_depth
+
+// The rules count time in ticks since the run began.
+pub const ticks_per_second = 20
+
+// How many ticks each frame runs behind the one around it.
+pub const frame_delay = ticks_per_second
+
+// A run begins with enough copies to score.
+pub const first_depth = 2
+pub const ticks_between_frames = 35 * ticks_per_second
+
+// The deepest frame that's open at this tick.
+pub fn deepest_at(tick: Size) -> Depth {
+  claim result >= first_depth
+
+  min(first_depth + tick / ticks_between_frames, max_depth)
+}
+
+// **The tunnel only deepens.** No frame closes, and another opens on time until all are open.
+pub proof fn frames_keep_opening(earlier: Size, later: Size) {
+  require earlier <= later
+
+  claim deepest_at(earlier) <= deepest_at(later)
+  claim if later - earlier >= ticks_between_frames {
+    deepest_at(later) > deepest_at(earlier) or deepest_at(later) == max_depth
+  }
+}
+
+// Each frame is this much smaller than the one around it, and turned this far clockwise. With much
+// more of either, a frame's corners would stick out of the one around it.
+const scale_per_frame = 0.8
+const degrees_per_frame = 8.0
+
+// A frame's scale, and its scale times the cosine and the sine of its turn, in parts of `whole`.
+type Lens { scale: Int, cosine: Int, sine: Int }
+
+const whole = 10_000
+const lenses: List<Lens> = List.filled_by(max_depth + 1, depth => lens_for(depth))
+
+fn lens_for(depth: Int) -> Lens {
+  scale = scale_per_frame.powi(depth)
+  turn = (degrees_per_frame * F64(depth)).to_radians()
+  Lens {
+    scale: in_parts(scale),
+    cosine: in_parts(scale * turn.cos()),
+    sine: in_parts(scale * turn.sin()),
+  }
+}
+
+fn in_parts(fraction: F64) -> Int {
+  (fraction * F64(whole)).round().to_int() else panic("a lens has a finite scale")
+}
+
+// Where a point of the outermost frame appears in the frame at this depth.
+pub fn project(depth: Depth, point: Point) -> Point {
+  lens = lenses[depth]
+  Point {
+    x: (point.x * lens.cosine - point.y * lens.sine) / whole,
+    y: (point.x * lens.sine + point.y * lens.cosine) / whole,
+  }
+}
+
+// Where a spot of this frame's floor is on the display.
+pub fn point_of(depth: Depth, spot: Spot) -> Point {
+  project(depth, Point { x: spot.x * step_size, y: spot.y * step_size })
+}
+
+// How long a length of the outermost frame looks at this depth.
+pub fn shrink(depth: Depth, length: Int) -> Int { length * lenses[depth].scale / whole }

@@ -27,7 +27,7 @@ test "the figure keeps walking until Space stops it" {
   player.wait(2)
   player.press(" ")
   player.wait(3)
-  expect player.run.player == floor.Spot { x: 5, y: -2 }
+  expect player.run.trail.figure(0) == floor.Spot { x: 5, y: -2 }
   expect player.screen() != before
 }
 
