@@ -7,7 +7,8 @@ pub data Dot { x: Int, y: Int }
 // A cell has one color, so where two inks meet, the higher layer takes the whole cell.
 pub data Ink { color: Color, layer: Int }
 
-type Cell { pattern: u8 = 0, ink: Ink = Ink { color: :usual, layer: 0 } }
+// A glyph is a character that's shown in place of the cell's dots.
+type Cell { pattern: u8 = 0, glyph: Char? = none, ink: Ink = Ink { color: :usual, layer: 0 } }
 
 pub type Picture { columns: Size, rows: Size, cells: List<Cell> }
 
@@ -36,9 +37,15 @@ pub fn Picture.plot(edit self, dot: Dot, ink: Ink) {
   index = @cell_index(dot) else return
   edit cell = @cells[index]
   if ink.layer < cell.ink.layer { return }
-  if ink.layer > cell.ink.layer { cell.pattern = 0 }
+  if ink.layer > cell.ink.layer { cell = Cell {} }
   cell.ink = ink
   cell.pattern |= dot_bits[dot.y % 4][dot.x % 2]
+}
+
+// Puts a character in the cell that has this dot.
+pub fn Picture.stamp(edit self, dot: Dot, glyph: Char, ink: Ink) {
+  index = @cell_index(dot) else return
+  if ink.layer >= @cells[index].ink.layer { @cells[index] = Cell { glyph, ink } }
 }
 
 pub fn Picture.line(edit self, from: Dot, to: Dot, ink: Ink) {
@@ -60,6 +67,7 @@ pub fn rounded_div(amount: Int, divisor: Int) -> Int {
 }
 
 fn Cell.char(self) -> Char {
+  if @glyph is some(glyph) { return glyph }
   if @pattern == 0 { return ' ' }
   Char.of(first_braille + @pattern) else panic("every braille pattern is a character")
 }

@@ -28,4 +28,13 @@ test "the higher layer takes a cell, whichever is drawn first" {
   expect picture.text() == "⢀"
 }
 
+test "a glyph covers the dots below it, and not those above" {
+  var picture = Picture.new(2, 1)
+  picture.plot(Dot { x: 0, y: 0 }, low)
+  picture.stamp(Dot { x: 1, y: 2 }, '*', high)
+  picture.stamp(Dot { x: 2, y: 0 }, '*', low)
+  picture.plot(Dot { x: 2, y: 0 }, high)
+  expect picture.text() == "*⠁"
+}
+
 expect rounded_div(5, 2) == 3 and rounded_div(-5, 2) == -3 and rounded_div(4, 3) == 1

@@ -10,7 +10,11 @@ import ./game { Game }
 import ./view
 
 // Steer a figure whose delayed copies repeat every move inside nested screens.
-data Options is cli.Cli {}
+data Options {
+  seed: Int?,  // start from this seed, to repeat a run
+}
+
+Options is cli.Cli { seed as "--seed N" }
 
 // How long the program has to finish after a signal such as SIGTERM.
 const time_to_stop = 5s
@@ -30,8 +34,8 @@ fn run_on_screen(edit run: Game) -> ui.Ending {
 }
 
 fn main() -> u8 {
-  _ = cli.read<Options>("feedback") catch e { return cli.report(e) }
-  var run = Game.new()
+  options = cli.read<Options>("feedback") catch e { return cli.report(e) }
+  var run = Game.new(options.seed else Random.below(Int.max_value()))
   ending = run_on_screen(edit run) catch e {
     return io.report(1, "feedback: can't use the terminal: {e}")
   }

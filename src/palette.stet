@@ -2,6 +2,9 @@
 import extra/tui { Color }
 import ./tunnel { Depth }
 
+pub const fire = Color.rgb(255, 150, 30)
+pub const ember = Color.rgb(230, 60, 40)
+
 // Red and orange are left for the sparks.
 table hue(depth: Depth) -> (u8, u8, u8) {
   0    => (255, 255, 255)

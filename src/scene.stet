@@ -4,10 +4,11 @@ import ./dots { Dot, Ink, Picture, rounded_div }
 import ./floor { Spot }
 import ./game { Game }
 import ./palette
+import ./spark as sparks { Spark }
 import ./tunnel { Depth, Point, half_height, half_width }
 
 // From the back to the front.
-type Layer = border | copies | player
+type Layer = border | tails | copies | player | sparks
 
 // A shape is a list of straight strokes, each from (x, y) to (x, y) around its own middle.
 type Stroke = (Int, Int, Int, Int)
@@ -28,6 +29,8 @@ const figure: List<Stroke> = [
   (0, 80, -150, 250),
   (0, 80, 150, 250),
 ]
+
+const tail_length = 450
 
 // `span` is how many dots there are from the outermost frame's left edge to its right.
 type Scene { picture: Picture, span: Int }
@@ -65,10 +68,33 @@ fn Scene.frames(edit self, run: Game) {
   }
 }
 
+fn Scene.glyph(edit self, glyph: Char, point: Point, color: Color, layer: Layer) {
+  @picture.stamp(@dot_at(point), glyph, Ink { color, layer: Int(layer) })
+}
+
+// A hanging spark grows as its fall comes nearer, and a falling one has a tail.
+fn Scene.spark(edit self, spark: Spark, now: Size) {
+  point = spark.point(now)
+  if now < spark.falls_at {
+    glyph = if spark.falls_at - now > tunnel.ticks_per_second { '▾' } else { '▼' }
+    return @glyph(glyph, point, palette.ember, :sparks)
+  }
+
+  tail = Point { x: point.x, y: max(point.y - tail_length, -half_height) }
+  @picture.line(@dot_at(tail), @dot_at(point), Ink {
+    color: palette.ember,
+    layer: Int(Layer.tails),
+  })
+
+  @glyph('✶', point, palette.fire, :sparks)
+}
+
 fn Scene.figures(edit self, run: Game) {
+  is_flashing = run.is_shielded() and run.now / 3 % 2 == 0
   for depth in 0..=run.deepest() {
+    color = if is_flashing { palette.ember } else { palette.bright(depth) }
     layer: Layer = if depth == 0 { :player } else { :copies }
-    @shape(figure, depth, run.trail.figure(depth), palette.bright(depth), layer)
+    @shape(figure, depth, run.trail.figure(depth), color, layer)
   }
 }
 
@@ -76,5 +102,6 @@ pub fn draw(edit frame: Frame, run: Game) {
   var scene = Scene.new(frame.columns, frame.rows)
   scene.frames(run)
   scene.figures(run)
+  for spark in run.sparks { scene.spark(spark, run.now) }
   scene.picture.paint(edit frame)
 }

@@ -12,6 +12,12 @@ pub const half_height = 2200
 // (0, 0) is the middle, and y grows downward.
 pub data Point { x: Int, y: Int }
 
+pub fn Point.is_within(self, distance: Int, of: Point) -> Bool {
+  dx = @x - of.x
+  dy = @y - of.y
+  dx * dx + dy * dy <= distance * distance
+}
+
 pub const max_depth = 6
 
 // The player's frame has depth 0.
@@ -22,6 +28,9 @@ pub const ticks_per_second = 20
 
 // How many ticks each frame runs behind the one around it.
 pub const frame_delay = ticks_per_second
+
+// How many ticks a person is given to see something new and press a key.
+pub const reaction_time = ticks_per_second
 
 // A run begins with enough copies to score.
 pub const first_depth = 2

@@ -20,8 +20,9 @@ pub fn show(edit run: Game) {
   }
 
   if ui.is_pressed(:char('q')) { ui.quit() }
-  if ui.every("tick", game.tick_time) { run.tick() }
+  if not run.is_over() and ui.every("tick", game.tick_time) { run.tick() }
 
+  ui.label("♥".repeat(run.lives), align: :center)
   ui.canvas((edit frame) => scene.draw(edit frame, run))
   ui.label("arrows steer   space stop   q quit", align: :center)
 }

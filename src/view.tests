@@ -1,5 +1,5 @@
 // A Session runs the view with no terminal.
-type Player { run: Game = Game.new(), session: ui.Session = ui.Session.new((80, 24)) }
+type Player { run: Game = Game.new(1), session: ui.Session = ui.Session.new((80, 24)) }
 
 fn Player.screen(edit self) -> Text {
   edit run = @run
@@ -36,4 +36,13 @@ test "it draws on a terminal of any size" {
   rows = each(0, 1, 3, 90)
   var player = Player { session: ui.Session.new((columns, rows)) }
   expect player.screen().lines().all(line => line.char_count() <= columns)
+}
+
+test "a spark is on the screen from the tick that it appears" {
+  var player = Player {}
+  expect not player.screen().contains("▾")
+  while player.run.sparks.is_empty() { player.wait(1) }
+  expect player.screen().contains("▾")
+  player.wait(61)
+  expect player.screen().contains("✶")
 }

@@ -1,0 +1,71 @@
+// The hazard. A spark hangs harmlessly from the top of the display, as a warning, and then falls
+// straight down across every frame.
+import random { Rng }
+import ./floor { Spot }
+import ./tunnel { Depth, Point, deepest_at, frame_delay, half_height, reaction_time }
+
+const spark_radius = 40
+
+// A little less than the figure that's drawn, so that a near miss never costs a life.
+const body_radius = 200
+
+// How many ticks it takes to cross the display.
+pub const fastest_fall = 130
+pub const slowest_fall = 220
+pub type FallTime = Int where fastest_fall <= it <= slowest_fall
+
+// Sparks fall only where the player's own figure could meet them.
+const max_x = floor.max_x * tunnel.step_size + body_radius
+pub type SparkX = Int where -max_x <= it <= max_x
+
+const longest_life = tunnel.max_depth * frame_delay + reaction_time + slowest_fall
+
+pub type Spark {
+  pub readonly x: SparkX,
+  pub readonly appeared_at: Size,
+  pub readonly falls_at: Size,
+  pub readonly gone_at: Size,
+}
+  claim @falls_at < @gone_at
+  claim @falls_at >= @appeared_at + reaction_time + deepest_at(@gone_at) * frame_delay
+
+pub fn Spark.new(x: SparkX, fall_time: FallTime, now: Size) -> Spark {
+  claim result.appeared_at == now
+
+  // The warning allows for a frame that will open while this spark is still on the display.
+  falls_at = now + reaction_time + deepest_at(now + longest_life) * frame_delay
+  Spark { x, appeared_at: now, falls_at, gone_at: falls_at + fall_time }
+}
+
+pub fn Spark.random(edit rng: Rng, now: Size) -> Spark {
+  claim result.appeared_at == now
+
+  x = rng.between(-max_x, max_x)
+  Spark.new(x, rng.between(fastest_fall, slowest_fall), now)
+}
+
+pub fn Spark.is_falling(self, tick: Size) -> Bool { @falls_at <= tick < @gone_at }
+
+pub fn Spark.point(self, tick: Size) -> Point {
+  fallen = 2 * half_height * max(tick - @falls_at, 0) / (@gone_at - @falls_at)
+  Point { x: @x, y: fallen - half_height }
+}
+
+// Whether it would burn the figure of this frame, if that stood on this spot at this tick.
+pub fn Spark.burns(self, depth: Depth, spot: Spot, tick: Size) -> Bool {
+  // **Fair warning.** The figure is replaying a step that the player took at least the reaction
+  // time after the spark appeared. So is the deepest copy, whichever figure this is.
+  claim if result { tick - depth * frame_delay >= @appeared_at + reaction_time }
+  claim if result {
+    tick - deepest_at(tick) * frame_delay >= @appeared_at + reaction_time
+  }
+
+  claim if result { @falls_at <= tick < @gone_at and depth <= deepest_at(tick) }
+
+  if not @is_falling(tick) or depth > deepest_at(tick) { return false }
+  reach = spark_radius + tunnel.shrink(depth, body_radius)
+  @point(tick).is_within(reach, of: tunnel.point_of(depth, spot))
+}
+
+// How many ticks pass between sparks. They come faster for the first four minutes.
+pub fn interval_at(tick: Size) -> Size { max(50 - tick / 120, 10) }

@@ -1,0 +1,52 @@
+import ./floor { Heading }
+
+test "a spark hangs for a second more than the deepest copy is late, and then falls" {
+  spark = Spark.new(500, 200, 10)
+  expect spark.point(10) == Point { x: 500, y: -2200 } and spark.point(70) == spark.point(10)
+  expect spark.point(170) == Point { x: 500, y: 0 }
+  expect not spark.is_falling(69) and spark.is_falling(70) and not spark.is_falling(270)
+}
+
+test "it hangs longer if a frame is about to open" { expect Spark.new(0, 200, 600).falls_at == 680 }
+
+test "it burns what it touches on the display, and smaller figures are harder to hit" {
+  spark = Spark.new(200, 200, 10)
+  expect spark.burns(0, floor.middle, 170) and spark.burns(1, floor.middle, 170)
+  expect not spark.burns(2, floor.middle, 170)
+  expect not spark.burns(0, Spot { x: -1, y: 0 }, 170)
+
+  // In the first inner frame, this spot is at (1584, 222).
+  aside = Spark.new(1584, 200, 10)
+  expect aside.burns(1, Spot { x: 20, y: 0 }, 180) and not aside.burns(0, Spot { x: 20, y: 0 }, 180)
+}
+
+test "it can't burn a copy whose frame hasn't opened" {
+  spark = Spark.new(0, 200, 10)
+  expect spark.burns(2, floor.middle, 170) and not spark.burns(3, floor.middle, 170)
+}
+
+// Whether every figure is safe if the player stands still for the whole reaction time, and then
+// runs one way for up to `steps` ticks.
+fn is_dodged(spark: Spark, start: Spot, heading: Heading, steps: Int) -> Bool {
+  var spot = start
+  for tick in max(spark.appeared_at - 120, 0)..spark.gone_at {
+    if 0 < tick - (spark.appeared_at + reaction_time) <= steps { spot = spot.step(heading) }
+    for depth in 0..=6 {
+      if spark.burns(depth, spot, tick + depth * frame_delay) { return false }
+    }
+  }
+
+  true
+}
+
+test "a player who reacts within a second can dodge a spark with every figure" (
+  start: Spot,
+  fall_time: FallTime,
+  aim: Depth,
+) {
+  now = each(0, 650, 5000)
+  spark = Spark.new(tunnel.point_of(aim, start).x, fall_time, now)
+  expect Heading.all.any(heading => {
+    [8, 16, 32, 72].any(steps => is_dodged(spark, start, heading, steps))
+  })
+}
