@@ -11,6 +11,12 @@ pub data Spot { x: X, y: Y }
 
 pub const middle = Spot { x: 0, y: 0 }
 
+pub fn Spot.is_within(self, steps: Size, of: Spot) -> Bool {
+  dx = @x - of.x
+  dy = @y - of.y
+  dx * dx + dy * dy <= steps * steps
+}
+
 pub table Heading | dx: Int | dy: Int {
   still           | 0       | 0
   up              | 0       | -1

@@ -44,7 +44,7 @@ pub fn Spark.random(edit rng: Rng, now: Size) -> Spark {
   Spark.new(x, rng.between(fastest_fall, slowest_fall), now)
 }
 
-pub fn Spark.is_falling(self, tick: Size) -> Bool { @falls_at <= tick < @gone_at }
+pub fn Spark.is_falling(self, tick: Int) -> Bool { @falls_at <= tick < @gone_at }
 
 pub fn Spark.point(self, tick: Size) -> Point {
   fallen = 2 * half_height * max(tick - @falls_at, 0) / (@gone_at - @falls_at)
@@ -52,7 +52,7 @@ pub fn Spark.point(self, tick: Size) -> Point {
 }
 
 // Whether it would burn the figure of this frame, if that stood on this spot at this tick.
-pub fn Spark.burns(self, depth: Depth, spot: Spot, tick: Size) -> Bool {
+pub fn Spark.burns(self, depth: Depth, spot: Spot, tick: Int) -> Bool {
   // **Fair warning.** The figure is replaying a step that the player took at least the reaction
   // time after the spark appeared. So is the deepest copy, whichever figure this is.
   claim if result { tick - depth * frame_delay >= @appeared_at + reaction_time }

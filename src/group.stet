@@ -1,0 +1,124 @@
+// The prize: targets in several frames, which all have to be touched at once.
+import random { Rng }
+import ./floor { Heading, Spot }
+import ./route { Route }
+import ./trail { Trail, spot_before }
+import ./tunnel { Depth, deepest_at, frame_delay, reaction_time }
+
+// A figure touches a target from this many steps away.
+pub const reach = 4
+
+pub const max_targets = 5
+pub type TargetCount = Int where 2 <= it <= max_targets
+
+// A target lies on the floor of one frame, and only that frame's figure can touch it.
+pub data Target { depth: Depth, spot: Spot }
+
+pub fn Target.is_touched_from(self, spot: Spot) -> Bool { @spot.is_within(reach, of: spot) }
+
+// The targets are in the order that the player has to visit them, which is deepest first. `route`
+// is one way to do it.
+pub type Group { pub readonly targets: List<Target>, pub readonly route: Route }
+  // **Several copies.** The first two targets belong to two different copies.
+  claim @targets.size >= 2 and @targets[0].depth > @targets[1].depth >= 1
+  claim every target in @targets { target.depth <= deepest_at(@route.starts_at) }
+  // **Placed from a path.** When the route ends, each copy is on its target.
+  claim every target in @targets {
+    target.depth * frame_delay <= @route.headings.size
+      and target.spot == @route.spots[@route.headings.size - target.depth * frame_delay]
+  }
+
+// Puts a target in each of `count` neighboring frames, from `deepest` outward.
+fn Group.along(take walk: Route, deepest: Depth, count: TargetCount) -> Group {
+  require 2 <= deepest <= deepest_at(walk.starts_at) and count <= deepest + 1
+  require deepest * frame_delay <= walk.headings.size
+
+  claim result.route == walk
+
+  targets = List.filled_by(count, i => {
+    Target { depth: deepest - i, spot: walk.before_end((deepest - i) * frame_delay) }
+  })
+
+  Group { targets, route: walk }
+}
+
+// Makes up a walk from where the player is, and places targets from it. It may be a dull one, or
+// lead into a spark.
+pub fn Group.propose(
+  edit rng: Rng,
+  start: Spot,
+  heading: Heading,
+  now: Size,
+  count: TargetCount,
+) -> Group {
+  require count <= deepest_at(now) + 1
+
+  claim result.route.starts_at == now and result.route.spots[0] == start
+
+  deepest = rng.between(max(count - 1, 2), deepest_at(now))
+  var walk = Route.new(start, now)
+
+  // The player carries on as before, until there has been time to see the group.
+  walk.walk(heading, reaction_time)
+  walk.walk_to(random_spot(edit rng))
+  walk.walk(:still, pause_at_first_target)
+  for _ in 0..deepest { add_leg(edit walk, edit rng) }
+  Group.along(walk, deepest, count)
+}
+
+const pause_at_first_target = 10
+
+// A leg is shorter than the frame delay allows, which leaves time for a late turn.
+const shortest_leg = 12
+const longest_leg = 17
+
+fn random_spot(edit rng: Rng) -> Spot {
+  Spot { x: rng.between(-floor.max_x, floor.max_x), y: rng.between(-floor.max_y, floor.max_y) }
+}
+
+// Runs straight, and then waits out the rest of one frame delay.
+fn add_leg(edit walk: Route, edit rng: Rng) {
+  claim walk.starts_at == old walk.starts_at and walk.spots[0] == old walk.spots[0]
+  claim walk.headings.size == old walk.headings.size + frame_delay
+
+  ways: [Heading; 4] = [:up, :down, :left, :right]
+  steps = rng.between(shortest_leg, longest_leg)
+  walk.walk(ways[rng.below(ways.size)], steps)
+  walk.walk(:still, frame_delay - steps)
+}
+
+// Whether no spot touches two targets, so that standing still can't score.
+pub fn Group.is_spread_out(self) -> Bool {
+  for i, target in @targets {
+    if @targets[..i].any(other => other.spot.is_within(2 * reach + 1, of: target.spot)) {
+      return false
+    }
+  }
+
+  true
+}
+
+pub fn Group.is_caught(self, walked: Trail) -> Bool {
+  claim result == every target in @targets {
+    target.is_touched_from(spot_before(walked.path, target.depth * frame_delay))
+  }
+
+  @targets.all(target => target.is_touched_from(walked.figure(target.depth)))
+}
+
+// **Winnable.** A player who has followed a group's route to its end catches the group.
+pub proof fn route_catches_group(group: Group, walked: Trail) {
+  require walked.path.size == group.route.starts_at + group.route.spots.size
+  require every i in 0..group.route.spots.size {
+    walked.path[group.route.starts_at + i] == group.route.spots[i]
+  }
+
+  claim group.is_caught(walked)
+}
+
+// Each pair of targets is worth 100.
+pub fn Group.points(self) -> Int {
+  claim result >= 100
+
+  50 * @targets.size * (@targets.size - 1)
+}
