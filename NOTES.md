@@ -8,7 +8,7 @@
 
 ## Rules that must always hold
 1. Each copy walks exactly where I walked, late by its depth times the frame delay.
-2. I can really win every group of targets: when it appears, there's a way to walk from where I stand that scores it in time, and that takes neither me nor a copy into a spark.
+2. I can really win every group of targets: when it appears, there's a way to walk from where I stand that scores it, and that takes neither me nor a copy into a spark.
 3. I see every spark early enough to steer even my deepest copy away from it.
 4. I score when, and only when, every target of a group is touched at the same moment, and that always takes at least two copies.
 5. I lose a life only when a falling spark touches me or a copy, and only one at a time.

@@ -1,15 +1,20 @@
 // One run of the game. It knows nothing about the screen or the clock, and moves only by `tick`.
 import random { Rng }
 import ./floor { Heading }
+import ./group as groups { Group, Target, TargetCount }
+import ./route { avoids }
 import ./spark as sparks { Spark }
 import ./trail { Trail }
-import ./tunnel { Depth, max_depth, ticks_per_second }
+import ./tunnel { Depth, Point, max_depth, ticks_per_second }
 
 pub const tick_time = 1s / ticks_per_second
 pub const starting_lives = 5
 
 // For this many ticks after a burn, no figure can be burned.
 pub const shield_time = 2 * ticks_per_second
+
+// A group was caught at this tick, and the sparks at the points in `doused` were put out.
+pub data Catch { targets: List<Target>, points: Int, doused: List<Point>, tick: Size }
 
 // A spark met the figure of this frame at this tick.
 pub data Burn { depth: Depth, tick: Size }
@@ -21,13 +26,28 @@ pub type Game {
   pub readonly sparks: List<Spark> = [],
   pub readonly lives: Size = starting_lives,
   pub readonly last_burn: Burn? = none,
+  pub readonly group: Group,
+  pub readonly score: Size = 0,
+  pub readonly catches: Size = 0,
+  // How many groups have been caught since the last burn.
+  pub readonly streak: Size = 0,
+  pub readonly last_catch: Catch? = none,
   next_spark_at: Size = ticks_per_second,
   rng: Rng,
 }
   // The path has the starting spot, and one more for each tick.
   claim @trail.path.size == @now + 1
+  // **A real way to score.** The group's route begins where the player really was, and avoids every
+  // spark, including those that appeared after it.
+  claim @group.route.starts_at <= @now
+    and @group.route.spots[0] == @trail.path[@group.route.starts_at]
+  claim every spark in @sparks { avoids(@group.route, spark) }
 
-pub fn Game.new(seed: Int) -> Game { Game { rng: random.new(seed) } }
+pub fn Game.new(seed: Int) -> Game {
+  var rng = random.new(seed)
+  group = Group.random(edit rng, floor.middle, :still, 0, 2)
+  Game { group, rng }
+}
 
 pub fn Game.deepest(self) -> Depth { tunnel.deepest_at(@now) }
 
@@ -36,6 +56,8 @@ pub fn Game.is_over(self) -> Bool { @lives == 0 }
 pub fn Game.is_shielded(self) -> Bool {
   @last_burn is some(burn) and @now < burn.tick + shield_time
 }
+
+pub fn Game.multiplier(self) -> Int { @streak + 1 }
 
 // A terminal doesn't report that a key was released, so the figure keeps its heading.
 pub fn Game.steer(edit self, heading: Heading) { @heading = heading }
@@ -46,6 +68,7 @@ pub fn Game.tick(edit self) {
   @now += 1
   @trail.walk(@heading)
   @meet_sparks()
+  @catch_group()
   @drop_spark()
 }
 
@@ -58,6 +81,7 @@ fn Game.meet_sparks(edit self) {
   (index, depth) = first_contact(@sparks, @trail, @now) else return
   @sparks.remove(index)
   @lives -= 1
+  @streak = 0
   @last_burn = Burn { depth, tick: @now }
 }
 
@@ -76,6 +100,37 @@ fn Game.drop_spark(edit self) {
   now = @now
   @sparks.retain(spark => now < spark.gone_at)
   if now < @next_spark_at { return }
-  @sparks.push(Spark.random(edit @rng, now))
+
+  // If this one would block the route, the next tick tries another.
+  spark = Spark.random(edit @rng, now)
+  if not @group.route.is_clear_of(spark) { return }
+  @sparks.push(spark)
   @next_spark_at = now + sparks.interval_at(now)
+}
+
+fn Game.catch_group(edit self) {
+  if not @group.is_caught(@trail) { return }
+  points = @group.points() * @multiplier()
+  targets = @group.targets
+  @score += points
+  @catches += 1
+  @streak += 1
+  doused = @replace_group()
+  @last_catch = Catch { targets, points, doused, tick: @now }
+}
+
+// Groups grow with every third catch, as far as there are figures to touch them.
+fn Game.target_count(self) -> TargetCount {
+  min(2 + @catches / 3, min(@deepest() + 1, groups.max_targets))
+}
+
+// Puts out the sparks that block the new route, and returns where they were. Waiting for a route
+// that's already clear would leave the player with no group for many seconds once sparks are thick.
+fn Game.replace_group(edit self) -> List<Point> {
+  now = @now
+  group = Group.random(edit @rng, @trail.figure(0), @heading, now, @target_count())
+  blocking = @sparks.filter(spark => not group.route.is_clear_of(spark))
+  @sparks.retain(spark => group.route.is_clear_of(spark))
+  @group = group
+  blocking.map(spark => spark.point(now))
 }

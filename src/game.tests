@@ -1,5 +1,5 @@
-// A game in which nothing appears by itself.
-fn quiet_game() -> Game { Game { next_spark_at: 1_000_000, rng: random.new(0) } }
+// A game in which no spark appears by itself.
+fn quiet_game() -> Game { Game { ..Game.new(0), next_spark_at: 1_000_000 } }
 
 fn Game.hold(edit self, heading: Heading, ticks: Int) {
   @steer(heading)
@@ -44,4 +44,52 @@ test "a player who never moves loses in the end" {
   var run = Game.new(each(0..5))
   while not run.is_over() and run.now < 6000 { run.tick() }
   expect run.is_over()
+}
+
+// Steers along the group's route for one tick.
+fn Game.follow_route(edit self) {
+  @hold(@group.route.heading_at(@now) else panic("the route ended with no catch"), 1)
+}
+
+fn Game.catch_next_group(edit self) {
+  before = @catches
+  while @catches == before { @follow_route() }
+}
+
+test "groups grow, and a streak multiplies their points" {
+  var run = quiet_game(), scores = List<Int>()
+  for _ in 0..4 {
+    run.catch_next_group()
+    scores.push(run.score)
+  }
+
+  expect scores == [100, 100 + 200, 300 + 300, 600 + 4 * 300]
+}
+
+test "a burn ends the streak" {
+  var run = Game { ..quiet_game(), streak: 3 }
+  run.sparks.push(Spark.new(0, 200, 0))
+  run.hold(:still, 150)
+  expect run.multiplier() == 1
+}
+
+test "a player who follows every route scores each group, and is never burned" {
+  // Sparks are at their thickest for the last minute.
+  var run = Game.new(each(0..3)), doused = 0
+  while run.now < 6000 {
+    run.follow_route()
+    expect run.lives == 5
+    if run.last_catch is some(caught) and caught.tick == run.now {
+      expect run.group.route.starts_at == run.now
+      doused += caught.doused.size
+    }
+  }
+
+  expect run.deepest() == 6 and run.group.targets.size == 5 and doused > 0
+}
+
+test "standing still never scores" {
+  var run = Game { ..Game.new(each(0..50)), lives: 1000 }
+  run.hold(:still, 300)
+  expect run.score == 0
 }

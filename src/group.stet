@@ -42,9 +42,27 @@ fn Group.along(take walk: Route, deepest: Depth, count: TargetCount) -> Group {
   Group { targets, route: walk }
 }
 
-// Makes up a walk from where the player is, and places targets from it. It may be a dull one, or
-// lead into a spark.
-pub fn Group.propose(
+// A group for a player who is at `start` and walking this way. Even for the largest groups, over
+// one proposal in ten is spread out, so it doesn't take long to find one.
+pub fn Group.random(
+  edit rng: Rng,
+  start: Spot,
+  heading: Heading,
+  now: Size,
+  count: TargetCount,
+) -> Group {
+  require count <= deepest_at(now) + 1
+
+  claim result.route.starts_at == now and result.route.spots[0] == start
+
+  loop {
+    group = Group.propose(edit rng, start, heading, now, count)
+    if group.is_spread_out() { return group }
+  }
+}
+
+// Makes up a walk, and places targets from it.
+fn Group.propose(
   edit rng: Rng,
   start: Spot,
   heading: Heading,
@@ -88,7 +106,7 @@ fn add_leg(edit walk: Route, edit rng: Rng) {
 }
 
 // Whether no spot touches two targets, so that standing still can't score.
-pub fn Group.is_spread_out(self) -> Bool {
+fn Group.is_spread_out(self) -> Bool {
   for i, target in @targets {
     if @targets[..i].any(other => other.spot.is_within(2 * reach + 1, of: target.spot)) {
       return false

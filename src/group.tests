@@ -27,14 +27,9 @@ test "touching the targets one after the other isn't enough" {
   expect not pair().is_caught(trail_after([(:right, 7), (:still, 20), (:right, 8), (:still, wait)]))
 }
 
-test "a proposal's route catches it" (
-  seed: Int,
-  start: Spot,
-  heading: Heading,
-  count: TargetCount,
-) {
+test "a group's route catches it" (seed: Int, start: Spot, heading: Heading, count: TargetCount) {
   var rng = random.new(seed), walked = Trail.new(start)
-  group = Group.propose(edit rng, start, heading, 5000, count)
+  group = Group.random(edit rng, start, heading, 5000, count)
   expect group.targets.size == count
   expect group.route.headings[..20].all(first => first == heading)
   for step in group.route.headings { walked.walk(step) }
@@ -46,4 +41,13 @@ test "targets that one spot could touch aren't spread out" {
   walk.walk(:right, 8)
   walk.walk(:still, 32)
   expect pair().is_spread_out() and not Group.along(walk, 2, 2).is_spread_out()
+}
+
+test "enough of the largest proposals are spread out" {
+  var rng = random.new(1), good = 0
+  for _ in 0..1000 {
+    if Group.propose(edit rng, floor.middle, :still, 5000, 5).is_spread_out() { good += 1 }
+  }
+
+  expect good >= 100
 }

@@ -3,12 +3,13 @@ import extra/tui { Color, Frame }
 import ./dots { Dot, Ink, Picture, rounded_div }
 import ./floor { Spot }
 import ./game { Game }
+import ./group as groups { Group }
 import ./palette
 import ./spark as sparks { Spark }
 import ./tunnel { Depth, Point, half_height, half_width }
 
 // From the back to the front.
-type Layer = border | tails | copies | player | sparks
+type Layer = border | targets | tails | copies | player | sparks
 
 // A shape is a list of straight strokes, each from (x, y) to (x, y) around its own middle.
 type Stroke = (Int, Int, Int, Int)
@@ -28,6 +29,16 @@ const figure: List<Stroke> = [
   (-200, -50, 200, -50),
   (0, 80, -150, 250),
   (0, 80, 150, 250),
+]
+
+// A target is as large as its reach.
+const radius = groups.reach * tunnel.step_size
+
+const diamond: List<Stroke> = [
+  (0, -radius, radius, 0),
+  (radius, 0, 0, radius),
+  (0, radius, -radius, 0),
+  (-radius, 0, 0, -radius),
 ]
 
 const tail_length = 450
@@ -72,6 +83,14 @@ fn Scene.glyph(edit self, glyph: Char, point: Point, color: Color, layer: Layer)
   @picture.stamp(@dot_at(point), glyph, Ink { color, layer: Int(layer) })
 }
 
+fn Scene.targets(edit self, group: Group) {
+  for target in group.targets {
+    color = palette.bright(target.depth)
+    @shape(diamond, target.depth, target.spot, color, :targets)
+    @glyph('◆', tunnel.point_of(target.depth, target.spot), color, :targets)
+  }
+}
+
 // A hanging spark grows as its fall comes nearer, and a falling one has a tail.
 fn Scene.spark(edit self, spark: Spark, now: Size) {
   point = spark.point(now)
@@ -101,6 +120,7 @@ fn Scene.figures(edit self, run: Game) {
 pub fn draw(edit frame: Frame, run: Game) {
   var scene = Scene.new(frame.columns, frame.rows)
   scene.frames(run)
+  scene.targets(run.group)
   scene.figures(run)
   for spark in run.sparks { scene.spark(spark, run.now) }
   scene.picture.paint(edit frame)

@@ -46,3 +46,24 @@ test "a spark is on the screen from the tick that it appears" {
   player.wait(61)
   expect player.screen().contains("✶")
 }
+
+table key_for(heading: Heading) -> Str {
+  :up    => "\x1b[A"
+  :down  => "\x1b[B"
+  :right => "\x1b[C"
+  :left  => "\x1b[D"
+  :still => " "
+}
+
+test "typing a group's route scores it" {
+  var player = Player {}
+  expect player.screen().contains("♥♥♥♥♥   Score 0  ×1   Frames 1 2")
+  expect player.screen().contains("◆")
+  route = copy player.run.group.route
+  for heading in route.headings {
+    player.press(key_for(heading))
+    player.wait(1)
+  }
+
+  expect player.screen().contains("♥♥♥♥♥   Score 100  ×2")
+}
