@@ -1,15 +1,27 @@
 // Draws a game on the terminal, as large as it fits.
+import math { tau }
 import extra/tui { Color, Frame }
 import ./dots { Dot, Ink, Picture, rounded_div }
 import ./floor { Spot }
 import ./game { Game }
 import ./group as groups { Group }
+import ./hints
 import ./palette
 import ./spark as sparks { Spark }
 import ./tunnel { Depth, Point, half_height, half_width }
 
 // From the back to the front.
-type Layer = border | targets | tails | copies | player | sparks
+type Layer =
+  | border
+  | rings
+  | next_ring
+  | targets
+  | tails
+  | copies
+  | labels
+  | player
+  | shadows
+  | sparks
 
 // A shape is a list of straight strokes, each from (x, y) to (x, y) around its own middle.
 type Stroke = (Int, Int, Int, Int)
@@ -40,6 +52,24 @@ const diamond: List<Stroke> = [
   (0, radius, -radius, 0),
   (-radius, 0, 0, -radius),
 ]
+
+const ring: List<Stroke> = circle(16, is_solid: true)
+const dotted_ring: List<Stroke> = circle(12, is_solid: false)
+
+fn circle(corners: Size, is_solid: Bool) -> List<Stroke> {
+  List.filled_by(corners, i => {
+    (x1, y1) = on_circle(i, corners)
+    (x2, y2) = on_circle(if is_solid { i + 1 } else { i }, corners)
+    (x1, y1, x2, y2)
+  })
+}
+
+fn on_circle(corner: Int, corners: Int) -> (Int, Int) {
+  angle = tau * F64(corner) / F64(corners)
+  x = (F64(radius) * angle.cos()).to_int_clamped(-radius, radius)
+  y = (F64(radius) * angle.sin()).to_int_clamped(-radius, radius)
+  (x, y)
+}
 
 const tail_length = 450
 
@@ -85,9 +115,30 @@ fn Scene.glyph(edit self, glyph: Char, point: Point, color: Color, layer: Layer)
 
 fn Scene.targets(edit self, group: Group) {
   for target in group.targets {
+    // The player's own target is shown by its ring.
+    if target.depth == 0 { continue }
     color = palette.bright(target.depth)
     @shape(diamond, target.depth, target.spot, color, :targets)
     @glyph('◆', tunnel.point_of(target.depth, target.spot), color, :targets)
+  }
+}
+
+// Each target has a ring in the outermost frame, where the player has to be for its copy to touch
+// it. They're numbered in the order to visit them.
+fn Scene.rings(edit self, run: Game) {
+  visited = hints.visited_count(run.group, run.trail)
+  for index, target in run.group.targets {
+    color = palette.bright(target.depth)
+    if index == visited { @shape(ring, 0, target.spot, color, :next_ring) }
+    if index > visited { @shape(dotted_ring, 0, target.spot, color, :rings) }
+    label = if index < visited { '✓' } else { Char('1' + u8(index)) }
+    @glyph(label, tunnel.point_of(0, target.spot), color, :labels)
+  }
+}
+
+fn Scene.shadows(edit self, run: Game) {
+  for shadow in hints.shadows(run.sparks, run.trail.figure(0), run.now) {
+    @glyph('✕', shadow.point, palette.bright(shadow.depth), :shadows)
   }
 }
 
@@ -121,6 +172,8 @@ pub fn draw(edit frame: Frame, run: Game) {
   var scene = Scene.new(frame.columns, frame.rows)
   scene.frames(run)
   scene.targets(run.group)
+  scene.rings(run)
+  scene.shadows(run)
   scene.figures(run)
   for spark in run.sparks { scene.spark(spark, run.now) }
   scene.picture.paint(edit frame)

@@ -32,12 +32,21 @@ pub fn Trail.walk(edit self, heading: Heading) {
   @path = proof_only(@path + [next])
 }
 
+// Where the player was this many ticks ago.
+pub fn Trail.ago(self, age: Size) -> Spot {
+  require age < kept
+
+  claim result == spot_before(@path, age)
+
+  @recent[age]
+}
+
 // Where the figure of this frame stands on its own floor.
 pub fn Trail.figure(self, depth: Depth) -> Spot {
   // **Exact replay.** A copy is where the player was, its depth times the frame delay ago.
   claim result == spot_before(@path, depth * frame_delay)
 
-  @recent[depth * frame_delay]
+  @ago(depth * frame_delay)
 }
 
 test "each copy is a second later than the one outside it" (headings: List<Heading>) {

@@ -87,6 +87,16 @@ pub fn project(depth: Depth, point: Point) -> Point {
   }
 }
 
+// The reverse of `project`.
+pub fn unproject(depth: Depth, point: Point) -> Point {
+  lens = lenses[depth]
+  square = lens.cosine * lens.cosine + lens.sine * lens.sine
+  Point {
+    x: (point.x * lens.cosine + point.y * lens.sine) * whole / square,
+    y: (point.y * lens.cosine - point.x * lens.sine) * whole / square,
+  }
+}
+
 // Where a spot of this frame's floor is on the display.
 pub fn point_of(depth: Depth, spot: Spot) -> Point {
   project(depth, Point { x: spot.x * step_size, y: spot.y * step_size })

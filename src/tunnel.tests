@@ -23,3 +23,5 @@ test "a frame opens every 35 seconds, from two to six" {
   ticks = [0, 699, 700, 1400, 2799, 2800, 1_000_000_000]
   expect ticks.map(tick => deepest_at(Size(tick))) == [2, 2, 3, 4, 5, 6, 6]
 }
+
+expect unproject(1, Point { x: 792, y: 111 }) == Point { x: 999, y: 0 }

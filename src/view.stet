@@ -35,7 +35,7 @@ fn status_line(run: Game) {
     colored(lives, palette.ember),
     colored("   Score {run.score.with_commas()}  ×{run.multiplier()}   Frames", palette.bright(0)),
   ]
-  for depth in 1..=run.deepest() { parts.push(colored(" {depth}", palette.bright(depth))) }
+  for depth in 1..=run.deepest() { parts.push(colored(" ■", palette.bright(depth))) }
   ui.styled_text(parts, wraps: false, align: :center)
 }
 

@@ -1,3 +1,5 @@
+import ./hints
+
 // A Session runs the view with no terminal.
 type Player { run: Game = Game.new(1), session: ui.Session = ui.Session.new((80, 24)) }
 
@@ -57,7 +59,7 @@ table key_for(heading: Heading) -> Str {
 
 test "typing a group's route scores it" {
   var player = Player {}
-  expect player.screen().contains("♥♥♥♥♥   Score 0  ×1   Frames 1 2")
+  expect player.screen().contains("♥♥♥♥♥   Score 0  ×1   Frames ■ ■")
   expect player.screen().contains("◆")
   route = copy player.run.group.route
   for heading in route.headings {
@@ -66,4 +68,24 @@ test "typing a group's route scores it" {
   }
 
   expect player.screen().contains("♥♥♥♥♥   Score 100  ×2")
+}
+
+test "the rings are numbered, and one that has been visited is ticked" {
+  var player = Player { run: Game.new(4) }
+  field = player.screen().lines()[1..].join("\n")
+  expect field.contains("1") and field.contains("2") and not field.contains("✓")
+  route = copy player.run.group.route
+  for heading in route.headings[..route.headings.size - 25] {
+    player.press(key_for(heading))
+    player.wait(1)
+  }
+
+  expect player.screen().contains("✓")
+}
+
+test "a shadow is drawn when a spark is coming for a copy" {
+  var player = Player {}
+  while hints.shadows(player.run.sparks, floor.middle, player.run.now).is_empty() { player.wait(1) }
+  player.wait(60)
+  expect player.screen().contains("✕")
 }

@@ -1,0 +1,84 @@
+import random
+import ./floor { Heading }
+import ./group { TargetCount }
+import ./spark { FallTime }
+
+fn toward(from: Spot, goal: Spot) -> Heading {
+  dx = goal.x - from.x
+  dy = goal.y - from.y
+  if dx.abs() > 1 {
+    return if dx < 0 { :left } else { :right }
+  }
+
+  if dy.abs() > 1 {
+    return if dy < 0 { :up } else { :down }
+  }
+
+  :still
+}
+
+test "going to each ring in turn, and waiting there until it's ticked, catches the group" (
+  seed: Int,
+  start: Spot,
+  count: TargetCount,
+) {
+  var rng = random.new(seed), walked = Trail.new(start), ticks = 0
+  group = Group.random(edit rng, start, :still, 5000, count)
+  while not group.is_caught(walked) {
+    next = group.targets.get(visited_count(group, walked))
+    walked.walk(if next is some(target) { toward(walked.figure(0), target.spot) } else { :still })
+    ticks += 1
+    expect ticks < 400
+  }
+
+  expect visited_count(group, walked) == count
+}
+
+test "once every ring is ticked, the group is caught wherever the player goes" (
+  seed: Int,
+  count: TargetCount,
+  heading: Heading,
+) {
+  var rng = random.new(seed), walked = Trail.new(floor.middle), ticks = 0
+  group = Group.random(edit rng, floor.middle, :still, 5000, count)
+  for step in group.route.headings {
+    if visited_count(group, walked) == count { break }
+    walked.walk(step)
+  }
+
+  while not group.is_caught(walked) {
+    expect visited_count(group, walked) == count and ticks < 120
+    walked.walk(heading)
+    ticks += 1
+  }
+}
+
+test "an attempt is forgotten once it's too late for the next ring" {
+  var rng = random.new(1), walked = Trail.new(floor.middle)
+  group = Group.random(edit rng, floor.middle, :still, 0, 2)
+  expect group.targets.map(target => target.spot) == [Spot { x: 1, y: 3 }, Spot { x: -13, y: 3 }]
+
+  // The third step is the last one inside the first ring, and the second is due a second later.
+  for _ in 0..22 { walked.walk(:right) }
+  expect visited_count(group, walked) == 1
+  walked.walk(:right)
+  expect visited_count(group, walked) == 0
+}
+
+test "a shadow touches the player when a copy is going to be burned, and only then" (
+  player: Spot,
+  aim: Depth,
+  fall_time: FallTime,
+) {
+  spark = Spark.new(tunnel.point_of(aim, player).x, fall_time, each(650, 5000))
+  here = tunnel.point_of(0, player)
+  for now in spark.appeared_at..spark.gone_at {
+    seen = shadows([spark], player, now)
+    for depth in 1..=6 {
+      // The reach is between these two, since a spark is larger compared with a smaller copy.
+      is_near = seen.any(shadow => shadow.depth == depth and shadow.point.is_within(360, of: here))
+      is_on = seen.any(shadow => shadow.depth == depth and shadow.point.is_within(240, of: here))
+      expect if spark.burns(depth, player, now + depth * 20) { is_near } else { not is_on }
+    }
+  }
+}
