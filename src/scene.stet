@@ -72,6 +72,10 @@ fn on_circle(corner: Int, corners: Int) -> (Int, Int) {
 }
 
 const tail_length = 450
+const burst_time = 12
+
+// Long enough that even the deepest copy opens on a step that was taken after the preview began.
+pub const preview_time = tunnel.max_depth * tunnel.frame_delay + tunnel.reaction_time
 
 // `span` is how many dots there are from the outermost frame's left edge to its right.
 type Scene { picture: Picture, span: Int }
@@ -105,7 +109,50 @@ fn Scene.shape(edit self, strokes: [Stroke], depth: Depth, spot: Spot, color: Co
 
 fn Scene.frames(edit self, run: Game) {
   for depth in 0..=run.deepest() {
+    color = if is_lit(depth, run) { palette.bright(depth) } else { palette.faint(depth) }
+    is_burned = run.last_burn is some(burn) and burn.depth == depth and run.is_shielded()
+    @shape(border, depth, floor.middle, if is_burned { palette.ember } else { color }, :border)
+  }
+}
+
+// A catch sends a pulse of light down the tunnel.
+fn is_lit(depth: Depth, run: Game) -> Bool {
+  run.last_catch is some(caught) and 0 <= run.now - caught.tick - 2 * depth < 5
+}
+
+// A frame that's about to open blinks, with its copy, so that the player can follow that in time.
+fn Scene.coming_frame(edit self, run: Game) {
+  wait = tunnel.next_frame_in(run.now) else return
+  if wait > preview_time { return }
+  depth = run.deepest() + 1
+  if wait / 5 % 2 == 0 {
     @shape(border, depth, floor.middle, palette.faint(depth), :border)
+  }
+
+  @shape(figure, depth, run.trail.figure(depth), palette.faint(depth), :rings)
+}
+
+// Dots that fly apart from a point, `age` ticks after they began to.
+fn Scene.burst(edit self, point: Point, age: Int, speed: Int, color: Color) {
+  if age >= burst_time { return }
+  distance = (age + 2) * speed
+  for (x, y, _, _) in dotted_ring {
+    offset = Point { x: x * distance / radius, y: y * distance / radius }
+    @picture.plot(@dot_beside(@dot_at(point), offset), Ink { color, layer: Int(Layer.tails) })
+  }
+}
+
+fn Scene.bursts(edit self, run: Game) {
+  if run.last_burn is some(burn) {
+    point = tunnel.point_of(burn.depth, run.trail.figure(burn.depth))
+    @burst(point, run.now - burn.tick, 70, palette.fire)
+  }
+
+  caught = run.last_catch else return
+  age = run.now - caught.tick
+  for point in caught.doused { @burst(point, age, 20, palette.faint(0)) }
+  for target in caught.targets {
+    @burst(tunnel.point_of(target.depth, target.spot), age, 60, palette.bright(target.depth))
   }
 }
 
@@ -171,6 +218,8 @@ fn Scene.figures(edit self, run: Game) {
 pub fn draw(edit frame: Frame, run: Game) {
   var scene = Scene.new(frame.columns, frame.rows)
   scene.frames(run)
+  scene.coming_frame(run)
+  scene.bursts(run)
   scene.targets(run.group)
   scene.rings(run)
   scene.shadows(run)

@@ -43,6 +43,12 @@ pub fn deepest_at(tick: Size) -> Depth {
   min(first_depth + tick / ticks_between_frames, max_depth)
 }
 
+// How many ticks there are until the next frame opens, or none if they're all open.
+pub fn next_frame_in(tick: Size) -> Int? {
+  if deepest_at(tick) == max_depth { return none }
+  ticks_between_frames - tick % ticks_between_frames
+}
+
 // **The tunnel only deepens.** No frame closes, and another opens on time until all are open.
 pub proof fn frames_keep_opening(earlier: Size, later: Size) {
   require earlier <= later

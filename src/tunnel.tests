@@ -25,3 +25,11 @@ test "a frame opens every 35 seconds, from two to six" {
 }
 
 expect unproject(1, Point { x: 792, y: 111 }) == Point { x: 999, y: 0 }
+
+test "the countdown ends as the next frame opens" {
+  tick = Size(each(0, 699, 700, 2799))
+  wait = next_frame_in(tick) else panic("a frame has yet to open")
+  expect deepest_at(tick + wait - 1) == deepest_at(tick)
+  expect deepest_at(tick + wait) == deepest_at(tick) + 1
+  expect next_frame_in(2800) is none
+}

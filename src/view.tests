@@ -1,5 +1,3 @@
-import ./hints
-
 // A Session runs the view with no terminal.
 type Player { run: Game = Game.new(1), session: ui.Session = ui.Session.new((80, 24)) }
 
@@ -68,6 +66,7 @@ test "typing a group's route scores it" {
   }
 
   expect player.screen().contains("♥♥♥♥♥   Score 100  ×2")
+  expect player.screen().contains("2 together!  +100")
 }
 
 test "the rings are numbered, and one that has been visited is ticked" {
@@ -88,4 +87,25 @@ test "a shadow is drawn when a spark is coming for a copy" {
   while hints.shadows(player.run.sparks, floor.middle, player.run.now).is_empty() { player.wait(1) }
   player.wait(60)
   expect player.screen().contains("✕")
+}
+
+test "a burn is reported, with whose it was" {
+  var run = Game.new(1)
+  while run.last_burn is none { run.tick() }
+  var player = Player { run }
+  expect player.screen().contains("♥♥♥♥·") and player.screen().contains("A spark burned you")
+}
+
+test "a new frame is announced, and then counted" {
+  var run = Game.new(1)
+  while run.now < 690 {
+    run.steer(run.group.route.heading_at(run.now) else panic("the route ended with no catch"))
+    run.tick()
+  }
+
+  var player = Player { run }
+  expect player.screen().contains("A deeper frame opens in 1")
+  expect not player.screen().contains("■ ■ ■")
+  player.wait(10)
+  expect player.screen().contains("■ ■ ■")
 }
