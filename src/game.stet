@@ -62,6 +62,11 @@ pub fn Game.multiplier(self) -> Int { @streak + 1 }
 // A terminal doesn't report that a key was released, so the figure keeps its heading.
 pub fn Game.steer(edit self, heading: Heading) { @heading = heading }
 
+// Steers as a perfect player would, who has kept to the group's route since it appeared.
+pub fn Game.steer_along_route(edit self) {
+  @heading = @group.route.heading_at(@now) else panic("a route that's followed ends in a catch")
+}
+
 pub fn Game.tick(edit self) {
   require not @is_over()
 

@@ -48,7 +48,8 @@ test "a player who never moves loses in the end" {
 
 // Steers along the group's route for one tick.
 fn Game.follow_route(edit self) {
-  @hold(@group.route.heading_at(@now) else panic("the route ended with no catch"), 1)
+  @steer_along_route()
+  @tick()
 }
 
 fn Game.catch_next_group(edit self) {

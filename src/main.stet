@@ -6,7 +6,7 @@ import io
 import screen_io { ScreenIo }
 import terminal
 import extra/term_ui as ui
-import ./game { Game }
+import ./app { App }
 import ./view
 
 // Steer a figure whose delayed copies repeat every move inside nested screens.
@@ -20,10 +20,10 @@ Options is cli.Cli { seed as "--seed N" }
 const time_to_stop = 5s
 
 // Takes over the terminal, runs the view until it ends, and then puts the terminal back.
-fn run_on_screen(edit run: Game) -> ui.Ending {
+fn run_on_screen(edit app: App) -> ui.Ending {
   (ending, received) = terminal.full_screen(time_to_stop, screen => with ScreenIo = screen.io() {
     options = ui.Options { uses_mouse: false }
-    ui.run(edit run, options, (edit draft, edit provider) => with ui.View = edit provider {
+    ui.run(edit app, options, (edit draft, edit provider) => with ui.View = edit provider {
       view.show(edit draft)
     })
   })
@@ -35,8 +35,8 @@ fn run_on_screen(edit run: Game) -> ui.Ending {
 
 fn main() -> u8 {
   options = cli.read<Options>("feedback") catch e { return cli.report(e) }
-  var run = Game.new(options.seed else Random.below(Int.max_value()))
-  ending = run_on_screen(edit run) catch e {
+  var app = App.new(options.seed else Random.below(Int.max_value()))
+  ending = run_on_screen(edit app) catch e {
     return io.report(1, "feedback: can't use the terminal: {e}")
   }
 

@@ -1,49 +1,121 @@
 // What the screen shows, and what each key does.
 import extra/term_ui as ui
 import extra/tui { Color, Key, Run, Style }
+import ./app { App }
 import ./dots
 import ./floor { Heading }
 import ./game { Game }
-import ./palette
 import ./hints
+import ./palette
 import ./scene
 import ./tunnel { ticks_per_second }
 
-const steering_keys: List<(Key, Heading)> = [
-  (:up, :up),
-  (:down, :down),
-  (:left, :left),
-  (:right, :right),
-  (:char(' '), :still),
-]
-
-// This runs again after every key or timer, so the state changes only inside a handler.
-pub fn show(edit run: Game) {
-  for (key, heading) in steering_keys {
-    if ui.is_pressed(key) { run.steer(heading) }
-  }
-
-  if ui.is_pressed(:char('q')) { ui.quit() }
-  if not run.is_over() and ui.every("tick", game.tick_time) { run.tick() }
-
-  status_line(run)
-  ui.canvas((edit frame) => scene.draw(edit frame, run))
-  news_line(run)
+table steering(key: Key) -> Heading? {
+  :up or :char('w') or :char('k')    => :up
+  :down or :char('s') or :char('j')  => :down
+  :left or :char('a') or :char('h')  => :left
+  :right or :char('d') or :char('l') => :right
+  :char(' ')                         => :still
+  else                               => none
 }
 
-fn status_line(run: Game) {
+// Returns whether the key means anything.
+fn press(edit state: App, key: Key) -> Bool {
+  match key {
+    :char('q') => ui.quit()
+    :char('p') | :escape => state.toggle_pause()
+    // Space doesn't start a run, since a player who has just lost may still be pressing it.
+    :enter => if state.mode is :title | :over { state.start_run() } else { state.toggle_pause() }
+    else => state.steer(steering(key) else return false)
+  }
+
+  true
+}
+
+// This runs again after every key or timer, so the state changes only inside a handler.
+pub fn show(edit state: App) {
+  ui.intercept_keys(event => match event {
+    :key(:char(letter), :plain) => press(edit state, :char(letter.lower_ascii()))
+    :key(key, :plain) => press(edit state, key)
+    else => false
+  })
+
+  if state.is_moving() and ui.every("tick", game.tick_time) { state.tick() }
+
+  ui.column(height: :fill, style: on_black(palette.bright(0)), () => {
+    if state.mode is :title { title_screen(state.run) } else { play_screen(state) }
+  })
+}
+
+fn title_screen(demo: Game) {
+  var title = List<Run>()
+  for depth, word in ["M E", "A N D", "M Y", "F E E D B A C K"] {
+    title.push(colored("  {word}  ", palette.bright(depth)))
+  }
+
+  centered(title)
+  ui.canvas((edit frame) => scene.draw(edit frame, demo))
+  for (symbol, color, words) in instructions {
+    centered([colored("{symbol} ", color), plain(words.pad_end(74))])
+  }
+
+  centered([
+    colored("enter play   arrows steer   space stop   p pause   q quit", palette.bright(4)),
+  ])
+}
+
+const instructions: List<(Text, Color, Text)> = [
+  ("☺", palette.bright(0), "You're the white figure. Each copy repeats your moves a second later."),
+  ("◆", palette.bright(2), "Score by having your copies touch all of their diamonds at once."),
+  (
+    "1",
+    palette.bright(1),
+    "To line them up, run to each ring in order, and stay until it shows ✓.",
+  ),
+  ("✶", palette.fire, "Sparks hang, and then fall. They burn you and your copies alike."),
+  (
+    "✕",
+    palette.bright(3),
+    "Keep off the crosses: a copy that follows you there will meet a spark.",
+  ),
+]
+
+fn play_screen(state: App) {
+  status_line(state.run, state.best_score)
+  ui.canvas((edit frame) => scene.draw(edit frame, state.run))
+  centered([news(state.run)])
+  if state.mode is :paused { notice("Paused", ["p carry on   q quit"]) }
+  if state.mode is :over { notice("Game over", summary(state.run, state.best_score)) }
+}
+
+fn summary(run: Game, best_score: Size) -> List<Text> {
+  is_best = run.score == best_score and run.score > 0
+  [
+    "Score {run.score.with_commas()}{if is_best { ", your best yet" } else { "" }}",
+    "{run.catches.with_noun("group", "groups")} in {run.now / ticks_per_second} seconds",
+    "",
+    "enter play again   q quit",
+  ]
+}
+
+fn notice(title: Str, lines: [Text]) {
+  ui.dialog("notice", title, width: :fixed(36), () => {
+    for line in lines { ui.label(line, align: :center) }
+  })
+}
+
+fn status_line(run: Game, best_score: Size) {
   lives = "♥".repeat(run.lives) + "·".repeat(game.starting_lives - run.lives)
   var parts: List<Run> = [
     colored(lives, palette.ember),
-    colored("   Score {run.score.with_commas()}  ×{run.multiplier()}   Frames", palette.bright(0)),
+    plain("   Score {run.score.with_commas()}  ×{run.multiplier()}"),
+    plain("   Best {best_score.with_commas()}   Frames"),
   ]
   for depth in 1..=run.deepest() { parts.push(colored(" ■", palette.bright(depth))) }
-  ui.styled_text(parts, wraps: false, align: :center)
+  centered(parts)
 }
 
 // Tells of whatever matters most just now, or else lists the keys.
-fn news_line(run: Game) { ui.styled_text([news(run)], wraps: false, align: :center) }
-
 fn news(run: Game) -> Run {
   if run.last_burn is some(burn) and run.is_shielded() {
     if burn.depth == 0 { return colored("A spark burned you!", palette.fire) }
@@ -66,9 +138,13 @@ fn news(run: Game) -> Run {
     return colored("A deeper frame opens in {seconds}", palette.bright(run.deepest() + 1))
   }
 
-  colored("arrows steer   space stop   q quit", palette.faint(0))
+  colored("arrows steer   space stop   p pause   q quit", palette.faint(0))
 }
 
-fn colored(text: Str, color: Color) -> Run {
-  Run { text, style: Style { color, background: dots.black } }
-}
+fn centered(parts: [Run]) { ui.styled_text(parts, wraps: false, align: :center) }
+
+fn plain(text: Str) -> Run { colored(text, palette.bright(0)) }
+
+fn colored(text: Str, color: Color) -> Run { Run { text, style: on_black(color) } }
+
+fn on_black(color: Color) -> Style { Style { color, background: dots.black } }

@@ -1,9 +1,19 @@
 // A Session runs the view with no terminal.
-type Player { run: Game = Game.new(1), session: ui.Session = ui.Session.new((80, 24)) }
+type Player { app: App, session: ui.Session }
+
+fn new_player(seed: Int = 1, size: (Int, Int) = (80, 24)) -> Player {
+  Player { app: App.new(seed), session: ui.Session.new(size) }
+}
+
+fn playing(seed: Int = 1) -> Player {
+  var player = new_player(seed)
+  player.press("\r")
+  player
+}
 
 fn Player.screen(edit self) -> Text {
-  edit run = @run
-  @session.render((edit provider) => with ui.View = edit provider { show(edit run) }).text()
+  edit state = @app
+  @session.render((edit provider) => with ui.View = edit provider { show(edit state) }).text()
 }
 
 fn Player.press(edit self, keys: Str) {
@@ -19,7 +29,7 @@ fn Player.wait(edit self, ticks: Int) {
 }
 
 test "the figure keeps walking until Space stops it" {
-  var player = Player {}
+  var player = playing()
   before = player.screen()
   player.press("\x1b[C")
   player.wait(5)
@@ -27,21 +37,58 @@ test "the figure keeps walking until Space stops it" {
   player.wait(2)
   player.press(" ")
   player.wait(3)
-  expect player.run.trail.figure(0) == floor.Spot { x: 5, y: -2 }
+  expect player.app.run.trail.figure(0) == floor.Spot { x: 5, y: -2 }
   expect player.screen() != before
 }
 
-test "it draws on a terminal of any size" {
+test "the letter keys steer too, even with Caps Lock on" {
+  var player = playing()
+  for key in each("wasd", "khjl", "WASD").chars {
+    player.press("{key}")
+    player.wait(if key is 'w' | 'k' | 'W' | 'a' | 'h' | 'A' { 3 } else { 1 })
+  }
+
+  expect player.app.run.trail.figure(0) == floor.Spot { x: -2, y: -2 }
+}
+
+test "every screen draws on a terminal of any size" {
   columns = each(0, 1, 7, 300)
   rows = each(0, 1, 3, 90)
-  var player = Player { session: ui.Session.new((columns, rows)) }
-  expect player.screen().lines().all(line => line.char_count() <= columns)
+  var player = new_player(size: (columns, rows))
+  for key in ["", "\r", "p"] {
+    player.press(key)
+    expect player.screen().lines().all(line => line.char_count() <= columns)
+  }
+}
+
+test "the title's instructions fit in 80 columns" {
+  var player = new_player()
+  expect instructions.all(((_, _, words)) => player.screen().contains(words))
+}
+
+test "P pauses and carries on" {
+  var player = playing()
+  player.press("p")
+  player.wait(10)
+  expect player.screen().contains("Paused") and player.app.run.now == 0
+  player.press("p")
+  player.wait(10)
+  expect not player.screen().contains("Paused") and player.app.run.now == 10
+}
+
+test "after the last life, Enter plays again and Space doesn't" {
+  var player = playing()
+  while player.app.mode is :playing { player.app.tick() }
+  player.press(" ")
+  expect player.screen().contains("Game over")
+  player.press("\r")
+  expect player.screen().contains("♥♥♥♥♥") and not player.screen().contains("Game over")
 }
 
 test "a spark is on the screen from the tick that it appears" {
-  var player = Player {}
+  var player = playing()
   expect not player.screen().contains("▾")
-  while player.run.sparks.is_empty() { player.wait(1) }
+  while player.app.run.sparks.is_empty() { player.wait(1) }
   expect player.screen().contains("▾")
   player.wait(61)
   expect player.screen().contains("✶")
@@ -56,10 +103,10 @@ table key_for(heading: Heading) -> Str {
 }
 
 test "typing a group's route scores it" {
-  var player = Player {}
-  expect player.screen().contains("♥♥♥♥♥   Score 0  ×1   Frames ■ ■")
+  var player = playing()
+  expect player.screen().contains("♥♥♥♥♥   Score 0  ×1   Best 0   Frames ■ ■")
   expect player.screen().contains("◆")
-  route = copy player.run.group.route
+  route = copy player.app.run.group.route
   for heading in route.headings {
     player.press(key_for(heading))
     player.wait(1)
@@ -70,10 +117,10 @@ test "typing a group's route scores it" {
 }
 
 test "the rings are numbered, and one that has been visited is ticked" {
-  var player = Player { run: Game.new(4) }
+  var player = playing(4)
   field = player.screen().lines()[1..].join("\n")
   expect field.contains("1") and field.contains("2") and not field.contains("✓")
-  route = copy player.run.group.route
+  route = copy player.app.run.group.route
   for heading in route.headings[..route.headings.size - 25] {
     player.press(key_for(heading))
     player.wait(1)
@@ -83,27 +130,24 @@ test "the rings are numbered, and one that has been visited is ticked" {
 }
 
 test "a shadow is drawn when a spark is coming for a copy" {
-  var player = Player {}
-  while hints.shadows(player.run.sparks, floor.middle, player.run.now).is_empty() { player.wait(1) }
+  var player = playing()
+  while hints.shadows(player.app.run.sparks, floor.middle, player.app.run.now).is_empty() {
+    player.wait(1)
+  }
+
   player.wait(60)
   expect player.screen().contains("✕")
 }
 
 test "a burn is reported, with whose it was" {
-  var run = Game.new(1)
-  while run.last_burn is none { run.tick() }
-  var player = Player { run }
+  var player = playing()
+  while player.app.run.last_burn is none { player.app.tick() }
   expect player.screen().contains("♥♥♥♥·") and player.screen().contains("A spark burned you")
 }
 
 test "a new frame is announced, and then counted" {
-  var run = Game.new(1)
-  while run.now < 690 {
-    run.steer(run.group.route.heading_at(run.now) else panic("the route ended with no catch"))
-    run.tick()
-  }
-
-  var player = Player { run }
+  var player = playing()
+  while player.app.run.now < 690 { player.app.tick() }
   expect player.screen().contains("A deeper frame opens in 1")
   expect not player.screen().contains("■ ■ ■")
   player.wait(10)

@@ -28,7 +28,14 @@ fn main() {
   :started(child) = exec.start(program, options) else panic("it didn't start")
   terminal = Exec.stream(child, :input) else panic("it has no terminal")
   var screen = tui.Pane.new(80, 24, 0)
-  wait_for(terminal, edit screen, "arrows steer")
+  wait_for(terminal, edit screen, "enter play")
+  terminal.add("\r".bytes)
+  wait_for(terminal, edit screen, "Score 0")
+
+  // A spark falls only if the game's clock is running.
+  wait_for(terminal, edit screen, "✶")
+  terminal.add("p".bytes)
+  wait_for(terminal, edit screen, "Paused")
   terminal.add("q".bytes)
 
   // Read to the end, since it can't end while the terminal's buffer is full.

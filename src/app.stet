@@ -1,0 +1,58 @@
+// What surrounds a run: the title screen, pausing, and playing again.
+import ./floor { Heading }
+import ./game { Game }
+import ./tunnel { ticks_per_second }
+
+pub type Mode = title | playing | paused | over
+
+// On the title screen, `run` is a demonstration that plays itself.
+pub type App {
+  pub readonly mode: Mode = :title,
+  pub readonly run: Game = Game.new(demo_seed),
+  pub readonly best_score: Size = 0,
+  next_seed: Int,
+}
+  claim (@mode is :over) == @run.is_over()
+
+const demo_seed = 4
+
+// It starts again before it gets too busy to learn from.
+const demo_length = 100 * ticks_per_second
+
+pub fn App.new(seed: Int) -> App { App { next_seed: seed } }
+
+pub fn App.start_run(edit self) {
+  @run = Game.new(@next_seed)
+  @next_seed = @next_seed +% 1
+  @mode = :playing
+}
+
+pub fn App.toggle_pause(edit self) {
+  match @mode {
+    :playing => @mode = :paused
+    :paused => @mode = :playing
+    :title | :over => {}
+  }
+}
+
+pub fn App.steer(edit self, heading: Heading) {
+  if @mode is :playing { @run.steer(heading) }
+}
+
+pub fn App.is_moving(self) -> Bool { @mode is :title | :playing }
+
+pub fn App.tick(edit self) {
+  match @mode {
+    :title => {
+      @run.steer_along_route()
+      @run.tick()
+      if @run.now >= demo_length or @run.is_over() { @run = Game.new(demo_seed) }
+    }
+    :playing => {
+      @run.tick()
+      @best_score = max(@best_score, @run.score)
+      if @run.is_over() { @mode = :over }
+    }
+    :paused | :over => {}
+  }
+}
