@@ -5,7 +5,7 @@ import extra/tui { Color, Frame, Style }
 pub data Dot { x: Int, y: Int }
 
 // A cell has one color, so where two inks meet, the higher layer takes the whole cell.
-pub data Ink { color: Color, layer: Int }
+pub data Ink { color: Color, layer: Int, is_reversed: Bool = false }
 
 // A glyph is a character that's shown in place of the cell's dots.
 type Cell { pattern: u8 = 0, glyph: Char? = none, ink: Ink = Ink { color: :usual, layer: 0 } }
@@ -74,7 +74,7 @@ fn Cell.char(self) -> Char {
 
 pub fn Picture.paint(self, edit frame: Frame) {
   for index, cell in @cells {
-    style = Style { color: cell.ink.color, background: black }
+    style = Style { color: cell.ink.color, background: black, reverse: cell.ink.is_reversed }
     frame.put(index % @columns, index / @columns, "{cell.char()}", style)
   }
 }

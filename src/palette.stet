@@ -13,7 +13,7 @@ table hue(depth: Depth) -> (u8, u8, u8) {
   3    => (255, 120, 255)
   4    => (255, 245, 100)
   5    => (130, 150, 255)
-  else => (120, 255, 210)
+  else => (255, 195, 195)
 }
 
 fn shade(depth: Depth, percent: Int) -> Color {

@@ -35,8 +35,9 @@ const border: List<Stroke> = [
 
 const figure: List<Stroke> = [
   (-50, -250, 50, -250),
-  (-50, -200, 50, -200),
-  (-50, -150, 50, -150),
+  (50, -250, 50, -150),
+  (50, -150, -50, -150),
+  (-50, -150, -50, -250),
   (0, -150, 0, 80),
   (-200, -50, 200, -50),
   (0, 80, -150, 250),
@@ -53,13 +54,14 @@ const diamond: List<Stroke> = [
   (-radius, 0, 0, -radius),
 ]
 
-const ring: List<Stroke> = circle(16, is_solid: true)
-const dotted_ring: List<Stroke> = circle(12, is_solid: false)
+const ring: List<Stroke> = arcs(16, 1)
+const dashed_ring: List<Stroke> = arcs(12, 3)
 
-fn circle(corners: Size, is_solid: Bool) -> List<Stroke> {
-  List.filled_by(corners, i => {
-    (x1, y1) = on_circle(i, corners)
-    (x2, y2) = on_circle(if is_solid { i + 1 } else { i }, corners)
+// Divides a circle into `count` parts, and draws the first 1/`fraction` of each.
+fn arcs(count: Size, fraction: Int) -> List<Stroke> {
+  List.filled_by(count, i => {
+    (x1, y1) = on_circle(i * fraction, count * fraction)
+    (x2, y2) = on_circle(i * fraction + 1, count * fraction)
     (x1, y1, x2, y2)
   })
 }
@@ -136,7 +138,7 @@ fn Scene.coming_frame(edit self, run: Game) {
 fn Scene.burst(edit self, point: Point, age: Int, speed: Int, color: Color) {
   if age >= burst_time { return }
   distance = (age + 2) * speed
-  for (x, y, _, _) in dotted_ring {
+  for (x, y, _, _) in dashed_ring {
     offset = Point { x: x * distance / radius, y: y * distance / radius }
     @picture.plot(@dot_beside(@dot_at(point), offset), Ink { color, layer: Int(Layer.tails) })
   }
@@ -177,9 +179,10 @@ fn Scene.rings(edit self, run: Game) {
   for index, target in run.group.targets {
     color = palette.bright(target.depth)
     if index == visited { @shape(ring, 0, target.spot, color, :next_ring) }
-    if index > visited { @shape(dotted_ring, 0, target.spot, color, :rings) }
+    if index > visited { @shape(dashed_ring, 0, target.spot, color, :rings) }
     label = if index < visited { '✓' } else { Char('1' + u8(index)) }
-    @glyph(label, tunnel.point_of(0, target.spot), color, :labels)
+    ink = Ink { color, layer: Int(Layer.labels), is_reversed: index >= visited }
+    @picture.stamp(@dot_at(tunnel.point_of(0, target.spot)), label, ink)
   }
 }
 
