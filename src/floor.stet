@@ -29,6 +29,12 @@ pub table Heading | dx: Int | dy: Int {
 pub fn Spot.step(self, heading: Heading) -> Spot {
   claim (result.x - @x).abs() + (result.y - @y).abs() <= 1
 
+  claim if -max_x <= @x + heading.dx <= max_x and -max_y <= @y + heading.dy <= max_y {
+    result.x == @x + heading.dx and result.y == @y + heading.dy
+  } else {
+    result == self
+  }
+
   x = X.of(@x + heading.dx) else return self
   y = Y.of(@y + heading.dy) else return self
   Spot { x, y }

@@ -1,11 +1,11 @@
 // One run of the game. It knows nothing about the screen or the clock, and moves only by `tick`.
 import random { Rng }
-import ./floor { Heading }
+import ./floor { Heading, Spot }
 import ./group as groups { Group, Target, TargetCount }
 import ./route { avoids }
 import ./spark as sparks { Spark }
-import ./trail { Trail }
-import ./tunnel { Depth, Point, max_depth, ticks_per_second }
+import ./trail { Trail, spot_before }
+import ./tunnel { Depth, Point, frame_delay, max_depth, ticks_per_second }
 
 pub const tick_time = 1s / ticks_per_second
 pub const starting_lives = 5
@@ -67,8 +67,48 @@ pub fn Game.steer_along_route(edit self) {
   @heading = @group.route.heading_at(@now) else panic("a route that's followed ends in a catch")
 }
 
+spec fn are_all_touched(targets: [Target], path: [Spot]) -> Bool {
+  every target in targets {
+    target.is_touched_from(spot_before(path, target.depth * frame_delay))
+  }
+}
+
+spec fn is_any_burned(falling: [Spark], path: [Spot], now: Int) -> Bool {
+  any spark in falling {
+    any depth in 0..=max_depth {
+      spark.burns(depth, spot_before(path, depth * frame_delay), now)
+    }
+  }
+}
+
+spec fn shields(last_burn: Burn?, now: Int) -> Bool {
+  last_burn is some(burn) and now - burn.tick < shield_time
+}
+
 pub fn Game.tick(edit self) {
   require not @is_over()
+
+  // The path grows by the step that the player steered, and is never rewritten.
+  claim @now == old @now + 1
+  claim @trail.path == old @trail.path + [old @trail.path[old @now].step(old @heading)]
+
+  // **Scoring.** The score rises if every target is touched at this tick, and otherwise it stays,
+  // as does the group.
+  claim if are_all_touched((old @group).targets, @trail.path) {
+    @score >= old @score + 100 and @group.route.starts_at == @now
+  } else {
+    @score == old @score and @group == old @group
+  }
+
+  // **Lives.** One is lost if a spark touches a figure that isn't shielded, and otherwise none is.
+  claim if is_any_burned(old @sparks, @trail.path, @now) and not shields(old @last_burn, @now) {
+    @lives == old @lives - 1 and @last_burn is some(burn) and burn.tick == @now
+  } else {
+    @lives == old @lives and @last_burn == old @last_burn
+  }
+
+  // A spark's warning is counted from the tick at which it really joins the display.
+  claim every spark in @sparks { (old @sparks).has(spark) or spark.appeared_at == @now }
 
   @now += 1
   @trail.walk(@heading)
@@ -92,6 +132,8 @@ fn Game.meet_sparks(edit self) {
 
 // Returns the index of a spark that touches a figure, and that figure's depth.
 fn first_contact(falling: [Spark], walked: Trail, now: Size) -> (Size, Depth)? {
+  claim (result is not none) == is_any_burned(falling, walked.path, now)
+
   for index, spark in falling {
     for depth in 0..=max_depth {
       if spark.burns(depth, walked.figure(depth), now) { return (index, depth) }
