@@ -14,3 +14,15 @@
 5. I lose a life only when a falling spark touches me or a copy, and only one at a time.
 6. Deeper frames keep opening as I play, and none ever closes.
 7. However I leave the game, I get my terminal back.
+
+## Other rules that a player would notice
+- The game moves 20 times a second, and the figure takes one step each time. If the terminal can't keep up, the game slows down and skips nothing.
+- The field is the same at any terminal size, and is only drawn larger or smaller.
+- A run begins with two inner frames. A new frame blinks for seven seconds before it opens, and its copy can't be burned until then.
+- A group has no time limit, and the next appears as soon as it's caught. Its clear route is good only for a player who sets out on it at once, and its first second needs no key.
+- Groups begin with two targets and gain one with every third catch, up to five, as far as there are figures. Once a group has three, the last may be the player's own.
+- A catch puts out any spark that would block the next group's route.
+- The spark that burns a figure is used up, and nobody can be burned for the next two seconds.
+- Crosses are shown only near the player.
+- Each new run uses the next seed. The best score lasts until the program ends, and nothing is saved.
+- The exit code is 0 after Q, 130 after Ctrl-C, and 1 if there's no terminal.

@@ -19,10 +19,10 @@ test "q quits, and the terminal is put back" {
   expect Stdout.out.contains("Score")
 }
 
-test "Ctrl-C isn't a success" {
+test "Ctrl-C isn't a success, and the terminal is put back" {
   run_as_written()
   Stdin.after(1s, "\x03")
-  expect main() == 130
+  expect main() == 130 and Terminal.mode is :normal
 }
 
 test "the terminal is put back after SIGTERM" {

@@ -23,7 +23,7 @@ pub const max_depth = 6
 // The player's frame has depth 0.
 pub type Depth = Int where 0 <= it <= max_depth
 
-// The rules count time in ticks since the run began.
+// The rules count time in ticks, from the start of the run.
 pub const ticks_per_second = 20
 
 // How many ticks each frame runs behind the one around it.
