@@ -18,8 +18,8 @@ type Layer =
   | targets
   | tails
   | copies
-  | labels
   | player
+  | labels  // The player waits on a ring for its label to change.
   | shadows
   | sparks
 

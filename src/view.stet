@@ -65,13 +65,9 @@ fn title_screen(demo: Game) {
 }
 
 const instructions: List<(Text, Color, Text)> = [
-  ("☺", palette.bright(0), "You're the white figure. Each copy repeats your moves a second later."),
+  ("☺", palette.bright(0), "You're in white. Each copy repeats your moves a second later."),
   ("◆", palette.bright(2), "Score by having your copies touch all of their diamonds at once."),
-  (
-    "1",
-    palette.bright(1),
-    "To line them up, run to each ring in order, and stay until it shows ✓.",
-  ),
+  ("1", palette.bright(1), "To line them up, go to each ring in order and wait for its ✓."),
   ("✶", palette.fire, "Sparks hang, and then fall. They burn you and your copies alike."),
   (
     "✕",

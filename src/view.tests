@@ -153,3 +153,14 @@ test "a new frame is announced, and then counted" {
   player.wait(10)
   expect player.screen().contains("■ ■ ■")
 }
+
+test "a ring's check mark shows while the player stands on it" {
+  var player = playing(4)
+  while player.app.run.trail.figure(0) != player.app.run.group.targets[0].spot {
+    run = copy player.app.run
+    player.press(key_for(run.group.route.headings[run.now]))
+    player.wait(1)
+  }
+
+  expect player.screen().contains("✓")
+}
