@@ -5,9 +5,8 @@ import ./group as groups { Group, Target, TargetCount }
 import ./route { avoids }
 import ./spark as sparks { Spark }
 import ./trail { Trail, spot_before }
-import ./tunnel { Depth, Point, frame_delay, max_depth, ticks_per_second }
+import ./tunnel { Depth, Point, frame_delay, max_depth, seconds, ticks_per_second }
 
-pub const tick_time = 1s / ticks_per_second
 pub const starting_lives = 5
 
 // For this many ticks after a burn, no figure can be burned.
@@ -44,6 +43,9 @@ pub type Game {
   claim every spark in @sparks { avoids(@group.route, spark) }
 
 pub fn Game.new(seed: Int) -> Game {
+  claim result.now == 0 and result.lives == 5 and result.score == 0
+  claim result.last_burn is none and result.sparks.is_empty()
+
   var rng = random.new(seed)
   group = Group.random(edit rng, floor.middle, :still, 0, 2)
   Game { group, rng }
@@ -82,7 +84,7 @@ spec fn is_any_burned(falling: [Spark], path: [Spot], now: Int) -> Bool {
 }
 
 spec fn shields(last_burn: Burn?, now: Int) -> Bool {
-  last_burn is some(burn) and now - burn.tick < shield_time
+  last_burn is some(burn) and now - burn.tick < seconds(2)
 }
 
 pub fn Game.tick(edit self) {

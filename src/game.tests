@@ -40,6 +40,15 @@ test "sparks that land together take one life" {
   expect run.lives == 4
 }
 
+test "the shield lasts for two seconds" {
+  var run = quiet_game()
+  run.sparks = [Spark.new(0, 200, 0), Spark.new(0, 200, 35)]
+  run.hold(:still, 150 + 39)
+  expect run.lives == 4 and run.is_shielded()
+  run.hold(:still, 1)
+  expect run.lives == 3
+}
+
 test "a player who never moves loses in the end" {
   var run = Game.new(each(0..5))
   while not run.is_over() and run.now < 6000 { run.tick() }

@@ -2,7 +2,7 @@
 // straight down across every frame.
 import random { Rng }
 import ./floor { Spot }
-import ./tunnel { Depth, Point, deepest_at, frame_delay, half_height, reaction_time }
+import ./tunnel { Depth, Point, deepest_at, frame_delay, half_height, reaction_time, seconds }
 
 const spark_radius = 40
 
@@ -53,11 +53,11 @@ pub fn Spark.point(self, tick: Size) -> Point {
 
 // Whether it would burn the figure of this frame, if that stood on this spot at this tick.
 pub fn Spark.burns(self, depth: Depth, spot: Spot, tick: Int) -> Bool {
-  // **Fair warning.** The figure is replaying a step that the player took at least the reaction
-  // time after the spark appeared. So is the deepest copy, whichever figure this is.
-  claim if result { tick - depth * frame_delay >= @appeared_at + reaction_time }
+  // **Fair warning.** The figure is replaying a step that the player took at least a second
+  // after the spark appeared. So is the deepest copy, whichever figure this is.
+  claim if result { tick - seconds(depth) >= @appeared_at + seconds(1) }
   claim if result {
-    tick - deepest_at(tick) * frame_delay >= @appeared_at + reaction_time
+    tick - seconds(deepest_at(tick)) >= @appeared_at + seconds(1)
   }
 
   claim if result { @falls_at <= tick < @gone_at and depth <= deepest_at(tick) }

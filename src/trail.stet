@@ -1,6 +1,6 @@
 // The player's path, which the copies replay.
 import ./floor { Heading, Spot }
-import ./tunnel { Depth, frame_delay, max_depth }
+import ./tunnel { Depth, frame_delay, max_depth, seconds }
 
 // The present spot, and those that the deepest copy has yet to replay.
 pub const kept = max_depth * frame_delay + 1
@@ -43,8 +43,8 @@ pub fn Trail.ago(self, age: Size) -> Spot {
 
 // Where the figure of this frame stands on its own floor.
 pub fn Trail.figure(self, depth: Depth) -> Spot {
-  // **Exact replay.** A copy is where the player was, its depth times the frame delay ago.
-  claim result == spot_before(@path, depth * frame_delay)
+  // **Exact replay.** A copy is where the player was, a second ago for each frame of its depth.
+  claim result == spot_before(@path, seconds(depth))
 
   @ago(depth * frame_delay)
 }

@@ -25,6 +25,13 @@ pub type Depth = Int where 0 <= it <= max_depth
 
 // The rules count time in ticks, from the start of the run.
 pub const ticks_per_second = 20
+pub const tick_time = 1s / ticks_per_second
+
+// How many ticks there are in this many seconds. Claims give README.md's times with this, and not
+// with the code's constants, so that a change to one of those can't change what's promised.
+pub spec fn seconds(count: Int) -> Int { 20 * count }
+
+pub proof fn seconds_are_real() { claim tick_time.micros() * seconds(1) == 1_000_000 }
 
 // How many ticks each frame runs behind the one around it.
 pub const frame_delay = ticks_per_second
@@ -53,10 +60,13 @@ pub fn next_frame_in(tick: Size) -> Int? {
 pub proof fn frames_keep_opening(earlier: Size, later: Size) {
   require earlier <= later
 
-  claim deepest_at(earlier) <= deepest_at(later)
-  claim if later - earlier >= ticks_between_frames {
-    deepest_at(later) > deepest_at(earlier) or deepest_at(later) == max_depth
+  claim deepest_at(0) == 2 and deepest_at(earlier) <= deepest_at(later) <= 6
+  claim if later - earlier >= seconds(35) {
+    deepest_at(later) > deepest_at(earlier) or deepest_at(later) == 6
   }
+
+  claim if later - earlier <= seconds(35) { deepest_at(later) <= deepest_at(earlier) + 1 }
+  claim if later < seconds(35) { deepest_at(later) == 2 }
 }
 
 // Each frame is this much smaller than the one around it, and turned this far clockwise. With much

@@ -40,7 +40,7 @@ pub fn show(edit state: App) {
     else => false
   })
 
-  if state.is_moving() and ui.every("tick", game.tick_time) { state.tick() }
+  if state.is_moving() and ui.every("tick", tunnel.tick_time) { state.tick() }
 
   ui.column(height: :fill, style: on_black(palette.bright(0)), () => {
     if state.mode is :title { title_screen(state.run) } else { play_screen(state) }

@@ -23,7 +23,7 @@ fn Player.press(edit self, keys: Str) {
 
 fn Player.wait(edit self, ticks: Int) {
   for _ in 0..ticks {
-    @session.advance(game.tick_time)
+    @session.advance(50ms)
     _ = @screen()
   }
 }
@@ -39,6 +39,16 @@ test "the figure keeps walking until Space stops it" {
   player.wait(3)
   expect player.app.run.trail.figure(0) == floor.Spot { x: 5, y: -2 }
   expect player.screen() != before
+}
+
+test "the game moves 20 times a second, however many keys are pressed" {
+  var player = playing()
+  for _ in 0..100 {
+    player.session.advance(10ms)
+    player.press("d")
+  }
+
+  expect player.app.run.now == 20 and player.app.run.trail.figure(0).x == 20
 }
 
 test "the letter keys steer too, even with Caps Lock on" {
