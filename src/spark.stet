@@ -26,7 +26,7 @@ pub type Spark {
   pub readonly falls_at: Size,
   pub readonly gone_at: Size,
 }
-  claim @falls_at < @gone_at
+  claim fastest_fall <= @gone_at - @falls_at <= slowest_fall
   claim @falls_at >= @appeared_at + reaction_time + deepest_at(@gone_at) * frame_delay
 
 pub fn Spark.new(x: SparkX, fall_time: FallTime, now: Size) -> Spark {
@@ -47,8 +47,23 @@ pub fn Spark.random(edit rng: Rng, now: Size) -> Spark {
 pub fn Spark.is_falling(self, tick: Int) -> Bool { @falls_at <= tick < @gone_at }
 
 pub fn Spark.point(self, tick: Size) -> Point {
+  // It hangs from the top, and never leaves the column in which it gave its warning.
+  claim result.x == @x
+  claim if tick <= @falls_at { result.y == -half_height }
+  claim if tick < @gone_at { -half_height <= result.y < half_height }
+
   fallen = 2 * half_height * max(tick - @falls_at, 0) / (@gone_at - @falls_at)
   Point { x: @x, y: fallen - half_height }
+}
+
+// How near a spark has to come to a figure's middle. The figure's share is a fifth less in each
+// deeper frame.
+spec fn touching_distance(depth: Depth) -> Int { 40 + [200, 160, 128, 102, 81, 65, 52][depth] }
+
+spec fn is_touching(spark: Point, figure: Point, depth: Depth) -> Bool {
+  dx = spark.x - figure.x
+  dy = spark.y - figure.y
+  dx * dx + dy * dy <= touching_distance(depth) * touching_distance(depth)
 }
 
 // Whether it would burn the figure of this frame, if that stood on this spot at this tick.
@@ -60,7 +75,13 @@ pub fn Spark.burns(self, depth: Depth, spot: Spot, tick: Int) -> Bool {
     tick - seconds(deepest_at(tick)) >= @appeared_at + seconds(1)
   }
 
-  claim if result { @falls_at <= tick < @gone_at and depth <= deepest_at(tick) }
+  // **Touching.** It burns while it falls, in a frame that's open, and only what it's close to.
+  claim result
+    == (@falls_at <= tick < @gone_at
+      and depth <= deepest_at(tick)
+      and is_touching(@point(tick), tunnel.point_of(depth, spot), depth))
+
+  claim never panics
 
   if not @is_falling(tick) or depth > deepest_at(tick) { return false }
   reach = spark_radius + tunnel.shrink(depth, body_radius)

@@ -25,6 +25,17 @@ test "it can't burn a copy whose frame hasn't opened" {
   expect spark.burns(2, floor.middle, 170) and not spark.burns(3, floor.middle, 170)
 }
 
+test "it never jumps over a figure that stands in its way" (
+  spot: Spot,
+  depth: Depth,
+  fall_time: FallTime,
+) {
+  spark = Spark.new(tunnel.point_of(depth, spot).x, fall_time, 5000)
+  var is_burned = false
+  for tick in 5000..spark.gone_at { is_burned = is_burned or spark.burns(depth, spot, tick) }
+  expect is_burned
+}
+
 // Whether every figure is safe if the player stands still for the whole reaction time, and then
 // runs one way for up to `steps` ticks.
 fn is_dodged(spark: Spark, start: Spot, heading: Heading, steps: Int) -> Bool {

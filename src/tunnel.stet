@@ -75,7 +75,8 @@ const scale_per_frame = 0.8
 const degrees_per_frame = 8.0
 
 // A frame's scale, and its scale times the cosine and the sine of its turn, in parts of `whole`.
-type Lens { scale: Int, cosine: Int, sine: Int }
+type Lens { scale: Parts, cosine: Parts, sine: Parts }
+type Parts = Int where -whole <= it <= whole
 
 const whole = 10_000
 const lenses: List<Lens> = List.filled_by(max_depth + 1, depth => lens_for(depth))
@@ -90,8 +91,8 @@ fn lens_for(depth: Int) -> Lens {
   }
 }
 
-fn in_parts(fraction: F64) -> Int {
-  (fraction * F64(whole)).round().to_int() else panic("a lens has a finite scale")
+fn in_parts(fraction: F64) -> Parts {
+  (fraction * F64(whole)).round().to_int(-whole, whole) else panic("a lens never enlarges")
 }
 
 // Where a point of the outermost frame appears in the frame at this depth.
