@@ -83,6 +83,15 @@ spec fn is_any_burned(falling: [Spark], path: [Spot], now: Int) -> Bool {
   }
 }
 
+// Whether this is the spark that was used up by a burn at this tick.
+spec fn has_just_burned(spark: Spark, last_burn: Burn?, path: [Spot], now: Int) -> Bool {
+  opaque
+
+  last_burn is some(burn)
+    and burn.tick == now
+    and spark.burns(burn.depth, spot_before(path, seconds(burn.depth)), now)
+}
+
 spec fn shields(last_burn: Burn?, now: Int) -> Bool {
   last_burn is some(burn) and now - burn.tick < seconds(2)
 }
@@ -109,6 +118,20 @@ pub fn Game.tick(edit self) {
     @lives == old @lives and @last_burn == old @last_burn
   }
 
+  // The figure that's blamed is one that a spark really touched.
+  claim if @lives < old @lives {
+    any spark in old @sparks { has_just_burned(spark, @last_burn, @trail.path, @now) }
+  }
+
+  // **Sparks stay.** One leaves only when it has crossed the display, has burned a figure, or is in
+  // the way of a group that has just appeared.
+  claim every spark in old @sparks {
+    @sparks.has(spark)
+      or spark.gone_at <= @now
+      or has_just_burned(spark, @last_burn, @trail.path, @now)
+      or (@score > old @score and not avoids(@group.route, spark))
+  }
+
   // A spark's warning is counted from the tick at which it really joins the display.
   claim every spark in @sparks { (old @sparks).has(spark) or spark.appeared_at == @now }
 
@@ -124,6 +147,20 @@ pub fn Game.tick(edit self) {
 fn Game.meet_sparks(edit self) {
   require not @is_over()
 
+  claim if is_any_burned(old @sparks, @trail.path, @now) and not shields(old @last_burn, @now) {
+    @lives == old @lives - 1
+      and @last_burn is some(burn)
+      and burn.tick == @now
+      and any spark in old @sparks { has_just_burned(spark, @last_burn, @trail.path, @now) }
+  } else {
+    identical(self, old self)
+  }
+
+  claim every spark in @sparks { (old @sparks).has(spark) }
+  claim every spark in old @sparks {
+    @sparks.has(spark) or has_just_burned(spark, @last_burn, @trail.path, @now)
+  }
+
   if @is_shielded() { return }
   (index, depth) = first_contact(@sparks, @trail, @now) else return
   @sparks.remove(index)
@@ -135,6 +172,10 @@ fn Game.meet_sparks(edit self) {
 // Returns the index of a spark that touches a figure, and that figure's depth.
 fn first_contact(falling: [Spark], walked: Trail, now: Size) -> (Size, Depth)? {
   claim (result is not none) == is_any_burned(falling, walked.path, now)
+  claim if result is some((index, depth)) {
+    index < falling.size
+      and falling[index].burns(depth, spot_before(walked.path, seconds(depth)), now)
+  }
 
   for index, spark in falling {
     for depth in 0..=max_depth {
@@ -146,6 +187,9 @@ fn first_contact(falling: [Spark], walked: Trail, now: Size) -> (Size, Depth)? {
 }
 
 fn Game.drop_spark(edit self) {
+  claim every spark in @sparks { (old @sparks).has(spark) or spark.appeared_at == @now }
+  claim every spark in old @sparks { @sparks.has(spark) or spark.gone_at <= @now }
+
   now = @now
   @sparks.retain(spark => now < spark.gone_at)
   if now < @next_spark_at { return }
@@ -158,6 +202,17 @@ fn Game.drop_spark(edit self) {
 }
 
 fn Game.catch_group(edit self) {
+  claim if are_all_touched((old @group).targets, @trail.path) {
+    @score >= old @score + 100 and @group.route.starts_at == @now
+  } else {
+    identical(self, old self)
+  }
+
+  claim every spark in @sparks { (old @sparks).has(spark) }
+  claim every spark in old @sparks {
+    @sparks.has(spark) or (@score > old @score and not avoids(@group.route, spark))
+  }
+
   if not @group.is_caught(@trail) { return }
   points = @group.points() * @multiplier()
   targets = @group.targets
@@ -176,6 +231,10 @@ fn Game.target_count(self) -> TargetCount {
 // Puts out the sparks that block the new route, and returns where they were. Waiting for a route
 // that's already clear would leave the player with no group for many seconds once sparks are thick.
 fn Game.replace_group(edit self) -> List<Point> {
+  claim @group.route.starts_at == @now
+  claim every spark in @sparks { (old @sparks).has(spark) }
+  claim every spark in old @sparks { @sparks.has(spark) == avoids(@group.route, spark) }
+
   now = @now
   group = Group.random(edit @rng, @trail.figure(0), @heading, now, @target_count())
   blocking = @sparks.filter(spark => not group.route.is_clear_of(spark))

@@ -103,3 +103,25 @@ test "standing still never scores" {
   run.hold(:still, 300)
   expect run.score == 0
 }
+
+test "a catch puts out the sparks that block the next route, and no others" {
+  var run = quiet_game()
+  var rehearsal = copy run
+  rehearsal.catch_next_group()
+  while run.now < rehearsal.now - 1 { run.follow_route() }
+
+  // These are all too new to burn anyone before the catch.
+  curtain = List.filled_by(37, i => Spark.new(200 * i - 3600, 130, run.now))
+  clear = curtain.filter(spark => rehearsal.group.route.is_clear_of(spark))
+  run.sparks = curtain
+  run.follow_route()
+  expect 0 < clear.size < curtain.size and run.sparks == clear
+  expect run.last_catch?.doused.size == curtain.size - clear.size
+}
+
+test "a burn uses up only the spark that did it" {
+  var run = quiet_game()
+  run.sparks = [Spark.new(3000, 200, 0), Spark.new(0, 200, 0), Spark.new(10, 200, 0)]
+  run.hold(:still, 150)
+  expect run.sparks.map(spark => Int(spark.x)) == [3000, 10]
+}
