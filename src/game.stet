@@ -45,6 +45,7 @@ pub type Game {
 pub fn Game.new(seed: Int) -> Game {
   claim result.now == 0 and result.lives == 5 and result.score == 0
   claim result.last_burn is none and result.sparks.is_empty()
+  claim result.next_spark_at == seconds(1)
 
   var rng = random.new(seed)
   group = Group.random(edit rng, floor.middle, :still, 0, 2)
@@ -132,6 +133,17 @@ pub fn Game.tick(edit self) {
       or (@score > old @score and not avoids(@group.route, spark))
   }
 
+  // **Sparks keep coming.** One joins when it's due and no sooner, and only a route that hasn't yet
+  // run out can hold it back.
+  claim if @next_spark_at == old @next_spark_at {
+    (@now < @next_spark_at or @now < @group.route.ends_at())
+      and every spark in @sparks { (old @sparks).has(spark) }
+  } else {
+    old @next_spark_at <= @now
+      and @next_spark_at == @now + sparks.interval_at(@now)
+      and any spark in @sparks { spark.appeared_at == @now }
+  }
+
   // A spark's warning is counted from the tick at which it really joins the display.
   claim every spark in @sparks { (old @sparks).has(spark) or spark.appeared_at == @now }
 
@@ -189,6 +201,14 @@ fn first_contact(falling: [Spark], walked: Trail, now: Size) -> (Size, Depth)? {
 fn Game.drop_spark(edit self) {
   claim every spark in @sparks { (old @sparks).has(spark) or spark.appeared_at == @now }
   claim every spark in old @sparks { @sparks.has(spark) or spark.gone_at <= @now }
+  claim if @next_spark_at == old @next_spark_at {
+    (@now < @next_spark_at or @now < @group.route.ends_at())
+      and every spark in @sparks { (old @sparks).has(spark) }
+  } else {
+    old @next_spark_at <= @now
+      and @next_spark_at == @now + sparks.interval_at(@now)
+      and any spark in @sparks { spark.appeared_at == @now }
+  }
 
   now = @now
   @sparks.retain(spark => now < spark.gone_at)

@@ -125,3 +125,15 @@ test "a burn uses up only the spark that did it" {
   run.hold(:still, 150)
   expect run.sparks.map(spark => Int(spark.x)) == [3000, 10]
 }
+
+test "sparks come faster each minute, even for a player who is always on a route" {
+  var run = Game.new(1), counts = List.filled(5, 0)
+  while run.now < 5999 {
+    run.follow_route()
+    counts[run.now / 1200] += run.sparks.count(spark => spark.appeared_at == run.now)
+  }
+
+  // In the fifth minute there are two a second.
+  for minute in 1..5 { expect counts[minute] > counts[minute - 1] }
+  expect counts[4] == 120
+}

@@ -90,3 +90,15 @@ pub fn Spark.burns(self, depth: Depth, spot: Spot, tick: Int) -> Bool {
 
 // How many ticks pass between sparks. They come faster for the first four minutes.
 pub fn interval_at(tick: Size) -> Size { max(50 - tick / 120, 10) }
+
+// **Sparks come faster.** The wait falls steadily from two and a half seconds to half a second.
+pub proof fn sparks_come_faster(earlier: Size, later: Size) {
+  require earlier <= later
+
+  claim 2 * interval_at(0) == seconds(5) and interval_at(later) <= interval_at(earlier)
+  claim if earlier < seconds(240) and later - earlier >= seconds(6) {
+    interval_at(later) < interval_at(earlier)
+  }
+
+  claim (2 * interval_at(later) == seconds(1)) == (later >= seconds(240))
+}

@@ -61,3 +61,11 @@ test "a player who reacts within a second can dodge a spark with every figure" (
     [8, 16, 32, 72].any(steps => is_dodged(spark, start, heading, steps))
   })
 }
+
+test "random sparks hang all across the display, and fall at different speeds" {
+  var rng = random.new(1), drawn = List<Spark>()
+  for _ in 0..200 { drawn.push(Spark.random(edit rng, 0)) }
+  for column in 0..10 { expect drawn.any(spark => (spark.x + 3800) / 760 == column) }
+  expect drawn.any(spark => spark.gone_at - spark.falls_at < 140)
+  expect drawn.any(spark => spark.gone_at - spark.falls_at > 210)
+}
