@@ -63,7 +63,11 @@ pub fn Game.is_shielded(self) -> Bool {
 pub fn Game.multiplier(self) -> Int { @streak + 1 }
 
 // A terminal doesn't report that a key was released, so the figure keeps its heading.
-pub fn Game.steer(edit self, heading: Heading) { @heading = heading }
+pub fn Game.steer(edit self, heading: Heading) {
+  claim identical(self, Game { ..old self, heading })
+
+  @heading = heading
+}
 
 // Steers as a perfect player would, who has kept to the group's route since it appeared.
 pub fn Game.steer_along_route(edit self) {

@@ -1,0 +1,46 @@
+// Every group can be won in the running game. These functions play as a person could, by `steer`
+// and `tick` alone. The program never calls them: they're here for their claims.
+import ./game { Burn, Game }
+import ./route { Route }
+import ./floor { Spot }
+import ./tunnel { seconds }
+
+// Since the route began, the player has been on it at every tick.
+spec fn has_kept_to(route: Route, path: [Spot]) -> Bool {
+  route.starts_at < path.size <= route.starts_at + route.spots.size
+    and every tick in route.starts_at..path.size {
+      path[tick] == route.spots[tick - route.starts_at]
+    }
+}
+
+// Steers along the route of a group that has just appeared, and returns the burns on the way.
+pub fn play_route(edit run: Game) -> List<Burn> {
+  require run.now == run.group.route.starts_at and not run.is_over()
+
+  // **The route scores,** by its last step, unless the last life is lost first.
+  claim run.now <= (old run).group.route.ends_at()
+  claim run.lives == 0 or (run.score > old run.score and run.now == run.group.route.starts_at)
+
+  // **The route is safe.** A life is lost only by a copy that's replaying a step from before it.
+  claim run.lives == old run.lives - result.size
+  claim every burn in result { burn.tick - seconds(burn.depth) < old run.now }
+
+  group = run.group
+  score = run.score
+  var burns = List<Burn>()
+  for done, heading in group.route.headings {
+    invariant run.group == group and run.score == score and run.now == group.route.starts_at + done
+    invariant has_kept_to(group.route, run.trail.path)
+    invariant done < group.route.headings.size and run.lives > 0
+    invariant run.lives == old run.lives - burns.size
+    invariant every burn in burns { burn.tick - seconds(burn.depth) < old run.now }
+
+    lives = run.lives
+    run.steer(heading)
+    run.tick()
+    if run.lives < lives and run.last_burn is some(burn) { burns.push(burn) }
+    if run.score > score or run.is_over() { break }
+  }
+
+  burns
+}
