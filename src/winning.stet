@@ -3,7 +3,7 @@
 import ./game { Burn, Game }
 import ./route { Route }
 import ./floor { Spot }
-import ./tunnel { seconds }
+import ./tunnel { max_depth, seconds }
 
 // Since the route began, the player has been on it at every tick.
 spec fn has_kept_to(route: Route, path: [Spot]) -> Bool {
@@ -13,17 +13,28 @@ spec fn has_kept_to(route: Route, path: [Spot]) -> Bool {
     }
 }
 
+// No step that the player has taken leads any figure into a spark that's on the display.
+spec fn is_out_of_danger(run: Game) -> Bool {
+  every spark in run.sparks {
+    every tick, spot in run.trail.path {
+      every depth in 0..=max_depth { not spark.burns(depth, spot, tick + seconds(depth)) }
+    }
+  }
+}
+
 // Steers along the route of a group that has just appeared, and returns the burns on the way.
 pub fn play_route(edit run: Game) -> List<Burn> {
   require run.now == run.group.route.starts_at and not run.is_over()
 
   // **The route scores,** by its last step, unless the last life is lost first.
   claim run.now <= (old run).group.route.ends_at()
-  claim run.lives == 0 or (run.score > old run.score and run.now == run.group.route.starts_at)
+  claim run.lives == 0
+    or (run.score >= old run.score + 100 and run.now == run.group.route.starts_at)
 
   // **The route is safe.** A life is lost only by a copy that's replaying a step from before it.
   claim run.lives == old run.lives - result.size
   claim every burn in result { burn.tick - seconds(burn.depth) < old run.now }
+  claim if is_out_of_danger(old run) { result.is_empty() and is_out_of_danger(run) }
 
   group = run.group
   score = run.score
@@ -34,6 +45,7 @@ pub fn play_route(edit run: Game) -> List<Burn> {
     invariant done < group.route.headings.size and run.lives > 0
     invariant run.lives == old run.lives - burns.size
     invariant every burn in burns { burn.tick - seconds(burn.depth) < old run.now }
+    invariant if is_out_of_danger(old run) { burns.is_empty() and is_out_of_danger(run) }
 
     lives = run.lives
     run.steer(heading)
@@ -43,4 +55,21 @@ pub fn play_route(edit run: Game) -> List<Burn> {
   }
 
   burns
+}
+
+// Starts a run, and follows the route of each of its first groups.
+pub fn play_perfectly(seed: Int, groups: Size) -> Game {
+  // **No run is lost by bad luck.** However long it goes on, a player can score every group and
+  // keep every life.
+  claim result.lives == 5 and result.score >= 100 * groups
+
+  var run = Game.new(seed)
+  for done in 0..groups {
+    invariant run.lives == 5 and run.score >= 100 * done
+    invariant run.now == run.group.route.starts_at and is_out_of_danger(run)
+
+    _ = play_route(edit run)
+  }
+
+  run
 }

@@ -17,3 +17,8 @@ test "a route scores even if a copy is burned on a step that was taken before it
   expect play_route(edit run) == [Burn { depth: 2, tick: 294 }]
   expect run.score == 200
 }
+
+test "a perfect player reaches the deepest frame with every life" {
+  run = play_perfectly(3, 30)
+  expect run.catches == 30 and run.lives == 5 and run.deepest() == 6
+}
