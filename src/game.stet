@@ -1,7 +1,7 @@
 // One run of the game. It knows nothing about the screen or the clock, and moves only by `tick`.
 import random { Rng }
 import ./floor { Heading, Spot }
-import ./group as groups { Group, Target, TargetCount }
+import ./group as groups { Group, Target, TargetCount, pairs }
 import ./route { avoids }
 import ./spark as sparks { Spark }
 import ./trail { Trail, spot_before }
@@ -44,6 +44,7 @@ pub type Game {
 
 pub fn Game.new(seed: Int) -> Game {
   claim result.now == 0 and result.lives == 5 and result.score == 0
+  claim result.catches == 0 and result.streak == 0 and result.group.targets.size == 2
   claim result.last_burn is none and result.sparks.is_empty()
   claim result.next_spark_at == seconds(1)
 
@@ -116,6 +117,21 @@ pub fn Game.tick(edit self) {
     @score == old @score and @group == old @group
   }
 
+  // **Points.** Each pair of targets is worth 100, times a multiplier that rises with each catch
+  // and goes back to 1 at a burn. A burn comes before a catch at the same tick.
+  claim if @score == old @score {
+    @catches == old @catches and @streak == if @lives < old @lives { 0 } else { old @streak }
+  } else {
+    @catches == old @catches + 1
+      and @streak == if @lives < old @lives { 1 } else { old @streak + 1 }
+      and @score == old @score + 100 * pairs((old @group).targets.size) * @streak
+  }
+
+  // **Groups grow** with every third catch, up to five, as far as there are figures.
+  claim if @score > old @score {
+    @group.targets.size == min(2 + @catches / 3, min(tunnel.deepest_at(@now) + 1, 5))
+  }
+
   // **Lives.** One is lost if a spark touches a figure that isn't shielded, and otherwise none is.
   claim if is_any_burned(old @sparks, @trail.path, @now) and not shields(old @last_burn, @now) {
     @lives == old @lives - 1 and @last_burn is some(burn) and burn.tick == @now
@@ -165,6 +181,7 @@ fn Game.meet_sparks(edit self) {
 
   claim if is_any_burned(old @sparks, @trail.path, @now) and not shields(old @last_burn, @now) {
     @lives == old @lives - 1
+      and @streak == 0
       and @last_burn is some(burn)
       and burn.tick == @now
       and any spark in old @sparks { has_just_burned(spark, @last_burn, @trail.path, @now) }
@@ -227,7 +244,11 @@ fn Game.drop_spark(edit self) {
 
 fn Game.catch_group(edit self) {
   claim if are_all_touched((old @group).targets, @trail.path) {
-    @score >= old @score + 100 and @group.route.starts_at == @now
+    @score >= old @score + 100
+      and @group.route.starts_at == @now
+      and @catches == old @catches + 1
+      and @streak == old @streak + 1
+      and @score == old @score + 100 * pairs((old @group).targets.size) * @streak
   } else {
     identical(self, old self)
   }
@@ -256,6 +277,7 @@ fn Game.target_count(self) -> TargetCount {
 // that's already clear would leave the player with no group for many seconds once sparks are thick.
 fn Game.replace_group(edit self) -> List<Point> {
   claim @group.route.starts_at == @now
+  claim @group.targets.size == min(2 + @catches / 3, min(tunnel.deepest_at(@now) + 1, 5))
   claim every spark in @sparks { (old @sparks).has(spark) }
   claim every spark in old @sparks { @sparks.has(spark) == avoids(@group.route, spark) }
 

@@ -14,7 +14,13 @@ pub type TargetCount = Int where 2 <= it <= max_targets
 // A target lies on the floor of one frame, and only that frame's figure can touch it.
 pub data Target { depth: Depth, spot: Spot }
 
-pub fn Target.is_touched_from(self, spot: Spot) -> Bool { @spot.is_within(reach, of: spot) }
+spec fn square(steps: Int) -> Int { steps * steps }
+
+pub fn Target.is_touched_from(self, spot: Spot) -> Bool {
+  claim result == (square(@spot.x - spot.x) + square(@spot.y - spot.y) <= square(4))
+
+  @spot.is_within(reach, of: spot)
+}
 
 // The targets are in the order that the player has to visit them, which is deepest first. `route`
 // is one way to do it.
@@ -33,7 +39,7 @@ fn Group.along(take walk: Route, deepest: Depth, count: TargetCount) -> Group {
   require 2 <= deepest <= deepest_at(walk.starts_at) and count <= deepest + 1
   require deepest * frame_delay <= walk.headings.size
 
-  claim result.route == walk
+  claim result.route == walk and result.targets.size == count
 
   targets = List.filled_by(count, i => {
     Target { depth: deepest - i, spot: walk.before_end((deepest - i) * frame_delay) }
@@ -54,6 +60,7 @@ pub fn Group.random(
   require count <= deepest_at(now) + 1
 
   claim result.route.starts_at == now and result.route.spots[0] == start
+  claim result.targets.size == count
 
   loop {
     group = Group.propose(edit rng, start, heading, now, count)
@@ -72,6 +79,7 @@ fn Group.propose(
   require count <= deepest_at(now) + 1
 
   claim result.route.starts_at == now and result.route.spots[0] == start
+  claim result.targets.size == count
 
   deepest = rng.between(max(count - 1, 2), deepest_at(now))
   var walk = Route.new(start, now)
@@ -134,9 +142,11 @@ pub proof fn route_catches_group(group: Group, walked: Trail) {
   claim group.is_caught(walked)
 }
 
+pub spec fn pairs(count: Int) -> Int { count * (count - 1) / 2 }
+
 // Each pair of targets is worth 100.
 pub fn Group.points(self) -> Int {
-  claim result >= 100
+  claim result >= 100 and result == 100 * pairs(@targets.size)
 
   50 * @targets.size * (@targets.size - 1)
 }
