@@ -1,7 +1,7 @@
 // One run of the game. It knows nothing about the screen or the clock, and moves only by `tick`.
 import random { Rng }
 import ./floor { Heading, Spot }
-import ./group as groups { Group, Target, TargetCount, pairs }
+import ./group as groups { Group, Target, TargetCount, are_apart, pairs }
 import ./route { avoids }
 import ./spark as sparks { Spark }
 import ./trail { Trail, spot_before }
@@ -41,12 +41,13 @@ pub type Game {
   claim @group.route.starts_at <= @now
     and @group.route.spots[0] == @trail.path[@group.route.starts_at]
   claim every spark in @sparks { avoids(@group.route, spark) }
+  claim are_apart(@group.targets)
 
 pub fn Game.new(seed: Int) -> Game {
   claim result.now == 0 and result.lives == 5 and result.score == 0
   claim result.catches == 0 and result.streak == 0 and result.group.targets.size == 2
   claim result.last_burn is none and result.sparks.is_empty()
-  claim result.next_spark_at == seconds(1)
+  claim result.next_spark_at == seconds(1) and result.group.route.begins_by(result.heading)
 
   var rng = random.new(seed)
   group = Group.random(edit rng, floor.middle, :still, 0, 2)
@@ -131,6 +132,11 @@ pub fn Game.tick(edit self) {
   claim if @score > old @score {
     @group.targets.size == min(2 + @catches / 3, min(tunnel.deepest_at(@now) + 1, 5))
   }
+
+  // There's time to see a new group, since its route carries on for a second as the player was
+  // going.
+  claim @heading == old @heading
+  claim if @score > old @score { @group.route.begins_by(@heading) }
 
   // **Lives.** One is lost if a spark touches a figure that isn't shielded, and otherwise none is.
   claim if is_any_burned(old @sparks, @trail.path, @now) and not shields(old @last_burn, @now) {
@@ -276,7 +282,7 @@ fn Game.target_count(self) -> TargetCount {
 // Puts out the sparks that block the new route, and returns where they were. Waiting for a route
 // that's already clear would leave the player with no group for many seconds once sparks are thick.
 fn Game.replace_group(edit self) -> List<Point> {
-  claim @group.route.starts_at == @now
+  claim @group.route.starts_at == @now and @group.route.begins_by(@heading)
   claim @group.targets.size == min(2 + @catches / 3, min(tunnel.deepest_at(@now) + 1, 5))
   claim every spark in @sparks { (old @sparks).has(spark) }
   claim every spark in old @sparks { @sparks.has(spark) == avoids(@group.route, spark) }

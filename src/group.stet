@@ -61,6 +61,7 @@ pub fn Group.random(
 
   claim result.route.starts_at == now and result.route.spots[0] == start
   claim result.targets.size == count
+  claim result.route.begins_by(heading) and are_apart(result.targets)
 
   loop {
     group = Group.propose(edit rng, start, heading, now, count)
@@ -79,7 +80,7 @@ fn Group.propose(
   require count <= deepest_at(now) + 1
 
   claim result.route.starts_at == now and result.route.spots[0] == start
-  claim result.targets.size == count
+  claim result.targets.size == count and result.route.begins_by(heading)
 
   deepest = rng.between(max(count - 1, 2), deepest_at(now))
   var walk = Route.new(start, now)
@@ -106,6 +107,7 @@ fn random_spot(edit rng: Rng) -> Spot {
 fn add_leg(edit walk: Route, edit rng: Rng) {
   claim walk.starts_at == old walk.starts_at and walk.spots[0] == old walk.spots[0]
   claim walk.headings.size == old walk.headings.size + frame_delay
+  claim every i, earlier in old walk.headings { walk.headings[i] == earlier }
 
   ways: [Heading; 4] = [:up, :down, :left, :right]
   steps = rng.between(shortest_leg, longest_leg)
@@ -113,9 +115,56 @@ fn add_leg(edit walk: Route, edit rng: Rng) {
   walk.walk(:still, frame_delay - steps)
 }
 
-// Whether no spot touches two targets, so that standing still can't score.
+// No spot touches two targets, so standing still can't score.
+pub spec fn are_apart(targets: [Target]) -> Bool {
+  every later in 0..targets.size {
+    every earlier in 0..later { not share_a_spot(targets[earlier], targets[later]) }
+  }
+}
+
+spec fn share_a_spot(one: Target, other: Target) -> Bool {
+  opaque
+
+  any spot: Spot { one.is_touched_from(spot) and other.is_touched_from(spot) }
+}
+
+proof fn distant_targets_share_no_spot(one: Target, other: Target) {
+  claim if share_a_spot(one, other) { one.spot.is_within(2 * reach + 1, of: other.spot) }
+
+  prove every spot: Spot {
+    if one.is_touched_from(spot) and other.is_touched_from(spot) {
+      square(one.spot.x - other.spot.x) + square(one.spot.y - other.spot.y) <= 64
+    }
+  } by {
+    sum_of_short_moves(
+      one.spot.x - spot.x,
+      one.spot.y - spot.y,
+      spot.x - other.spot.x,
+      spot.y - other.spot.y,
+    )
+  }
+}
+
+proof fn sum_of_short_moves(x1: Int, y1: Int, x2: Int, y2: Int) {
+  require square(x1) + square(y1) <= 16 and square(x2) + square(y2) <= 16
+
+  claim square(x1 + x2) + square(y1 + y2) <= 64
+
+  prove square(x1 - x2) >= 0 and square(y1 - y2) >= 0
+}
+
 fn Group.is_spread_out(self) -> Bool {
+  claim if result { are_apart(@targets) }
+
   for i, target in @targets {
+    invariant are_apart(@targets[..i])
+
+    prove every other in @targets {
+      if share_a_spot(other, target) { other.spot.is_within(2 * reach + 1, of: target.spot) }
+    } by {
+      distant_targets_share_no_spot(other, target)
+    }
+
     if @targets[..i].any(other => other.spot.is_within(2 * reach + 1, of: target.spot)) {
       return false
     }

@@ -2,7 +2,7 @@
 // moves the player.
 import ./floor { Heading, Spot }
 import ./spark { Spark }
-import ./tunnel { frame_delay, max_depth }
+import ./tunnel { frame_delay, max_depth, seconds }
 
 // The player would be on `spots[i]` at the tick `starts_at + i`, and then steer by `headings[i]`.
 pub type Route {
@@ -33,6 +33,8 @@ pub fn Route.heading_at(self, tick: Size) -> Heading? { @headings.get(tick - @st
 pub fn Route.walk(edit self, heading: Heading, ticks: Size) {
   claim @starts_at == old @starts_at and @spots[0] == old @spots[0]
   claim @headings.size == old @headings.size + ticks
+  claim every i, earlier in old @headings { @headings[i] == earlier }
+  claim every i in old @headings.size..@headings.size { @headings[i] == heading }
 
   for _ in 0..ticks {
     @spots.push(@spots[@headings.size].step(heading))
@@ -43,10 +45,17 @@ pub fn Route.walk(edit self, heading: Heading, ticks: Size) {
 // Walks across and then up or down.
 pub fn Route.walk_to(edit self, goal: Spot) {
   claim @starts_at == old @starts_at and @spots[0] == old @spots[0]
+  claim @headings.size >= old @headings.size
+  claim every i, earlier in old @headings { @headings[i] == earlier }
 
   from = @before_end(0)
   @walk(if goal.x < from.x { :left } else { :right }, (goal.x - from.x).abs())
   @walk(if goal.y < from.y { :up } else { :down }, (goal.y - from.y).abs())
+}
+
+// Its first second needs no key from a player who has this heading.
+pub spec fn Route.begins_by(self, heading: Heading) -> Bool {
+  @headings.size >= seconds(1) and every i in 0..seconds(1) { @headings[i] == heading }
 }
 
 // No step of the route leads into the spark, either when the player takes it or when a copy does.

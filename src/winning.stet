@@ -73,3 +73,10 @@ pub fn play_perfectly(seed: Int, groups: Size) -> Game {
 
   run
 }
+
+// **Standing still never scores,** once every copy has caught up with the player.
+pub proof fn standing_still_never_scores(run: Game) {
+  require every depth in 0..=run.deepest() { run.trail.figure(depth) == run.trail.figure(0) }
+
+  claim not run.group.is_caught(run.trail)
+}
