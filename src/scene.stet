@@ -8,7 +8,8 @@ import ./group as groups { Group }
 import ./hints
 import ./palette
 import ./spark as sparks { Spark }
-import ./tunnel { Depth, Point, half_height, half_width }
+import ./trail { spot_before }
+import ./tunnel { Depth, Point, half_height, half_width, seconds }
 
 // From the back to the front.
 type Layer =
@@ -219,6 +220,15 @@ fn Scene.figures(edit self, run: Game) {
 }
 
 pub fn draw(edit frame: Frame, run: Game) {
+  // **Every copy is drawn,** in its own frame, on the spot that it's replaying.
+  claim every depth in 0..=tunnel.deepest_at(run.now) {
+    any Scene.shape(_, strokes, drawn_depth, spot, _, _) returned _ {
+      strokes == figure
+        and drawn_depth == depth
+        and spot == spot_before(run.trail.path, seconds(depth))
+    }
+  }
+
   var scene = Scene.new(frame.columns, frame.rows)
   scene.frames(run)
   scene.coming_frame(run)

@@ -7,3 +7,179 @@ test "a new spark can be seen wherever it hangs, at any size" (x: SparkX, column
   scene.picture.paint(edit frame)
   expect frame.text().contains("▾")
 }
+
+// What a player sees of a game: each cell's character and color, by row and column.
+type Screen { columns: Size, rows: Size, cells: List<List<(Char, Color)>> }
+
+fn screen_of(run: Game, size: (Int, Int)) -> Screen {
+  var frame = Frame.new(size)
+  draw(edit frame, run)
+  cells = frame.runs().map(row => {
+    row.flat_map(part => part.text.char_list().map(char => (char, part.style.color)))
+  })
+
+  Screen { columns: frame.columns, rows: frame.rows, cells }
+}
+
+// Where a point of the frame at this depth belongs. This uses none of the program's geometry.
+fn Screen.dot_for(self, depth: Int, x: Int, y: Int) -> Dot {
+  dots_per_unit = min(F64(2 * @columns - 2) / 8000.0, F64(4 * @rows - 2) / 4400.0)
+  scale = dots_per_unit * 0.8.powi(depth)
+  turn = F64(8 * depth).to_radians()
+  across = F64(@columns) + scale * (F64(x) * turn.cos() - F64(y) * turn.sin())
+  down = F64(2 * @rows) + scale * (F64(x) * turn.sin() + F64(y) * turn.cos())
+  Dot {
+    x: across.round().to_int() else panic("it's finite"),
+    y: down.round().to_int() else panic("it's finite"),
+  }
+}
+
+fn Screen.cell(self, dot: Dot) -> (Char, Color) {
+  if dot.x < 0 or dot.y < 0 { return (' ', :usual) }
+  row = @cells.get(dot.y / 4) else return (' ', :usual)
+  row.get(dot.x / 2) else (' ', :usual)
+}
+
+// A dot and its eight neighbors, since the drawing may round a place the other way.
+fn around(dot: Dot) -> List<Dot> {
+  List.filled_by(9, i => Dot { x: dot.x + i % 3 - 1, y: dot.y + i / 3 - 1 })
+}
+
+fn Screen.has_dot(self, near: Dot, color: Color) -> Bool {
+  around(near).any(dot => {
+    (char, ink) = @cell(dot)
+    bit = [0, 3, 1, 4, 2, 5, 6, 7][dot.y.floor_mod(4) * 2 + dot.x.floor_mod(2)]
+    ink == color and char is '⠁'..='⣿' and ((Int(char) >> bit) & 1) == 1
+  })
+}
+
+fn Screen.has_glyph(self, near: Dot, glyphs: Str) -> Bool {
+  around(near).any(dot => glyphs.contains("{@cell(dot).0}"))
+}
+
+// Crosses don't count, since they also warn of a copy whose frame is about to open.
+fn Screen.has_color(self, color: Color) -> Bool {
+  @cells.any(row => row.any(((char, ink)) => ink == color and char != ' ' and char != '✕'))
+}
+
+// A run that follows every route, with its own record of where the player has been.
+type Tour { run: Game, path: List<Spot> = [floor.middle] }
+
+fn Tour.go_to(edit self, tick: Int) {
+  while @run.now < tick {
+    @run.steer_along_route()
+    @path.push(@path[@run.now].step(@run.heading))
+    @run.tick()
+  }
+}
+
+fn Tour.deepest(self) -> Depth { min(2 + @run.now / 700, 6) }
+
+fn Tour.figure(self, depth: Int) -> Spot { @path[max(@run.now - 20 * depth, 0)] }
+
+fn Tour.figures(self) -> List<(Depth, Spot)> {
+  List.filled_by(@deepest() + 1, depth => (Depth(depth), @figure(depth)))
+}
+
+// A figure's head, hands and feet.
+const tips = [(-50, -250), (50, -250), (-200, -50), (200, -50), (-150, 250), (150, 250)]
+
+fn Screen.tips_of(self, depth: Int, spot: Spot) -> List<Dot> {
+  tips.map(((x, y)) => @dot_for(depth, 100 * spot.x + x, 100 * spot.y + y))
+}
+
+// Whether a spark, a cross, a ring's label or one of these figures has taken this dot's cell.
+fn Screen.is_covered(self, dot: Dot, figures: [(Depth, Spot)]) -> Bool {
+  @has_glyph(dot, "▾▼✶✕✓12345") or figures.any(((depth, spot)) => {
+    ends = @tips_of(depth, spot)
+    ends.any(end => end.x <= dot.x + 3)
+      and ends.any(end => end.x >= dot.x - 3)
+      and ends.any(end => end.y <= dot.y + 5)
+      and ends.any(end => end.y >= dot.y - 5)
+      and around(dot).any(near => @cell(near).1 == palette.bright(depth))
+  })
+}
+
+test "every open frame shows its figure where the player was, a second earlier for each depth" {
+  // At the larger size, even the deepest copy moves by more than a dot at each step.
+  size = each((80, 22), (320, 90))
+  var tour = Tour { run: Game.new(1) }, whole = List.filled(7, 0)
+  for tick in 0..4000 by 100 {
+    tour.go_to(tick)
+    screen = screen_of(tour.run, size)
+    for (depth, spot) in tour.figures() {
+      others = tour.figures().filter(figure => figure.0 != depth)
+      missing =
+        screen.tips_of(depth, spot).filter(tip => not screen.has_dot(tip, palette.bright(depth)))
+      expect missing.all(tip => screen.is_covered(tip, others))
+      if missing.is_empty() { whole[depth] += 1 }
+    }
+
+    for depth in tour.deepest() + 1..=6 { expect not screen.has_color(palette.bright(depth)) }
+  }
+
+  // The deepest frame is open in 12 of these pictures.
+  expect whole.all(count => count >= 10)
+}
+
+test "every open frame has its border, and a coming one blinks for seven seconds with its copy" {
+  var tour = Tour { run: Game.new(1) }
+  for coming in 3..=6 {
+    opens_at = 700 * (coming - 2)
+    for wait in [145, 141, 140, 135, 1] {
+      tour.go_to(opens_at - wait)
+      screen = screen_of(tour.run, (160, 46))
+      for depth in 0..coming { expect screen.has_border(depth) }
+      expect screen.has_border(coming) == (wait is 140 | 1)
+      expect screen.tips_of(coming, tour.figure(coming))
+          .any(tip => screen.has_dot(tip, palette.faint(coming)))
+        == (wait <= 140)
+    }
+  }
+
+  tour.go_to(3500)
+  screen = screen_of(tour.run, (160, 46))
+  for depth in 0..=6 { expect screen.has_border(depth) }
+}
+
+// Other things are drawn over a border, so three of its corners are enough.
+fn Screen.has_border(self, depth: Depth) -> Bool {
+  corners = [(-4000, -2200), (4000, -2200), (4000, 2200), (-4000, 2200)]
+  shown = corners.count(((x, y)) => {
+    corner = @dot_for(depth, x, y)
+    @has_dot(corner, palette.faint(depth)) or @has_dot(corner, palette.bright(depth))
+  })
+
+  shown >= 3
+}
+
+test "every target is shown in its own frame, and has its ring in the player's" {
+  var tour = Tour { run: Game.new(1) }, shown = List.filled(7, 0)
+  for tick in 0..4000 by 200 {
+    tour.go_to(tick)
+    screen = screen_of(tour.run, (160, 46))
+    for index, target in tour.run.group.targets {
+      (x, y) = (100 * target.spot.x, 100 * target.spot.y)
+      expect screen.has_glyph(screen.dot_for(0, x, y), "{index + 1}✓")
+      if target.depth == 0 { continue }
+      place = screen.dot_for(target.depth, x, y)
+      if around(place).any(dot => screen.cell(dot) == ('◆', palette.bright(target.depth))) {
+        shown[target.depth] += 1
+      } else {
+        expect screen.is_covered(place, tour.figures())
+      }
+    }
+  }
+
+  expect shown[1..].all(count => count > 0)
+}
+
+test "each frame has a color of its own, which shows on black and isn't a spark's" {
+  var colors: List<Color> = [dots.black, palette.fire, palette.ember]
+  for depth in 0..=6 {
+    for color in [palette.bright(depth), palette.faint(depth)] {
+      expect not colors.has(color)
+      colors.push(color)
+    }
+  }
+}
