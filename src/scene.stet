@@ -229,6 +229,15 @@ pub fn draw(edit frame: Frame, run: Game) {
     }
   }
 
+  // **Every spark is drawn,** from the tick that it appears, in front of everything else.
+  claim every spark in run.sparks {
+    any Scene.glyph(_, glyph, point, _, layer) returned _ {
+      point == spark.point(run.now)
+        and layer is :sparks
+        and if run.now < spark.falls_at { glyph is '▾' | '▼' } else { glyph == '✶' }
+    }
+  }
+
   var scene = Scene.new(frame.columns, frame.rows)
   scene.frames(run)
   scene.coming_frame(run)

@@ -1,9 +1,10 @@
 import ./spark { SparkX }
 
 test "a new spark can be seen wherever it hangs, at any size" (x: SparkX, columns: u8, rows: u8) {
+  now = each(0, 5000)
   var frame = Frame.new((Int(columns) + 1, rows / 4 + 1))
   var scene = Scene.new(frame.columns, frame.rows)
-  scene.spark(Spark.new(x, 200, 0), 0)
+  scene.spark(Spark.new(x, 200, now), now)
   scene.picture.paint(edit frame)
   expect frame.text().contains("▾")
 }
@@ -182,4 +183,60 @@ test "each frame has a color of its own, which shows on black and isn't a spark'
       colors.push(color)
     }
   }
+}
+
+// What a spark should look like, and where, going by the times of its fall alone.
+fn Screen.sign_for(self, spark: Spark, now: Int) -> (Char, Dot) {
+  wait = spark.falls_at - now
+  if wait > 0 {
+    return (if wait > 20 { '▾' } else { '▼' }, @dot_for(0, spark.x, -2200))
+  }
+
+  ('✶', @dot_for(0, spark.x, -2200 - 4400 * wait / (spark.gone_at - spark.falls_at)))
+}
+
+test "every spark is on the screen at every tick, through all of its warning and its fall" {
+  var tour = Tour { run: Game.new(1) }, longest_warning = 0
+  for tick in 0..3000 {
+    tour.go_to(tick)
+    screen = screen_of(tour.run, (80, 22))
+    signs = tour.run.sparks.map(spark => screen.sign_for(spark, tick))
+    for (_, place) in signs {
+      // Two sparks may share a cell, which then shows one of them.
+      expect signs.any(((glyph, other)) => {
+        (other.x - place.x).abs() <= 3
+          and (other.y - place.y).abs() <= 5
+          and screen.has_glyph(place, "{glyph}")
+      })
+    }
+
+    for spark in tour.run.sparks {
+      longest_warning = max(longest_warning, spark.falls_at - tick)
+    }
+  }
+
+  expect longest_warning == 7 * 20
+}
+
+test "every cross is on the screen, in the color of its copy" {
+  var tour = Tour { run: Game.new(1) }, shown = List.filled(7, 0)
+  for tick in 0..4000 {
+    tour.go_to(tick)
+    shadows = hints.shadows(tour.run.sparks, tour.figure(0), tick)
+
+    // A deep copy's crosses pass quickly, so look at each depth's first one.
+    if tick % 40 != 0 and shadows.all(shadow => shown[shadow.depth] > 0) { continue }
+    screen = screen_of(tour.run, (160, 46))
+    for shadow in shadows {
+      // A cross can lie beyond the outermost frame, where there may be no room for it.
+      if shadow.point.x.abs() > 4000 or shadow.point.y.abs() > 2200 { continue }
+      place = screen.dot_for(0, shadow.point.x, shadow.point.y)
+      expect screen.has_glyph(place, "✕▾▼✶")
+      if around(place).any(dot => screen.cell(dot) == ('✕', palette.bright(shadow.depth))) {
+        shown[shadow.depth] += 1
+      }
+    }
+  }
+
+  expect shown[1..].all(count => count > 0)
 }

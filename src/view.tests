@@ -174,3 +174,18 @@ test "a ring's check mark shows while the player stands on it" {
 
   expect player.screen().contains("✓")
 }
+
+test "nothing covers or cuts off the field during play, even with every frame open" {
+  (columns, rows) = each((80, 24), (141, 43))
+  var player = new_player(size: (columns, rows))
+  player.press("\r")
+  while player.app.run.now < 3000 {
+    player.app.steer(player.app.run.group.route.heading_at(player.app.run.now) else :still)
+    player.app.tick()
+  }
+
+  var field = tui.Frame.new((columns, rows - 2))
+  scene.draw(edit field, player.app.run)
+  expect player.screen().lines()[1..rows - 1].join("\n") == field.text()
+  expect player.screen().contains("Frames ■ ■ ■ ■ ■ ■")
+}
