@@ -12,7 +12,9 @@ pub type App {
   pub readonly best_score: Size = 0,
   next_seed: Int,
 }
-  claim (@mode is :over) == @run.is_over()
+  claim (@mode is :over) == (@run.lives == 0)
+  claim if @mode is not :title { @best_score >= @run.score }
+  claim every method { @best_score >= old @best_score }
 
 const demo_seed = 4
 
@@ -22,12 +24,16 @@ const demo_length = 100 * ticks_per_second
 pub fn App.new(seed: Int) -> App { App { next_seed: seed } }
 
 pub fn App.start_run(edit self) {
+  claim @mode is :playing and @run.now == 0 and @run.lives == 5 and @run.score == 0
+
   @run = Game.new(@next_seed)
   @next_seed = @next_seed +% 1
   @mode = :playing
 }
 
 pub fn App.toggle_pause(edit self) {
+  claim identical(@run, old @run)
+
   match @mode {
     :playing => @mode = :paused
     :paused => @mode = :playing
@@ -36,12 +42,24 @@ pub fn App.toggle_pause(edit self) {
 }
 
 pub fn App.steer(edit self, heading: Heading) {
+  claim @run.trail.path == old @run.trail.path
+  claim if @mode is :playing { @run.heading == heading } else { identical(self, old self) }
+
   if @mode is :playing { @run.steer(heading) }
 }
 
 pub fn App.is_moving(self) -> Bool { @mode is :title | :playing }
 
 pub fn App.tick(edit self) {
+  // During play, the run takes the one step that the player steered, so no step is skipped or
+  // taken back. During a pause, and after the end, nothing changes.
+  claim if old @mode is :playing {
+    @run.trail.path
+      == old @run.trail.path + [old @run.trail.path[old @run.now].step(old @run.heading)]
+  }
+
+  claim if old @mode is :paused | :over { identical(self, old self) }
+
   match @mode {
     :title => {
       @run.steer_along_route()

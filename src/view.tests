@@ -189,3 +189,63 @@ test "nothing covers or cuts off the field during play, even with every frame op
   expect player.screen().lines()[1..rows - 1].join("\n") == field.text()
   expect player.screen().contains("Frames ■ ■ ■ ■ ■ ■")
 }
+
+type Action = press(Button) | wait(Moments)
+type Moments = Int where 1 <= it <= 30
+
+table Button | keys: Str {
+  up         | "\x1b[A"
+  down       | "s"
+  left       | "H"
+  right      | "\x1b[C"
+  space      | " "
+  pause      | "p"
+  escape     | "\x1b"
+  enter      | "\r"
+  other      | "x"
+}
+
+test "the figures go where the keys say, and no key starts a run again" (actions: List<Action>) {
+  var player = playing(), path: List<(Int, Int)> = [(0, 0)], way = (0, 0), is_paused = false
+
+  // These take at most 15 seconds, which is too soon to lose five lives.
+  for action in actions.first_items(10) {
+    match action {
+      :press(button) => {
+        player.press(button.keys)
+        turn = match button {
+          :up => (0, -1)
+          :down => (0, 1)
+          :left => (-1, 0)
+          :right => (1, 0)
+          :space => (0, 0)
+          :pause | :escape | :enter | :other => way
+        }
+
+        if not is_paused { way = turn }
+        if button is :pause | :escape | :enter { is_paused = not is_paused }
+      }
+      :wait(ticks) => {
+        player.wait(ticks)
+        for _ in 0..if is_paused { 0 } else { ticks } {
+          (x, y) = path[path.size - 1]
+          path.push(((x + way.0).clamp(-36, 36), (y + way.1).clamp(-18, 18)))
+        }
+      }
+    }
+
+    expect player.screen().contains("Paused") == is_paused
+    expect player.app.run.now == path.size - 1
+    for depth in 0..=2 {
+      spot = player.app.run.trail.figure(depth)
+      expect (Int(spot.x), Int(spot.y)) == path[max(path.size - 1 - 20 * depth, 0)]
+    }
+  }
+}
+
+test "a terminal that can't keep up slows the game, which doesn't jump ahead" {
+  var player = playing()
+  player.session.advance(3s)
+  _ = player.screen()
+  expect player.app.run.now == 1
+}
