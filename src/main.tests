@@ -1,7 +1,9 @@
 // These tests run the real main on a fake terminal. Time is simulated, so waiting takes no time.
 import sockets { FakeSignals }
 import system { FakeEnv, FakeLog, FakeStdin, FakeStdout }
-import unix { FakeTerminal }
+import unix { FakeTerminal, SignalKind }
+import extra/tui
+import ./app { Mode }
 
 with Env = FakeEnv.new(),
   Log = FakeLog.new(),
@@ -35,4 +37,61 @@ test "the terminal is put back after SIGTERM" {
 test "it says so if there's no terminal" {
   Terminal.attached = false
   expect main() == 1 and Log.lines.any(line => line.contains("can't use the terminal"))
+}
+
+// What a terminal shows after the program's output, if it showed a shell's prompt before.
+fn shown_afterward() -> tui.Frame {
+  var pane = tui.Pane.new(80, 24, 0)
+  _ = pane.push("$ feedback\r\n".bytes)
+  _ = pane.push(Stdout.out)
+  _ = pane.push("$".bytes)
+  pane.frame(0)
+}
+
+// The shell has its keyboard, its screen, its cursor and its colors again.
+fn expect_terminal_is_back() {
+  shown = shown_afterward()
+  expect Terminal.mode is :normal
+  expect shown.text().trim_end() == "$ feedback\n$" and shown.cursor == (1, 1)
+  expect shown.runs()[1] == [tui.Run { text: "$" }]
+}
+
+// Types what leads to this screen. Returns when it will be there, and a word that it shows.
+fn lead_to(mode: Mode) -> (Duration, Str) {
+  if mode is not :title { Stdin.after(100ms, "\r") }
+  if mode is :paused { Stdin.after(200ms, "p") }
+  match mode {
+    :title => (1s, "enter play")
+    :playing => (1s, "Score")
+    :paused => (1s, "Paused")
+    :over => (80s, "Game over")
+  }
+}
+
+test "Q and Ctrl-C give the terminal back from every screen" {
+  run_as_written()
+  Env.arguments = ["--seed", "16"]  // Standing still loses this run within 80 seconds.
+  (time, word) = lead_to(each(Mode.all))
+  (key, exit_code) = each(("q", 0), ("Q", 0), ("\x03", 130))
+  Stdin.after(time, key)
+  expect main() == exit_code and Stdout.out.contains(word)
+  expect_terminal_is_back()
+}
+
+test "so does every signal that asks the program to stop" {
+  run_as_written()
+  (time, word) = lead_to(each(Mode.title, Mode.playing, Mode.paused))
+  signal: SignalKind = each(:term, :int, :hup, :quit)
+  Signals.after(time, signal)
+  _ = main()
+  expect Signals.exit_signal == signal and Stdout.out.contains(word)
+  expect_terminal_is_back()
+}
+
+test "so does the end of the keyboard's input" {
+  run_as_written()
+  _ = lead_to(:playing)
+  Stdin.stays_open = false
+  expect main() == 130
+  expect_terminal_is_back()
 }

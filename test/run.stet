@@ -28,6 +28,7 @@ fn main() {
   :started(child) = exec.start(program, options) else panic("it didn't start")
   terminal = Exec.stream(child, :input) else panic("it has no terminal")
   var screen = tui.Pane.new(80, 24, 0)
+  _ = screen.push("$ feedback\r\n".bytes)
   wait_for(terminal, edit screen, "enter play")
   terminal.add("\r".bytes)
   wait_for(terminal, edit screen, "Score 0")
@@ -39,6 +40,10 @@ fn main() {
   terminal.add("q".bytes)
 
   // Read to the end, since it can't end while the terminal's buffer is full.
-  while tasks.limit_waits(10s, () => terminal.next()) is not none {}
+  while tasks.limit_waits(10s, () => terminal.next()) is some(output) { _ = screen.push(output) }
   if not exec.wait_for_end(child) is :exited(0) { panic("it didn't end cleanly") }
+  shown = screen.frame(0)
+  if shown.text().trim_end() != "$ feedback" or shown.cursor is none {
+    panic("it didn't give the screen back, but left {shown.text()}")
+  }
 }
