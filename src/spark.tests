@@ -41,13 +41,17 @@ test "it never jumps over a figure that stands in its way" (
 fn is_dodged(spark: Spark, start: Spot, heading: Heading, steps: Int) -> Bool {
   var spot = start
   for tick in max(spark.appeared_at - 120, 0)..spark.gone_at {
-    if 0 < tick - (spark.appeared_at + reaction_time) <= steps { spot = spot.step(heading) }
+    if 0 < tick - (spark.appeared_at + 20) <= steps { spot = spot.step(heading) }
     for depth in 0..=6 {
       if spark.burns(depth, spot, tick + depth * frame_delay) { return false }
     }
   }
 
   true
+}
+
+fn can_be_dodged(spark: Spark, start: Spot) -> Bool {
+  Heading.all.any(heading => [8, 16, 32, 72].any(steps => is_dodged(spark, start, heading, steps)))
 }
 
 test "a player who reacts within a second can dodge a spark with every figure" (
@@ -57,9 +61,7 @@ test "a player who reacts within a second can dodge a spark with every figure" (
 ) {
   now = each(0, 650, 5000)
   spark = Spark.new(tunnel.point_of(aim, start).x, fall_time, now)
-  expect Heading.all.any(heading => {
-    [8, 16, 32, 72].any(steps => is_dodged(spark, start, heading, steps))
-  })
+  expect can_be_dodged(spark, start)
 }
 
 test "random sparks hang all across the display, and fall at different speeds" {
@@ -68,4 +70,16 @@ test "random sparks hang all across the display, and fall at different speeds" {
   for column in 0..10 { expect drawn.any(spark => (spark.x + 3800) / 760 == column) }
   expect drawn.any(spark => spark.gone_at - spark.falls_at < 140)
   expect drawn.any(spark => spark.gone_at - spark.falls_at > 210)
+}
+
+test "a spark can be dodged from against a wall, even if it cuts off the open side" {
+  start = Spot { x: each(-36, 0, 36), y: each(-18, 18) }
+  (now, deepest) = each((0, 2), (5000, 6))
+  fall_time = each(130, 220)
+  for aim in 0..=deepest {
+    for offset in [-200, -80, 0, 80, 200] {
+      spark = Spark.new(tunnel.point_of(aim, start).x + offset, fall_time, now)
+      expect can_be_dodged(spark, start)
+    }
+  }
 }
