@@ -155,6 +155,24 @@ test "a burn is reported, with whose it was" {
   expect player.screen().contains("♥♥♥♥·") and player.screen().contains("A spark burned you")
 }
 
+test "each burn names the figure that was touched, and the last one ends the run" {
+  (key, victim) = each((" ", 0), ("d", 2))
+  var player = playing(16), depths = Set<Int>()
+  player.press(key)
+  while player.app.mode is :playing {
+    player.app.tick()
+    burn = player.app.run.last_burn else continue
+    if burn.tick < player.app.run.now { continue }
+    depths.add(burn.depth)
+    whose = if burn.depth == 0 { "you!" } else { "your copy from {burn.depth} s ago!" }
+    expect player.screen().contains("A spark burned {whose}")
+    expect player.screen().count("♥") == player.app.run.lives
+    expect player.screen().contains("Game over") == (player.app.run.lives == 0)
+  }
+
+  expect depths.has(victim)
+}
+
 test "a new frame is announced, and then counted" {
   var player = playing()
   while player.app.run.now < 690 { player.app.tick() }
