@@ -149,16 +149,12 @@ proof fn sum_of_short_moves(x1: Int, y1: Int, x2: Int, y2: Int) {
   require square(x1) + square(y1) <= 16 and square(x2) + square(y2) <= 16
 
   claim square(x1 + x2) + square(y1 + y2) <= 64
-
-  prove square(x1 - x2) >= 0 and square(y1 - y2) >= 0
 }
 
 fn Group.is_spread_out(self) -> Bool {
   claim if result { are_apart(@targets) }
 
   for i, target in @targets {
-    invariant are_apart(@targets[..i])
-
     prove every other in @targets {
       if share_a_spot(other, target) { other.spot.is_within(2 * reach + 1, of: target.spot) }
     } by {

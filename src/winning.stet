@@ -43,7 +43,6 @@ pub fn play_route(edit run: Game) -> List<Burn> {
     invariant run.group == group and run.score == score and run.now == group.route.starts_at + done
     invariant has_kept_to(group.route, run.trail.path)
     invariant done < group.route.headings.size and run.lives > 0
-    invariant run.lives == old run.lives - burns.size
     invariant every burn in burns { burn.tick - seconds(burn.depth) < old run.now }
     invariant if is_out_of_danger(old run) { burns.is_empty() and is_out_of_danger(run) }
 
@@ -66,6 +65,8 @@ pub fn play_perfectly(seed: Int, groups: Size) -> Game {
   var run = Game.new(seed)
   for done in 0..groups {
     invariant run.lives == 5 and run.score >= 100 * done
+
+    // Each route is joined at its start, with no burn still to come from an earlier step.
     invariant run.now == run.group.route.starts_at and is_out_of_danger(run)
 
     _ = play_route(edit run)
