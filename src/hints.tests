@@ -82,3 +82,10 @@ test "a shadow touches the player when a copy is going to be burned, and only th
     }
   }
 }
+
+test "a shadow is shown only near the player" {
+  // In a second, this spark will be in the middle of the display.
+  spark = Spark.new(0, 200, 0)
+  expect shadows([spark], Spot { x: 22, y: 0 }, 140).any(shadow => shadow.depth == 1)
+  expect shadows([spark], Spot { x: 23, y: 0 }, 140).is_empty()
+}

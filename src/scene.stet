@@ -229,7 +229,7 @@ pub fn draw(edit frame: Frame, run: Game) {
     }
   }
 
-  // **Every spark is drawn,** from the tick that it appears, in front of everything else.
+  // **Every spark is drawn,** from the tick that it appears, whether it hangs or falls.
   claim every spark in run.sparks {
     any Scene.glyph(_, glyph, point, _, layer) returned _ {
       point == spark.point(run.now)

@@ -86,6 +86,16 @@ test "P pauses and carries on" {
   expect not player.screen().contains("Paused") and player.app.run.now == 10
 }
 
+test "each key that pauses also carries on the same run" {
+  var player = playing()
+  player.wait(10)
+  player.press(each("p", "\x1b", "\r"))
+  expect player.screen().contains("Paused")
+  player.press(each("p", "\x1b", "\r"))
+  player.wait(1)
+  expect not player.screen().contains("Paused") and player.app.run.now == 11
+}
+
 test "after the last life, Enter plays again and Space doesn't" {
   var player = playing()
   while player.app.mode is :playing { player.app.tick() }
