@@ -4,11 +4,12 @@
 - **How many copies are "several"?** I took it as two or more, not counting the player.
 - **May any copy take any target?** I read "prizes of their own" as no. A target belongs to one frame, and only that frame's figure can touch it.
 - **Does "could really walk" include the sparks?** I took it that it does, so the path has to be clear of them too.
+- **Must a group be winnable whatever I did before it appeared?** I took it that it needn't. A copy that's replaying earlier steps can still be burned, and that can end the run before the group is scored.
 - **Do frames go on being added for ever?** They stop at six, since a deeper copy is a single dot on an 80 by 24 terminal.
 
 ## Rules that must always hold
 1. Each copy walks exactly where I walked, late by its depth times the frame delay.
-2. I can really win every group of targets: when it appears, there's a way to walk from where I stand that scores it, and that takes neither me nor a copy into a spark.
+2. I can really win every group of targets: when it appears, there's a way to walk from where I stand that scores it, and no step of it takes me or a copy into a spark.
 3. I see every spark early enough to steer even my deepest copy away from it.
 4. I score when, and only when, every target of a group is touched at the same moment, and that always takes at least two copies.
 5. I lose a life only when a falling spark touches me or a copy, and only one at a time.
@@ -21,8 +22,11 @@
 - A run begins with two inner frames. A new frame blinks for seven seconds before it opens, and its copy can't be burned until then.
 - A group has no time limit, and the next appears as soon as it's caught. Its clear route is good only for a player who sets out on it at once, and its first second needs no key.
 - Groups begin with two targets and gain one with every third catch, up to five, as far as there are figures. Once a group has three, the last may be the player's own.
-- A catch puts out any spark that would block the next group's route.
+- A catch puts out any spark that would block the next group's route, and no other.
+- The first spark is due after a second. One that would block the group's route is put off, a tick at a time.
+- Two sparks that share a cell are shown as one.
 - The spark that burns a figure is used up, and nobody can be burned for the next two seconds.
 - Crosses are shown only near the player.
+- During a run, Enter pauses and carries on, as P does.
 - Each new run uses the next seed. The best score lasts until the program ends, and nothing is saved.
-- The exit code is 0 after Q, 130 after Ctrl-C, and 1 if there's no terminal.
+- The exit code is 0 after Q, 130 after Ctrl-C or the end of input, and 1 if there's no terminal.

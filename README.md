@@ -25,21 +25,38 @@ It needs a UTF-8 terminal whose font has braille. 80 by 24 is enough, and it loo
 Each pair of targets in a group is worth 100, times a multiplier that rises with each catch and goes back to 1 at a burn. A deeper frame opens every 35 seconds, groups grow, and sparks come faster.
 
 ## What's proved
-- A copy stands exactly where you stood, a second earlier for each frame of its depth.
-- Every group comes with a route that starts where you stood when the group appeared, and moves only as you can steer. Following it to its end puts each figure on its target at once. No step of it leads you or a copy into a spark, even one that appears later. That last part holds because each spark is checked against the route as the game runs, and is left out if it's in the way.
-- A spark can't burn anyone until even the deepest copy is replaying steps that you took a second or more after it appeared. That allows for frames that open meanwhile.
-- The score rises when every target of the group is touched at the same moment, and at no other time. Every group needs at least two copies.
-- You lose one life when a falling spark touches a figure, unless you were burned in the last two seconds. You never lose one otherwise.
-- No frame closes, and another opens every 35 seconds until there are six.
+These hold for every seed and every way of steering. A second here is 20 ticks of the game's clock.
+
+**Copies and frames**
+- A copy stands exactly where you stood, a second earlier for each frame of its depth. A tick adds the one step that you steered, and nothing moves during a pause.
+- A run begins with two inner frames. None closes, and another opens every 35 seconds until there are six.
+
+**Groups**
+- Every group comes with a route that starts where you stood when the group appeared, and whose first second needs no key.
+- If you steer along it from that moment, you score by its last step, and neither you nor a copy is burned at any of its steps. That holds even for sparks that appear later, because each is checked against the route as the game runs, and is left out if it's in the way.
+- The route can't undo your earlier steps. A copy that's still replaying those can be burned, and if that's your last life, the run ends before you score. But a player who follows every route from the start scores every group and never loses a life.
+- The score rises when every target is touched at the same moment, from at most four steps away, and at no other time. Every group needs at least two copies, and standing still can't score once they've caught up with you.
+- A catch is worth the points given above. Groups gain a target with every third catch, up to five, as far as there are figures.
+
+**Sparks**
+- A spark can't burn anyone until even the deepest copy is replaying steps that you took a second or more after it appeared. That allows for frames that open meanwhile. It falls in the column where it hung.
+- You lose one life when a falling spark touches a figure in an open frame, unless you were burned in the last two seconds. You never lose one otherwise. Touching means coming within 2.4 steps of your middle, and less for each deeper copy, down to 0.92.
+- A spark stays until it has crossed the display, touches a figure as that's burned, or blocks the route of a group that has just appeared.
+- The wait between sparks falls steadily from two and a half seconds to half a second, over four minutes. A spark can be late only while a group's route is still running.
+
+**Drawing**
+- Every picture asks for each open frame's figure to be drawn on the spot that it's replaying, and for each spark to be drawn where it is, hanging or falling. The proof stops at those requests.
 
 ## What's only tested
-- The geometry that those rules rely on: how frames are shrunk and turned, and how near counts as touching.
-- That a single spark can be dodged by every figure after that warning. Nothing promises a way out of several sparks once you've left a group's route.
-- That the random search for a group ends quickly, that standing still doesn't score, and how many points a catch is worth.
-- The rings and crosses, the drawing, the keys, the clock, pausing and playing again.
-- That the terminal is put back after Q, Ctrl-C or SIGTERM.
+- That those requests reach the screen. Tests look among the cells for the figures, borders and targets of all the frames, and for every spark at each tick of a run that opens them all. Where two things share a cell, only one shows.
+- How frames are shrunk and turned. The proofs about touching take a figure's place on the display as given.
+- That a single spark can be dodged by every figure after its warning. Nothing promises a way out of several sparks once you've left a group's route.
+- That the random search for a group ends quickly. The proofs about groups suppose that it ends.
+- That a burn uses up its spark and no other, and that sparks are spread across the display.
+- The rings and crosses, the text around the field, what each key does, that the clock ticks 20 times a second, and playing again.
+- That the keyboard, the screen and the cursor are put back after Q, Ctrl-C, the end of input, SIGTERM, SIGINT, SIGHUP or SIGQUIT.
 
-Indexes and arithmetic that the compiler can't prove safe are checked as the game runs.
+Indexes and arithmetic that the compiler can't prove safe are checked as the game runs, and the proofs say nothing about a tick in which such a check fails.
 
 ## The code
 | In src/ | What it has |
@@ -47,5 +64,6 @@ Indexes and arithmetic that the compiler can't prove safe are checked as the gam
 | floor, tunnel, trail | Walking, the nested frames, and the path that the copies replay |
 | spark, route, group | Hazards, walks that the player could take, and the targets placed from them |
 | game, app | One run, a tick at a time, and the screens around it |
+| winning | The proofs that following routes wins, which the program doesn't run |
 | hints, scene, dots, palette | The rings and crosses, and drawing in braille |
 | view, main | Keys, text and the terminal |
