@@ -95,3 +95,12 @@ test "so does the end of the keyboard's input" {
   expect main() == 130
   expect_terminal_is_back()
 }
+
+test "Esc pauses even if another key comes just after it" {
+  run_as_written()
+  Stdin.after(100ms, "\r")
+  Stdin.after(1s, "\x1b")
+  Stdin.after(1030ms, "d")
+  Stdin.after(2s, "q")
+  expect main() == 0 and Stdout.out.contains("Paused")
+}
