@@ -4,6 +4,7 @@ import system { FakeEnv, FakeLog, FakeStdin, FakeStdout }
 import unix { FakeTerminal, SignalKind }
 import extra/tui
 import ./app { Mode }
+import ./floor { Heading }
 
 with Env = FakeEnv.new(),
   Log = FakeLog.new(),
@@ -103,4 +104,37 @@ test "Esc pauses even if another key comes just after it" {
   Stdin.after(1030ms, "d")
   Stdin.after(2s, "q")
   expect main() == 0 and Stdout.out.contains("Paused")
+}
+
+// What each key asks for: a way to run, or none if it pauses or carries on.
+table Press | bytes: Str | heading: Heading? {
+  escape    | "\x1b"     | none
+  pause     | "p"        | none
+  enter     | "\r"       | none
+  up        | "\x1b[A"   | :up
+  down      | "\x1bOB"   | :down
+  left      | "H"        | :left
+  right     | "d"        | :right
+  space     | " "        | :still
+}
+
+type GapInMs = Int where 0 <= it <= 100
+
+test "every key counts, however soon it comes after another" (presses: List<(Press, GapInMs)>) {
+  run_as_written()
+  var time = 100ms, is_paused = false, heading = Heading.still
+  for (press, gap) in presses.first_items(10) {
+    time += Duration.from_ms(gap)
+    Stdin.after(time, press.bytes)
+    match press.heading {
+      some(way) => if not is_paused { heading = way }
+      none => is_paused = not is_paused
+    }
+  }
+
+  Stdin.after(time + 200ms, "q")
+  var app = App.new(1)
+  app.start_run()
+  expect run_on_screen(edit app) is :quit
+  expect (app.mode is :paused) == is_paused and app.run.heading == heading
 }
