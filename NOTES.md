@@ -28,5 +28,6 @@
 - The spark that burns a figure is used up, and nobody can be burned for the next two seconds.
 - Crosses are shown only near the player.
 - During a run, Enter pauses and carries on, as P does.
+- Esc counts as a key however soon another follows it. Most terminals send Alt with a letter as Esc and that letter, so that's read as both.
 - Each new run uses the next seed. The best score lasts until the program ends, and nothing is saved.
 - The exit code is 0 after Q, 130 after Ctrl-C or the end of input, and 1 if there's no terminal.
