@@ -137,3 +137,12 @@ test "sparks come faster each minute, even for a player who is always on a route
   for minute in 1..5 { expect counts[minute] > counts[minute - 1] }
   expect counts[4] == 120
 }
+
+test "copies that are on all of a new group's targets don't go without a score" {
+  // The second group of this run could be placed right under both copies.
+  var run = Game.new(49)
+  run.catch_next_group()
+  is_touched = run.group.is_caught(run.trail)
+  run.follow_route()
+  expect not is_touched or run.catches == 2
+}
