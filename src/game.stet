@@ -48,6 +48,7 @@ pub fn Game.new(seed: Int) -> Game {
   claim result.catches == 0 and result.streak == 0 and result.group.targets.size == 2
   claim result.last_burn is none and result.sparks.is_empty()
   claim result.next_spark_at == seconds(1) and result.group.route.begins_by(result.heading)
+  claim not are_all_touched(result.group.targets, result.trail.path)
 
   var rng = random.new(seed)
   group = Group.random(edit rng, floor.middle, :still, 0, 2)
@@ -117,6 +118,9 @@ pub fn Game.tick(edit self) {
   } else {
     @score == old @score and @group == old @group
   }
+
+  // **No catch is missed.** The player is never shown a group that's all touched and not scored.
+  claim not are_all_touched(@group.targets, @trail.path)
 
   // **Points.** Each pair of targets is worth 100, times a multiplier that rises with each catch
   // and goes back to 1 at a burn. A burn comes before a catch at the same tick.
