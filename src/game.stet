@@ -21,7 +21,7 @@ pub data Burn { depth: Depth, tick: Size }
 pub type Game {
   pub readonly now: Size = 0,
   pub readonly heading: Heading = :still,
-  pub readonly trail: Trail = Trail.new(floor.middle),
+  pub readonly trail: Trail,
   pub readonly sparks: List<Spark> = [],
   pub readonly lives: Size = starting_lives,
   pub readonly last_burn: Burn? = none,
@@ -51,8 +51,9 @@ pub fn Game.new(seed: Int) -> Game {
   claim not are_all_touched(result.group.targets, result.trail.path)
 
   var rng = random.new(seed)
-  group = Group.random(edit rng, floor.middle, :still, 0, 2)
-  Game { group, rng }
+  trail = Trail.new(floor.middle)
+  group = Group.random(edit rng, trail, :still, 0, 2)
+  Game { trail, group, rng }
 }
 
 pub fn Game.deepest(self) -> Depth { tunnel.deepest_at(@now) }
@@ -263,6 +264,7 @@ fn Game.catch_group(edit self) {
     identical(self, old self)
   }
 
+  claim not are_all_touched(@group.targets, @trail.path)
   claim every spark in @sparks { (old @sparks).has(spark) }
   claim every spark in old @sparks {
     @sparks.has(spark) or (@score > old @score and not avoids(@group.route, spark))
@@ -288,11 +290,12 @@ fn Game.target_count(self) -> TargetCount {
 fn Game.replace_group(edit self) -> List<Point> {
   claim @group.route.starts_at == @now and @group.route.begins_by(@heading)
   claim @group.targets.size == min(2 + @catches / 3, min(tunnel.deepest_at(@now) + 1, 5))
+  claim not are_all_touched(@group.targets, @trail.path)
   claim every spark in @sparks { (old @sparks).has(spark) }
   claim every spark in old @sparks { @sparks.has(spark) == avoids(@group.route, spark) }
 
   now = @now
-  group = Group.random(edit @rng, @trail.figure(0), @heading, now, @target_count())
+  group = Group.random(edit @rng, @trail, @heading, now, @target_count())
   blocking = @sparks.filter(spark => not group.route.is_clear_of(spark))
   @sparks.retain(spark => group.route.is_clear_of(spark))
   @group = group

@@ -48,24 +48,25 @@ fn Group.along(take walk: Route, deepest: Depth, count: TargetCount) -> Group {
   Group { targets, route: walk }
 }
 
-// A group for a player who is at `start` and walking this way. Even for the largest groups, over
-// one proposal in ten is spread out, so it doesn't take long to find one.
+// A group for a player who has left this trail and is walking this way. Even for the largest
+// groups, over one proposal in ten is spread out, and hardly any is already caught, so it doesn't
+// take long to find one.
 pub fn Group.random(
   edit rng: Rng,
-  start: Spot,
+  walked: Trail,
   heading: Heading,
   now: Size,
   count: TargetCount,
 ) -> Group {
   require count <= deepest_at(now) + 1
 
-  claim result.route.starts_at == now and result.route.spots[0] == start
-  claim result.targets.size == count
+  claim result.route.starts_at == now and result.route.spots[0] == spot_before(walked.path, 0)
+  claim result.targets.size == count and not result.is_caught(walked)
   claim result.route.begins_by(heading) and are_apart(result.targets)
 
   loop {
-    group = Group.propose(edit rng, start, heading, now, count)
-    if group.is_spread_out() { return group }
+    group = Group.propose(edit rng, walked.figure(0), heading, now, count)
+    if group.is_spread_out() and not group.is_caught(walked) { return group }
   }
 }
 

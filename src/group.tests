@@ -29,7 +29,7 @@ test "touching the targets one after the other isn't enough" {
 
 test "a group's route catches it" (seed: Int, start: Spot, heading: Heading, count: TargetCount) {
   var rng = random.new(seed), walked = Trail.new(start)
-  group = Group.random(edit rng, start, heading, 5000, count)
+  group = Group.random(edit rng, walked, heading, 5000, count)
   expect group.targets.size == count
   expect group.route.headings[..20].all(first => first == heading)
   for step in group.route.headings { walked.walk(step) }

@@ -23,7 +23,7 @@ test "going to each ring in turn, and waiting there until it's ticked, catches t
   count: TargetCount,
 ) {
   var rng = random.new(seed), walked = Trail.new(start), ticks = 0
-  group = Group.random(edit rng, start, :still, 5000, count)
+  group = Group.random(edit rng, walked, :still, 5000, count)
   while not group.is_caught(walked) {
     next = group.targets.get(visited_count(group, walked))
     walked.walk(if next is some(target) { toward(walked.figure(0), target.spot) } else { :still })
@@ -40,7 +40,7 @@ test "once every ring is ticked, the group is caught wherever the player goes" (
   heading: Heading,
 ) {
   var rng = random.new(seed), walked = Trail.new(floor.middle), ticks = 0
-  group = Group.random(edit rng, floor.middle, :still, 5000, count)
+  group = Group.random(edit rng, walked, :still, 5000, count)
   for step in group.route.headings {
     if visited_count(group, walked) == count { break }
     walked.walk(step)
@@ -55,7 +55,7 @@ test "once every ring is ticked, the group is caught wherever the player goes" (
 
 test "an attempt is forgotten once it's too late for the next ring" {
   var rng = random.new(1), walked = Trail.new(floor.middle)
-  group = Group.random(edit rng, floor.middle, :still, 0, 2)
+  group = Group.random(edit rng, walked, :still, 0, 2)
   expect group.targets.map(target => target.spot) == [Spot { x: 1, y: 3 }, Spot { x: -13, y: 3 }]
 
   // The third step is the last one inside the first ring, and the second is due a second later.
