@@ -240,3 +240,13 @@ test "every cross is on the screen, in the color of its copy" {
 
   expect shown[1..].all(count => count > 0)
 }
+
+test "a spark that begins to fall isn't hidden by a newer one that hangs in its cell" {
+  var tour = Tour { run: Game.new(1) }
+  tour.go_to(987)
+  expect tour.run.sparks.last_items(2).map(spark => (Int(spark.x), Int(spark.falls_at)))
+    == [(594, 987), (595, 1030)]
+
+  screen = screen_of(tour.run, (80, 22))
+  expect screen.has_glyph(screen.dot_for(0, 594, -2200), "✶")
+}
