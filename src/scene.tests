@@ -195,16 +195,25 @@ fn Screen.sign_for(self, spark: Spark, now: Int) -> (Char, Dot) {
   ('✶', @dot_for(0, spark.x, -2200 - 4400 * wait / (spark.gone_at - spark.falls_at)))
 }
 
+table danger(sign: Char) -> Int {
+  '✶'  => 2
+  '▼'  => 1
+  else => 0
+}
+
 test "every spark is on the screen at every tick, through all of its warning and its fall" {
+  // At the smaller size, many sparks share cells.
+  size = each((80, 22), (24, 8))
   var tour = Tour { run: Game.new(1) }, longest_warning = 0
   for tick in 0..3000 {
     tour.go_to(tick)
-    screen = screen_of(tour.run, (80, 22))
+    screen = screen_of(tour.run, size)
     signs = tour.run.sparks.map(spark => screen.sign_for(spark, tick))
-    for (_, place) in signs {
-      // Two sparks may share a cell, which then shows one of them.
+    for (own, place) in signs {
+      // Two sparks may share a cell, but neither may look safer than it is.
       expect signs.any(((glyph, other)) => {
-        (other.x - place.x).abs() <= 3
+        danger(glyph) >= danger(own)
+          and (other.x - place.x).abs() <= 3
           and (other.y - place.y).abs() <= 5
           and screen.has_glyph(place, "{glyph}")
       })
