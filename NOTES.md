@@ -24,7 +24,7 @@
 - Groups begin with two targets and gain one with every third catch, up to five, as far as there are figures. Once a group has three, the last may be the player's own.
 - A catch puts out any spark that would block the next group's route, and no other.
 - The first spark is due after a second. One that would block the group's route is put off, a tick at a time.
-- Two sparks that share a cell are shown as one.
+- Two sparks that share a cell are shown as one, which is the first of them to fall.
 - The spark that burns a figure is used up, and nobody can be burned for the next two seconds.
 - Crosses are shown only near the player.
 - During a run, Enter pauses and carries on, as P does.

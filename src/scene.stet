@@ -246,6 +246,8 @@ pub fn draw(edit frame: Frame, run: Game) {
   scene.rings(run)
   scene.shadows(run)
   scene.figures(run)
-  for spark in run.sparks { scene.spark(spark, run.now) }
+
+  // Sparks fall in the order that they came, so the oldest is the one to show in a shared cell.
+  for spark in reverse run.sparks { scene.spark(spark, run.now) }
   scene.picture.paint(edit frame)
 }
