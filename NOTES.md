@@ -5,6 +5,9 @@
 - **May any copy take any target?** I read "prizes of their own" as no. A target belongs to one frame, and only that frame's figure can touch it.
 - **Does "could really walk" include the sparks?** I took it that it does, so the path has to be clear of them too.
 - **Must a group be winnable whatever I did before it appeared?** I took it that it needn't. A copy that's replaying earlier steps can still be burned, and that can end the run before the group is scored.
+- **Should the game show a group's route?** It shows only the rings, so the path that's promised to be clear is one that the player can't see. Going straight from ring to ring can meet a spark.
+- **Should a cross be as large and as early as the danger?** It's one cell, but the deepest copy's burns from three and a half steps away, which is clear of the drawn figure. It's often on the screen for under a second first, though its spark was there for longer. It could be drawn larger and from farther off.
+- **Must every frame keep its own color on any terminal?** Only true color does that. With 16 colors, the fourth copy has a falling spark's yellow and the sixth a hanging one's red. With 256, four of the borders are gray.
 - **Do frames go on being added for ever?** They stop at six, since a deeper copy is a single dot on an 80 by 24 terminal.
 
 ## Rules that must always hold
@@ -22,6 +25,7 @@
 - A run begins with two inner frames. A new frame blinks for seven seconds before it opens, and its copy can't be burned until then.
 - A group has no time limit, and the next appears as soon as it's caught. Its clear route is good only for a player who sets out on it at once, and its first second needs no key.
 - Groups begin with two targets and gain one with every third catch, up to five, as far as there are figures. Once a group has three, the last may be the player's own.
+- A group never appears with all of its targets touched, but steps that were taken before it appeared count, so a lucky one can score by itself.
 - A catch puts out any spark that would block the next group's route, and no other.
 - The first spark is due after a second. One that would block the group's route is put off, a tick at a time.
 - Two sparks that share a cell are shown as one, which is the first of them to fall.

@@ -6,7 +6,7 @@ A game for the terminal. You steer one figure in the outermost of several nested
     tmp/main
     tmp/main --seed 7     # the same seed and the same moves give the same run
 
-It needs a UTF-8 terminal whose font has braille. 80 by 24 is enough, and it looks better larger.
+It needs a UTF-8 terminal whose font has braille. 80 by 24 is enough, and it looks better larger. With only 16 colors, two of the deeper copies share the sparks' colors.
 
 ## How to play
 | Key | What it does |
@@ -20,7 +20,7 @@ It needs a UTF-8 terminal whose font has braille. 80 by 24 is enough, and it loo
 - **Targets ◆** come in groups, with one in each of several frames. You score when they're all touched at once, each by the figure of its own color.
 - **Rings** show where to stand in your own frame so that a copy will land on its target. Run to each in order, and stay until it shows ✓. Then you have a second to reach the next. If you miss, start again from 1.
 - **Sparks ✶** hang from the top, and then fall across the whole display. One that touches you or any copy takes one of your five lives.
-- **Crosses ✕** are sparks as a copy will meet them. If one touches you, nothing happens yet, but the copy of that color is burned when it gets there.
+- **Crosses ✕** are sparks as a copy will meet them. If one touches you, nothing happens yet, but the copy of that color is burned when it gets there. Give them room: a deep copy's cross moves fast, and counts from up to three and a half steps from your middle.
 
 Each pair of targets in a group is worth 100, times a multiplier that rises with each catch and goes back to 1 at a burn. A deeper frame opens every 35 seconds, groups grow, and sparks come faster.
 
@@ -32,15 +32,15 @@ These hold for every seed and every way of steering. A second here is 20 ticks o
 - A run begins with two inner frames. None closes, and another opens every 35 seconds until there are six.
 
 **Groups**
-- Every group comes with a route that starts where you stood when the group appeared, and whose first second needs no key.
+- Every group comes with a route that starts where you stood when the group appeared, and whose first second needs no key. The route isn't shown. The rings mark its stops, but any other way or pace between them may meet a spark.
 - If you steer along it from that moment, you score by its last step, and neither you nor a copy is burned at any of its steps. That holds even for sparks that appear later, because each is checked against the route as the game runs, and is left out if it's in the way.
 - The route can't undo your earlier steps. A copy that's still replaying those can be burned, and if that's your last life, the run ends before you score. But a player who follows every route from the start scores every group and never loses a life.
-- The score rises when every target is touched at the same moment, from at most four steps away, and at no other time. Every group needs at least two copies, and standing still can't score once they've caught up with you.
+- The score rises when every target is touched at the same moment, from at most four steps away, and at no other time. No group appears with all of its targets already touched. Every group needs at least two copies, and standing still can't score once they've caught up with you.
 - A catch is worth the points given above. Groups gain a target with every third catch, up to five, as far as there are figures.
 
 **Sparks**
 - A spark can't burn anyone until even the deepest copy is replaying steps that you took a second or more after it appeared. That allows for frames that open meanwhile. It falls in the column where it hung.
-- You lose one life when a falling spark touches a figure in an open frame, unless you were burned in the last two seconds. You never lose one otherwise. Touching means coming within 2.4 steps of your middle, and less for each deeper copy, down to 0.92.
+- You lose one life when a falling spark touches a figure in an open frame, unless you were burned in the last two seconds. You never lose one otherwise. Touching means coming within 2.4 of your steps of your middle, or nearer for each deeper copy, down to 0.92.
 - A spark stays until it has crossed the display, touches a figure as that's burned, or blocks the route of a group that has just appeared.
 - The wait between sparks falls steadily from two and a half seconds to half a second, over four minutes. A spark can be late only while a group's route is still running.
 
@@ -48,12 +48,12 @@ These hold for every seed and every way of steering. A second here is 20 ticks o
 - Every picture asks for each open frame's figure to be drawn on the spot that it's replaying, and for each spark to be drawn where it is, hanging or falling. The proof stops at those requests.
 
 ## What's only tested
-- That those requests reach the screen. Tests look among the cells for the figures, borders and targets of all the frames, and for every spark at each tick of a run that opens them all. Where two things share a cell, only one shows.
-- How frames are shrunk and turned. The proofs about touching take a figure's place on the display as given.
+- That those requests reach the screen. Tests look among the cells for the figures, borders and targets of all the frames, and for every spark at each tick of a run that opens them all. Where two things share a cell, only one shows, and of two sparks it's the first to fall.
+- How frames are shrunk and turned, and that a spark falls steadily from top to bottom. The proofs about touching take their places on the display as given.
 - That a single spark can be dodged by every figure after its warning. Nothing promises a way out of several sparks once you've left a group's route.
 - That the random search for a group ends quickly. The proofs about groups suppose that it ends.
 - That a burn uses up its spark and no other, and that sparks are spread across the display.
-- The rings and crosses, the text around the field, what each key does, that the clock ticks 20 times a second, and playing again.
+- The rings and crosses, the text around the field, what each key does, that none is lost when keys come quickly, that the clock ticks 20 times a second, and playing again.
 - That the keyboard, the screen and the cursor are put back after Q, Ctrl-C, the end of input, SIGTERM, SIGINT, SIGHUP or SIGQUIT.
 
 Indexes and arithmetic that the compiler can't prove safe are checked as the game runs, and the proofs say nothing about a tick in which such a check fails.
