@@ -1,6 +1,11 @@
 // A game in which no spark appears by itself.
 fn quiet_game() -> Game { Game { ..Game.new(0), next_spark_at: 1_000_000 } }
 
+// A quiet game at this tick, in which the player has long been standing on this spot.
+pub fn standing_on(spot: Spot, now: Size, take among: List<Spark>) -> Game {
+  Game { ..quiet_game(), now, trail: Trail.new(spot), sparks: among }
+}
+
 fn Game.hold(edit self, heading: Heading, ticks: Int) {
   @steer(heading)
   for _ in 0..ticks { @tick() }

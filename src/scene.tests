@@ -259,3 +259,42 @@ test "a spark that begins to fall isn't hidden by a newer one that hangs in its 
   screen = screen_of(tour.run, (80, 22))
   expect screen.has_glyph(screen.dot_for(0, 594, -2200), "✶")
 }
+
+// The row of each cross that has this color.
+fn Screen.rows_with_cross(self, color: Color) -> List<Int> {
+  var rows = List<Int>()
+  for row, cells in @cells {
+    for cell in cells {
+      if cell == ('✕', color) { rows.push(row) }
+    }
+  }
+
+  rows
+}
+
+// The field of an 80 by 24 terminal, at each of the 20 ticks before the first step on which this
+// copy would be burned, for a player who stands still with every frame open.
+fn second_before_burn(spot: Spot, spark: Spark, depth: Depth) -> List<Screen> {
+  var step = spark.appeared_at
+  while not spark.burns(depth, spot, step + 20 * depth) { step += 1 }
+  List.filled_by(20, i => screen_of(game.standing_on(spot, step - 20 + i, [spark]), (80, 22)))
+}
+
+test "the sixth copy's cross is shown for a second before it counts, at its fastest" {
+  for screen in second_before_burn(floor.middle, Spark.new(0, 130, 3000), 6) {
+    expect screen.rows_with_cross(palette.bright(6)).size == 1
+  }
+}
+
+test "against the top wall, a cross waits dimmed on the border, and then comes in bright" {
+  screens = second_before_burn(Spot { x: 0, y: -18 }, Spark.new(200, 130, 3000), 1)
+  for screen in screens[..17] {
+    expect screen.rows_with_cross(palette.faint(1)) == [0]
+    expect screen.rows_with_cross(palette.bright(1)).is_empty()
+  }
+
+  for screen in screens[17..] {
+    expect screen.rows_with_cross(palette.faint(1)).is_empty()
+    expect screen.rows_with_cross(palette.bright(1)).size == 1
+  }
+}
