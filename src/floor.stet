@@ -17,6 +17,9 @@ pub fn Spot.is_within(self, steps: Size, of: Spot) -> Bool {
   dx * dx + dy * dy <= steps * steps
 }
 
+// How many ticks it takes to walk there.
+pub fn Spot.steps_to(self, goal: Spot) -> Int { (goal.x - @x).abs() + (goal.y - @y).abs() }
+
 pub table Heading | dx: Int | dy: Int {
   still           | 0       | 0
   up              | 0       | -1

@@ -5,7 +5,7 @@ import ./dots { Dot, Ink, Picture, rounded_div }
 import ./floor { Spot }
 import ./game { Game }
 import ./group as groups { Group }
-import ./hints
+import ./hints { Shadow, could_reach, shadow_of }
 import ./palette
 import ./spark as sparks { Spark }
 import ./trail { spot_before }
@@ -219,6 +219,21 @@ fn Scene.figures(edit self, run: Game) {
   }
 }
 
+// The shadow's cross is bright where it lies in the field, or else dimmed on the nearest border.
+spec fn is_drawn(shadow: Shadow) -> Bool {
+  any Scene.glyph(_, glyph, point, color, _) returned _ {
+    glyph == '✕'
+      and point.x == shadow.point.x.clamp(-4000, 4000)
+      and point.y == shadow.point.y.clamp(-2200, 2200)
+      and color
+        == if point == shadow.point {
+          palette.bright(shadow.depth)
+        } else {
+          palette.faint(shadow.depth)
+        }
+  }
+}
+
 pub fn draw(edit frame: Frame, run: Game) {
   // **Every copy is drawn,** in its own frame, on the spot that it's replaying.
   claim every depth in 0..=tunnel.deepest_at(run.now) {
@@ -235,6 +250,15 @@ pub fn draw(edit frame: Frame, run: Game) {
       point == spark.point(run.now)
         and layer is :sparks
         and if run.now < spark.falls_at { glyph is '▾' | '▼' } else { glyph == '✶' }
+    }
+  }
+
+  // **Every cross that could reach the player within a second is drawn.**
+  claim every spark in run.sparks {
+    every depth in 1..=6 {
+      if could_reach(spark, depth, spot_before(run.trail.path, 0), run.now) {
+        is_drawn(shadow_of(spark, depth, run.now))
+      }
     }
   }
 

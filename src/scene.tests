@@ -1,4 +1,5 @@
-import ./spark { SparkX }
+import ./floor { Heading }
+import ./spark { FallTime, SparkX }
 
 test "a new spark can be seen wherever it hangs, at any size" (x: SparkX, columns: u8, rows: u8) {
   now = each(0, 5000)
@@ -296,5 +297,59 @@ test "against the top wall, a cross waits dimmed on the border, and then comes i
   for screen in screens[17..] {
     expect screen.rows_with_cross(palette.faint(1)).is_empty()
     expect screen.rows_with_cross(palette.bright(1)).size == 1
+  }
+}
+
+// Where this copy's cross belongs, and whether it's well inside the field or well outside. This
+// uses none of the program's geometry.
+fn Screen.cross_for(self, spark: Spark, depth: Int, now: Int) -> (Dot, List<Color>) {
+  fallen = F64(max(now + 20 * depth - spark.falls_at, 0)) / F64(spark.gone_at - spark.falls_at)
+  (across, down) = (F64(spark.x), 4400.0 * fallen - 2200.0)
+  turn = F64(8 * depth).to_radians()
+  x = (across * turn.cos() + down * turn.sin()) / 0.8.powi(depth)
+  y = (down * turn.cos() - across * turn.sin()) / 0.8.powi(depth)
+  place = @dot_for(0, x.to_int_clamped(-4000, 4000), y.to_int_clamped(-2200, 2200))
+
+  // The game rounds to whole units, so a cross that's right on the border may have either shade.
+  beyond = max(x.abs() - 4000.0, y.abs() - 2200.0)
+  var colors = List<Color>()
+  if beyond < 8.0 { colors.push(palette.bright(Depth(depth))) }
+  if beyond > -8.0 { colors.push(palette.faint(Depth(depth))) }
+  (place, colors)
+}
+
+type CopyDepth = Int where 1 <= it <= 6
+
+test "however the player runs into a cross, it was on the screen for the second before" (
+  goal: Spot,
+  depth: CopyDepth,
+  fall_time: FallTime,
+  lead: u8,
+  legs: [Heading; 2],
+) {
+  // Some of these burn a copy just as its frame opens.
+  spark =
+    Spark.new(tunnel.point_of(depth, goal).x, fall_time, max(700 * (depth - 2) - lead, 100) - 100)
+  var step = spark.appeared_at
+  while not spark.burns(depth, goal, step + 20 * depth) {
+    // It may pass before the copy's frame opens.
+    if step == spark.gone_at { return }
+    step += 1
+  }
+
+  // Walk backward in time from the step that burns.
+  var spot = goal
+  for early in 1..=20 {
+    spot = spot.step(legs[early / 11])
+    screen = screen_of(game.standing_on(spot, step - early, [spark]), (80, 22))
+    (place, colors) = screen.cross_for(spark, depth, step - early)
+    is_shown =
+      around(place).any(dot => screen.cell(dot).0 == '✕' and colors.has(screen.cell(dot).1))
+    is_shared = screen.has_glyph(place, "▾▼✶") or [1, 2, 3, 4, 5, 6].any(other => {
+      (theirs, _) = screen.cross_for(spark, other, step - early)
+      other != depth and (theirs.x - place.x).abs() <= 3 and (theirs.y - place.y).abs() <= 5
+    })
+
+    expect is_shown or (is_shared and screen.has_glyph(place, "✕▾▼✶"))
   }
 }

@@ -1,0 +1,56 @@
+// No copy is burned without a second's warning. As in winning.stet, the program never calls this:
+// it plays as a person could, and is here for its claim.
+import ./floor { Heading }
+import ./game { Burn, Game }
+import ./hints { could_reach }
+import ./tunnel { seconds }
+
+// If the burn was on a step in the second after this moment, then a spark that was on the display
+// at that moment could reach the player, so `scene.draw` showed its cross.
+spec fn was_foretold(burn: Burn, moment: Game) -> Bool {
+  step = burn.tick - seconds(burn.depth)
+  if moment.now < step <= moment.now + seconds(1) {
+    any spark in moment.sparks {
+      could_reach(spark, burn.depth, moment.trail.path[moment.now], moment.now)
+    }
+  } else {
+    true
+  }
+}
+
+// Plays on from any moment of a run, with one heading for each tick, and returns the burns.
+pub fn play_on(edit run: Game, headings: [Heading]) -> List<Burn> {
+  claim run.lives == 0 or run.now == old run.now + headings.size
+  claim run.lives == old run.lives - result.size
+
+  // **Crosses warn in time,** however the player runs.
+  claim every burn in result { was_foretold(burn, old run) }
+
+  var burns = List<Burn>()
+  for done, heading in headings {
+    invariant run.now == old run.now + done and run.lives == old run.lives - burns.size
+    invariant every tick in old run.now..=run.now {
+      (old run).trail.path[old run.now].steps_to(run.trail.path[tick]) <= tick - old run.now
+    }
+
+    invariant every spark in run.sparks {
+      (old run).sparks.has(spark) or spark.appeared_at > old run.now
+    }
+
+    invariant every burn in burns { was_foretold(burn, old run) }
+
+    if run.is_over() { break }
+    lives = run.lives
+    run.steer(heading)
+    run.tick()
+    if run.lives < lives and run.last_burn is some(burn) { burns.push(burn) }
+  }
+
+  burns
+}
+
+test "playing on returns each burn, and stops with the last life" {
+  var run = Game.new(0)
+  burns = play_on(edit run, List.filled(6000, Heading.still))
+  expect burns.size == 5 and run.is_over() and burns.last() == run.last_burn
+}
