@@ -18,6 +18,7 @@
 5. I lose a life only when a falling spark touches me or a copy, and only one at a time.
 6. Deeper frames keep opening as I play, and none ever closes.
 7. However I leave the game, I get my terminal back.
+8. No copy is burned on a step unless I was shown its cross for the whole second before I took it. Where two things share a cell, one still shows.
 
 ## Other rules that a player would notice
 - The game moves 20 times a second, and the figure takes one step each time. If the terminal can't keep up, the game slows down and skips nothing.
@@ -30,7 +31,7 @@
 - The first spark is due after a second. One that would block the group's route is put off, a tick at a time.
 - Two sparks that share a cell are shown as one, which is the first of them to fall.
 - The spark that burns a figure is used up, and nobody can be burned for the next two seconds.
-- Crosses are shown only near the player.
+- A cross is shown if it's in the field and within 22 steps of the player, or if it could reach the player within a second, by any way of running. No other is shown, even where the terminal has room beside the field.
 - During a run, Enter pauses and carries on, as P does.
 - Esc counts as a key however soon another follows it. Most terminals send Alt with a letter as Esc and that letter, so that's read as both.
 - Each new run uses the next seed. The best score lasts until the program ends, and nothing is saved.

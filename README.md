@@ -20,7 +20,7 @@ It needs a UTF-8 terminal whose font has braille. 80 by 24 is enough, and it loo
 - **Targets ◆** come in groups, with one in each of several frames. You score when they're all touched at once, each by the figure of its own color.
 - **Rings** show where to stand in your own frame so that a copy will land on its target. Run to each in order, and stay until it shows ✓. Then you have a second to reach the next. If you miss, start again from 1.
 - **Sparks ✶** hang from the top, and then fall across the whole display. One that touches you or any copy takes one of your five lives.
-- **Crosses ✕** are sparks as a copy will meet them. If one touches you, nothing happens yet, but the copy of that color is burned when it gets there. Give them room: a deep copy's cross moves fast, and counts from up to three and a half steps from your middle.
+- **Crosses ✕** are sparks as a copy will meet them. If one touches you, nothing happens yet, but the copy of that color is burned when it gets there. Give them room: a deep copy's cross moves fast, and counts from up to three and a half steps from your middle. A dim cross on the border is still outside the field, and could reach you within a second.
 
 Each pair of targets in a group is worth 100, times a multiplier that rises with each catch and goes back to 1 at a burn. A deeper frame opens every 35 seconds, groups grow, and sparks come faster.
 
@@ -46,6 +46,7 @@ These hold for every seed and every way of steering. A second here is 20 ticks o
 
 **Drawing**
 - Every picture asks for each open frame's figure to be drawn on the spot that it's replaying, and for each spark to be drawn where it is, hanging or falling. The proof stops at those requests.
+- If a step of yours burns a copy, every picture in the second before that step asked for its cross, however you ran: bright in the field, or else dimmed at the nearest point of the border.
 
 ## What's only tested
 - That those requests reach the screen. Tests look among the cells for the figures, borders and targets of all the frames, and for every spark at each tick of a run that opens them all. Where two things share a cell, only one shows, and of two sparks it's the first to fall.
@@ -64,6 +65,6 @@ Indexes and arithmetic that the compiler can't prove safe are checked as the gam
 | floor, tunnel, trail | Walking, the nested frames, and the path that the copies replay |
 | spark, route, group | Hazards, walks that the player could take, and the targets placed from them |
 | game, app | One run, a tick at a time, and the screens around it |
-| winning | The proofs that following routes wins, which the program doesn't run |
+| winning, warning | The proofs that following routes wins and that crosses come in time, which the program doesn't run |
 | hints, scene, dots, palette | The rings and crosses, and drawing in braille |
 | view, main | Keys, text and the terminal |

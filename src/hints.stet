@@ -4,7 +4,7 @@ import ./floor { Spot }
 import ./group { Group }
 import ./spark { Spark }
 import ./trail { Trail }
-import ./tunnel { Depth, Point, frame_delay, seconds }
+import ./tunnel { Depth, Point, frame_delay, reaction_time, seconds, step_size }
 
 // How many of the group's targets the player has visited in order and in rhythm, counting only an
 // attempt that can still succeed. If that's all of them, the catch is certain.
@@ -31,8 +31,8 @@ fn visited_for_catch_in(wait: Size, group: Group, walked: Trail) -> Size {
 // A place in the outermost frame. If the player is there now, this frame's copy will be burned.
 pub data Shadow { depth: Depth, point: Point }
 
-// Shadows that are farther from the player than this would only clutter the display.
-const sight = 22 * tunnel.step_size
+// Harmless shadows that are farther from the player than this would only clutter the display.
+const sight = 22 * step_size
 
 // Where the spark will be, for this copy, when it replays the step that the player takes now.
 pub fn shadow_of(spark: Spark, depth: Depth, now: Size) -> Shadow {
@@ -56,17 +56,91 @@ pub fn shadows(sparks: [Spark], player: Spot, now: Size) -> List<Shadow> {
     }
   }
 
+  // **No others are listed,** unless they're in the field and near the player.
+  claim every shadow in result {
+    any spark in sparks {
+      shadow == shadow_of(spark, shadow.depth, now)
+        and (could_reach(spark, shadow.depth, player, now)
+          or is_in_sight(spark, shadow.depth, player, now))
+    }
+  }
+
   var found = List<Shadow>()
   for spark in sparks {
     for depth in 1..=tunnel.max_depth {
-      replayed_at = now + depth * frame_delay
-      if not spark.is_falling(replayed_at) or depth > tunnel.deepest_at(replayed_at) { continue }
-      point = tunnel.unproject(depth, spark.point(replayed_at))
-      if point.is_within(sight, of: tunnel.point_of(0, player)) {
-        found.push(Shadow { depth, point })
+      if is_in_sight(spark, depth, player, now) or is_threat(spark, depth, player, now) {
+        found.push(shadow_of(spark, depth, now))
       }
     }
   }
 
   found
+}
+
+fn is_in_sight(spark: Spark, depth: Depth, player: Spot, now: Size) -> Bool {
+  replayed_at = now + depth * frame_delay
+  if not spark.is_falling(replayed_at) or depth > tunnel.deepest_at(replayed_at) { return false }
+  point = shadow_of(spark, depth, now).point
+  point.is_in_field() and point.is_within(sight, of: tunnel.point_of(0, player))
+}
+
+fn is_threat(spark: Spark, depth: Depth, player: Spot, now: Size) -> Bool {
+  claim result == could_reach(spark, depth, player, now)
+
+  for wait in 0..=reaction_time {
+    if burns_within(wait, player, spark, depth, now + wait + depth * frame_delay) { return true }
+  }
+
+  false
+}
+
+// Only the spots this few steps from a shadow, across and down, need to be tried.
+const margin = 6
+
+proof fn burns_only_near_its_shadow(spark: Spark, depth: Depth, spot: Spot, tick: Size) {
+  claim if spark.burns(depth, spot, tick) {
+    point = tunnel.unproject(depth, spark.point(tick))
+    (spot.x - point.x / step_size).abs() <= margin
+      and (spot.y - point.y / step_size).abs() <= margin
+  }
+
+  if spark.burns(depth, spot, tick) {
+    tunnel.unproject_stays_close(depth, spot, spark.point(tick), 40 + tunnel.shrink(depth, 200))
+  }
+}
+
+// Whether the spark would burn this copy at this tick, on any spot within `steps` of the player.
+fn burns_within(steps: Size, player: Spot, spark: Spark, depth: Depth, tick: Size) -> Bool {
+  claim result == any spot: Spot {
+    player.steps_to(spot) <= steps and spark.burns(depth, spot, tick)
+  }
+
+  point = tunnel.unproject(depth, spark.point(tick))
+  (column, row) = (point.x / step_size, point.y / step_size)
+  prove every spot: Spot {
+    if spark.burns(depth, spot, tick) {
+      (spot.x - column).abs() <= margin and (spot.y - row).abs() <= margin
+    }
+  } by {
+    burns_only_near_its_shadow(spark, depth, spot, tick)
+  }
+
+  for x in max(column - margin, -floor.max_x)..min(column + margin, floor.max_x) + 1 {
+    invariant every spot: Spot {
+      if spot.x < x and player.steps_to(spot) <= steps { not spark.burns(depth, spot, tick) }
+    }
+
+    for y in max(row - margin, -floor.max_y)..min(row + margin, floor.max_y) + 1 {
+      invariant every spot: Spot {
+        if spot.x == x and spot.y < y and player.steps_to(spot) <= steps {
+          not spark.burns(depth, spot, tick)
+        }
+      }
+
+      spot = Spot { x, y }
+      if player.steps_to(spot) <= steps and spark.burns(depth, spot, tick) { return true }
+    }
+  }
+
+  false
 }

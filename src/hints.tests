@@ -83,9 +83,18 @@ test "a shadow touches the player when a copy is going to be burned, and only th
   }
 }
 
-test "a shadow is shown only near the player" {
+test "a harmless shadow is shown only near the player" {
   // In a second, this spark will be in the middle of the display.
   spark = Spark.new(0, 200, 0)
   expect shadows([spark], Spot { x: 22, y: 0 }, 140).any(shadow => shadow.depth == 1)
   expect shadows([spark], Spot { x: 23, y: 0 }, 140).is_empty()
+}
+
+test "a shadow outside the field is shown only if it could reach the player within a second" {
+  // The first step on which it could burn the first copy is against the top wall, at tick 57.
+  spark = Spark.new(200, 130, 0)
+  expect shadow_of(spark, 1, 37).point.y < -2200
+  expect shadows([spark], Spot { x: 0, y: -18 }, 37).any(shadow => shadow.depth == 1)
+  expect not shadows([spark], Spot { x: 0, y: -18 }, 36).any(shadow => shadow.depth == 1)
+  expect not shadows([spark], Spot { x: 0, y: 3 }, 37).any(shadow => shadow.depth == 1)
 }

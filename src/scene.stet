@@ -188,9 +188,17 @@ fn Scene.rings(edit self, run: Game) {
 }
 
 fn Scene.shadows(edit self, run: Game) {
-  for shadow in hints.shadows(run.sparks, run.trail.figure(0), run.now) {
-    @glyph('✕', shadow.point, palette.bright(shadow.depth), :shadows)
-  }
+  claim are_threats_drawn(run)
+
+  for shadow in hints.shadows(run.sparks, run.trail.figure(0), run.now) { @shadow(shadow) }
+}
+
+fn Scene.shadow(edit self, shadow: Shadow) {
+  claim is_drawn(shadow)
+
+  is_inside = shadow.point.is_in_field()
+  color = if is_inside { palette.bright(shadow.depth) } else { palette.faint(shadow.depth) }
+  @glyph('✕', shadow.point.nearest_in_field(), color, :shadows)
 }
 
 // A hanging spark grows as its fall comes nearer, and a falling one has a tail.
@@ -234,6 +242,16 @@ spec fn is_drawn(shadow: Shadow) -> Bool {
   }
 }
 
+spec fn are_threats_drawn(run: Game) -> Bool {
+  every spark in run.sparks {
+    every depth in 1..=6 {
+      if could_reach(spark, depth, spot_before(run.trail.path, 0), run.now) {
+        is_drawn(shadow_of(spark, depth, run.now))
+      }
+    }
+  }
+}
+
 pub fn draw(edit frame: Frame, run: Game) {
   // **Every copy is drawn,** in its own frame, on the spot that it's replaying.
   claim every depth in 0..=tunnel.deepest_at(run.now) {
@@ -254,13 +272,7 @@ pub fn draw(edit frame: Frame, run: Game) {
   }
 
   // **Every cross that could reach the player within a second is drawn.**
-  claim every spark in run.sparks {
-    every depth in 1..=6 {
-      if could_reach(spark, depth, spot_before(run.trail.path, 0), run.now) {
-        is_drawn(shadow_of(spark, depth, run.now))
-      }
-    }
-  }
+  claim are_threats_drawn(run)
 
   var scene = Scene.new(frame.columns, frame.rows)
   scene.frames(run)

@@ -238,9 +238,8 @@ test "every cross is on the screen, in the color of its copy" {
     if tick % 40 != 0 and shadows.all(shadow => shown[shadow.depth] > 0) { continue }
     screen = screen_of(tour.run, (160, 46))
     for shadow in shadows {
-      // A cross can lie beyond the outermost frame, where there may be no room for it.
-      if shadow.point.x.abs() > 4000 or shadow.point.y.abs() > 2200 { continue }
-      place = screen.dot_for(0, shadow.point.x, shadow.point.y)
+      (x, y) = (shadow.point.x.clamp(-4000, 4000), shadow.point.y.clamp(-2200, 2200))
+      place = screen.dot_for(0, x, y)
       expect screen.has_glyph(place, "✕▾▼✶")
       if around(place).any(dot => screen.cell(dot) == ('✕', palette.bright(shadow.depth))) {
         shown[shadow.depth] += 1

@@ -18,6 +18,13 @@ pub fn Point.is_within(self, distance: Int, of: Point) -> Bool {
   dx * dx + dy * dy <= distance * distance
 }
 
+// The field is the outermost frame, with its border.
+pub fn Point.nearest_in_field(self) -> Point {
+  Point { x: @x.clamp(-half_width, half_width), y: @y.clamp(-half_height, half_height) }
+}
+
+pub fn Point.is_in_field(self) -> Bool { @nearest_in_field() == self }
+
 pub const max_depth = 6
 
 // The player's frame has depth 0.
@@ -121,3 +128,19 @@ pub fn point_of(depth: Depth, spot: Spot) -> Point {
 
 // How long a length of the outermost frame looks at this depth.
 pub fn shrink(depth: Depth, length: Int) -> Int { length * lenses[depth].scale / whole }
+
+// A point that's close to a spot on the display is close to it on that frame's floor too.
+pub proof fn unproject_stays_close(depth: Depth, spot: Spot, point: Point, distance: Size) {
+  require point.is_within(distance, of: point_of(depth, spot)) and distance <= shrink(depth, 360)
+
+  claim (unproject(depth, point).x - spot.x * step_size).abs() < 600 by { cases depth }
+  claim (unproject(depth, point).y - spot.y * step_size).abs() < 600 by { cases depth }
+
+  sides_are_shorter(point.x - point_of(depth, spot).x, point.y - point_of(depth, spot).y, distance)
+}
+
+proof fn sides_are_shorter(dx: Int, dy: Int, distance: Size) {
+  require dx * dx + dy * dy <= distance * distance
+
+  claim dx.abs() <= distance and dy.abs() <= distance
+}
