@@ -16,6 +16,10 @@ type Screen { columns: Size, rows: Size, cells: List<List<(Char, Color)>> }
 fn screen_of(run: Game, size: (Int, Int)) -> Screen {
   var frame = Frame.new(size)
   draw(edit frame, run)
+  read_screen(frame)
+}
+
+fn read_screen(frame: Frame) -> Screen {
   cells = frame.runs().map(row => {
     row.flat_map(part => part.text.char_list().map(char => (char, part.style.color)))
   })
@@ -47,12 +51,14 @@ fn around(dot: Dot) -> List<Dot> {
   List.filled_by(9, i => Dot { x: dot.x + i % 3 - 1, y: dot.y + i / 3 - 1 })
 }
 
+fn Screen.is_dot(self, dot: Dot, color: Color) -> Bool {
+  (char, ink) = @cell(dot)
+  bit = [0, 3, 1, 4, 2, 5, 6, 7][dot.y.floor_mod(4) * 2 + dot.x.floor_mod(2)]
+  ink == color and char is '⠁'..='⣿' and ((Int(char) >> bit) & 1) == 1
+}
+
 fn Screen.has_dot(self, near: Dot, color: Color) -> Bool {
-  around(near).any(dot => {
-    (char, ink) = @cell(dot)
-    bit = [0, 3, 1, 4, 2, 5, 6, 7][dot.y.floor_mod(4) * 2 + dot.x.floor_mod(2)]
-    ink == color and char is '⠁'..='⣿' and ((Int(char) >> bit) & 1) == 1
-  })
+  around(near).any(dot => @is_dot(dot, color))
 }
 
 fn Screen.has_glyph(self, near: Dot, glyphs: Str) -> Bool {
@@ -351,4 +357,54 @@ test "however the player runs into a cross, it was on the screen for the second 
 
     expect is_shown or (is_shared and screen.has_glyph(place, "✕▾▼✶"))
   }
+}
+
+// The dots of this color, as offsets from `middle`.
+fn Screen.dots_around(self, middle: Dot, color: Color) -> List<(Int, Int)> {
+  var found = List<(Int, Int)>()
+  for y in -30..=30 {
+    for x in -30..=30 {
+      if @is_dot(Dot { x: middle.x + x, y: middle.y + y }, color) { found.push((x, y)) }
+    }
+  }
+
+  found
+}
+
+// Two diagonals that reach this many dots across and down, less the cell that holds the ✕.
+fn diagonals(middle: Dot, length: Int) -> List<(Int, Int)> {
+  var found = List<(Int, Int)>()
+  for y in -length..=length {
+    for x in [-y.abs(), y.abs()] {
+      is_in_middle = (middle.x + x) / 2 == middle.x / 2 and (middle.y + y) / 4 == middle.y / 4
+      if not is_in_middle { found.push((x, y)) }
+    }
+  }
+
+  found
+}
+
+// The crosses alone, when this copy's is in the very middle of the field.
+fn with_cross_in_middle(depth: Depth, player: Spot, size: (Int, Int)) -> Screen {
+  spark = Spark.new(0, 200, 3000)
+  run = game.standing_on(player, spark.falls_at + 100 - 20 * depth, [spark])
+  var frame = Frame.new(size), scene = Scene.new(size.0, size.1)
+  scene.shadows(run)
+  scene.picture.paint(edit frame)
+  read_screen(frame)
+}
+
+test "a near cross has four arms as long as its reach, and a far one has none" {
+  // A step is 1.95 dots at the smaller size and 8 at the larger. An arm goes across and down by
+  // its length over the root of two.
+  (size, depth, length) =
+    each(((80, 22), 6, 5), ((80, 22), 1, 3), ((321, 90), 6, 20), ((321, 90), 1, 14))
+  middle = Dot { x: size.0, y: 2 * size.1 }
+  color = palette.bright(Depth(depth))
+  near = with_cross_in_middle(Depth(depth), Spot { x: 8, y: 0 }, size)
+  expect near.cell(middle) == ('✕', color)
+  expect near.dots_around(middle, color) == diagonals(middle, length)
+
+  far = with_cross_in_middle(Depth(depth), Spot { x: 15, y: 0 }, size)
+  expect far.cell(middle) == ('✕', color) and far.dots_around(middle, color).is_empty()
 }
