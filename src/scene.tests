@@ -388,8 +388,17 @@ fn diagonals(middle: Dot, length: Int) -> List<(Int, Int)> {
 fn with_cross_in_middle(depth: Depth, player: Spot, size: (Int, Int)) -> Screen {
   spark = Spark.new(0, 200, 3000)
   run = game.standing_on(player, spark.falls_at + 100 - 20 * depth, [spark])
+  crosses_of(run, size)
+}
+
+fn crosses_of(run: Game, size: (Int, Int)) -> Screen {
+  picture_of(size, (edit scene) => scene.shadows(run))
+}
+
+// A screen with only some parts of a scene.
+fn picture_of(size: (Int, Int), add_parts: fn(edit Scene)) -> Screen {
   var frame = Frame.new(size), scene = Scene.new(size.0, size.1)
-  scene.shadows(run)
+  add_parts(edit scene)
   scene.picture.paint(edit frame)
   read_screen(frame)
 }
@@ -407,4 +416,73 @@ test "a near cross has four arms as long as its reach, and a far one has none" {
 
   far = with_cross_in_middle(Depth(depth), Spot { x: 15, y: 0 }, size)
   expect far.cell(middle) == ('✕', color) and far.dots_around(middle, color).is_empty()
+}
+
+test "no cross burns from farther off than its arms are drawn" (
+  player: Spot,
+  depth: CopyDepth,
+  fall_time: FallTime,
+  aside: i8,
+) {
+  spark = Spark.new(tunnel.point_of(depth, player).x + aside / 2, fall_time, 3000)
+  for now in spark.appeared_at..spark.gone_at {
+    if not spark.burns(depth, player, now + 20 * depth) { continue }
+    screen = crosses_of(game.standing_on(player, now, [spark]), (161, 46))
+    (cross, _) = screen.cross_for(spark, depth, now)
+    me = screen.dot_for(0, 100 * player.x, 100 * player.y)
+    arms = screen.dots_around(cross, palette.bright(depth))
+    longest = arms.map(((x, y)) => x * x + y * y).max() else 0
+
+    // Each of the three places is rounded to a dot, and a step is four.
+    expect ((cross.x - me.x).pow(2) + (cross.y - me.y).pow(2)).isqrt() <= longest.isqrt() + 2
+  }
+}
+
+test "every copy's cross has arms within ten steps of the player, and no farther" {
+  middle = Dot { x: 80, y: 44 }
+  depth = Depth(each(1..=6))
+  (player, has_arms) = each((Spot { x: 6, y: -8 }, true), (Spot { x: 1, y: -10 }, false))
+  screen = with_cross_in_middle(depth, player, (80, 22))
+  expect screen.dots_around(middle, palette.bright(depth)).is_empty() != has_arms
+}
+
+test "a cross that's outside the field has no arms, however near it is" {
+  run = game.standing_on(Spot { x: 0, y: -18 }, 3130, [Spark.new(200, 130, 3000)])
+  outside = crosses_of(run, (80, 22))
+  expect outside.rows_with_cross(palette.faint(1)) == [0]
+  expect outside.cells.all(row => row.all(((char, _)) => char is ' ' | '✕'))
+}
+
+test "arms never hide a figure, a spark or a ring's label" {
+  // The third frame is about to open, so its copy is shown too.
+  spot = each(floor.middle, Game.new(0).group.targets[0].spot)
+  for x in -400..=400 by 200 {
+    sparks = List.filled_by(3, i => Spark.new(tunnel.point_of(i, spot).x + x, 130, 480 + 20 * i))
+    for now in 560..700 by 3 {
+      run = game.standing_on(spot, now, sparks)
+      screen = screen_of(run, (80, 22))
+      uncrossed = picture_of((80, 22), (edit scene) => {
+        scene.frames(run)
+        scene.coming_frame(run)
+        scene.targets(run.group)
+        scene.rings(run)
+        scene.figures(run)
+        for spark in reverse sparks { scene.spark(spark, now) }
+      })
+
+      bodies = picture_of((80, 22), (edit scene) => {
+        for depth in 0..=3 { scene.shape(figure, depth, spot, :usual, :copies) }
+        for spark in sparks { scene.spark(spark, now) }
+      })
+
+      for row, cells in screen.cells {
+        for column, cell in cells {
+          before = uncrossed.cells[row][column]
+          if bodies.cells[row][column].0 != ' ' or before.0 is '✓' | '1'..='5' {
+            expect cell == before or cell.0 == '✕'
+          }
+        }
+      }
+    }
+  }
 }
