@@ -32,6 +32,7 @@
 - Two sparks that share a cell are shown as one, which is the first of them to fall.
 - The spark that burns a figure is used up, and nobody can be burned for the next two seconds.
 - A cross is shown if it's in the field and within 22 steps of the player, or if it could reach the player within a second, by any way of running. No other is shown, even where the terminal has room beside the field.
+- A cross's arms cover borders and rings, and nothing else. So does the copy of a frame that's about to open, which covers arms too.
 - During a run, Enter pauses and carries on, as P does.
 - Esc counts as a key however soon another follows it. Most terminals send Alt with a letter as Esc and that letter, so that's read as both.
 - Each new run uses the next seed. The best score lasts until the program ends, and nothing is saved.

@@ -20,7 +20,7 @@ It needs a UTF-8 terminal whose font has braille. 80 by 24 is enough, and it loo
 - **Targets ◆** come in groups, with one in each of several frames. You score when they're all touched at once, each by the figure of its own color.
 - **Rings** show where to stand in your own frame so that a copy will land on its target. Run to each in order, and stay until it shows ✓. Then you have a second to reach the next. If you miss, start again from 1.
 - **Sparks ✶** hang from the top, and then fall across the whole display. One that touches you or any copy takes one of your five lives.
-- **Crosses ✕** are sparks as a copy will meet them. If one touches you, nothing happens yet, but the copy of that color is burned when it gets there. Give them room: a deep copy's cross moves fast, and counts from up to three and a half steps from your middle. A dim cross on the border is still outside the field, and could reach you within a second.
+- **Crosses ✕** are sparks as a copy will meet them. If one touches you, nothing happens yet, but the copy of that color is burned when it gets there. Within ten steps of you, a cross grows arms that show how near your middle it has to come: two and a half steps for the first copy, and three and a half for the sixth, whose cross also moves fastest. A dim cross on the border is still outside the field, and could reach you within a second.
 
 Each pair of targets in a group is worth 100, times a multiplier that rises with each catch and goes back to 1 at a burn. A deeper frame opens every 35 seconds, groups grow, and sparks come faster.
 

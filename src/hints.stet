@@ -2,7 +2,7 @@
 // their head, so the scene shows these in the player's own frame. They don't affect the rules.
 import ./floor { Spot }
 import ./group { Group }
-import ./spark { Spark }
+import ./spark { Spark, reach }
 import ./trail { Trail }
 import ./tunnel { Depth, Point, frame_delay, reaction_time, seconds, step_size }
 
@@ -30,6 +30,9 @@ fn visited_for_catch_in(wait: Size, group: Group, walked: Trail) -> Size {
 
 // A place in the outermost frame. If the player is there now, this frame's copy will be burned.
 pub data Shadow { depth: Depth, point: Point }
+
+// How near the player's middle it has to be to count. A spark is larger beside a smaller copy.
+pub fn Shadow.reach(self) -> Int { tunnel.enlarge(@depth, reach(@depth)) }
 
 // Harmless shadows that are farther from the player than this would only clutter the display.
 const sight = 22 * step_size
@@ -105,7 +108,7 @@ proof fn burns_only_near_its_shadow(spark: Spark, depth: Depth, spot: Spot, tick
   }
 
   if spark.burns(depth, spot, tick) {
-    tunnel.unproject_stays_close(depth, spot, spark.point(tick), 40 + tunnel.shrink(depth, 200))
+    tunnel.unproject_stays_close(depth, spot, spark.point(tick), reach(depth))
   }
 }
 

@@ -98,3 +98,6 @@ test "a shadow outside the field is shown only if it could reach the player with
   expect not shadows([spark], Spot { x: 0, y: -18 }, 36).any(shadow => shadow.depth == 1)
   expect not shadows([spark], Spot { x: 0, y: 3 }, 37).any(shadow => shadow.depth == 1)
 }
+
+expect [1, 2, 3, 4, 5, 6].map(depth => shadow_of(Spark.new(0, 200, 0), Depth(depth), 0).reach())
+  == [250, 262, 277, 295, 320, 351]

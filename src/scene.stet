@@ -16,6 +16,8 @@ type Layer =
   | border
   | rings
   | next_ring
+  | arms
+  | coming_copy
   | targets
   | tails
   | copies
@@ -73,6 +75,9 @@ fn on_circle(corner: Int, corners: Int) -> (Int, Int) {
   y = (F64(radius) * angle.sin()).to_int_clamped(-radius, radius)
   (x, y)
 }
+
+// A cross has arms when it's this near the player.
+const arms_within = 10 * tunnel.step_size
 
 const tail_length = 450
 const burst_time = 12
@@ -132,7 +137,7 @@ fn Scene.coming_frame(edit self, run: Game) {
     @shape(border, depth, floor.middle, palette.faint(depth), :border)
   }
 
-  @shape(figure, depth, run.trail.figure(depth), palette.faint(depth), :rings)
+  @shape(figure, depth, run.trail.figure(depth), palette.faint(depth), :coming_copy)
 }
 
 // Dots that fly apart from a point, `age` ticks after they began to.
@@ -190,7 +195,12 @@ fn Scene.rings(edit self, run: Game) {
 fn Scene.shadows(edit self, run: Game) {
   claim are_threats_drawn(run)
 
-  for shadow in hints.shadows(run.sparks, run.trail.figure(0), run.now) { @shadow(shadow) }
+  player = run.trail.figure(0)
+  for shadow in hints.shadows(run.sparks, player, run.now) {
+    @shadow(shadow)
+    is_near = shadow.point.is_within(arms_within, of: tunnel.point_of(0, player))
+    if is_near and shadow.point.is_in_field() { @arms(shadow) }
+  }
 }
 
 fn Scene.shadow(edit self, shadow: Shadow) {
@@ -199,6 +209,17 @@ fn Scene.shadow(edit self, shadow: Shadow) {
   is_inside = shadow.point.is_in_field()
   color = if is_inside { palette.bright(shadow.depth) } else { palette.faint(shadow.depth) }
   @glyph('✕', shadow.point.nearest_in_field(), color, :shadows)
+}
+
+// Four diagonal arms show how far a cross reaches. Each goes across and down by its length over
+// the root of two, which is 70/99 of it.
+fn Scene.arms(edit self, shadow: Shadow) {
+  middle = @dot_at(shadow.point)
+  side = rounded_div(70 * shadow.reach() * @span, 99 * 2 * half_width)
+  ink = Ink { color: palette.bright(shadow.depth), layer: Int(Layer.arms) }
+  for (x, y) in [(-side, -side), (side, -side), (-side, side), (side, side)] {
+    @picture.line(middle, Dot { x: middle.x + x, y: middle.y + y }, ink)
+  }
 }
 
 // A hanging spark grows as its fall comes nearer, and a falling one has a tail.

@@ -450,12 +450,14 @@ test "a cross that's outside the field has no arms, however near it is" {
   run = game.standing_on(Spot { x: 0, y: -18 }, 3130, [Spark.new(200, 130, 3000)])
   outside = crosses_of(run, (80, 22))
   expect outside.rows_with_cross(palette.faint(1)) == [0]
-  expect outside.cells.all(row => row.all(((char, _)) => char is ' ' | '✕'))
+  for color in [palette.bright(1), palette.faint(1)] {
+    expect outside.dots_around(Dot { x: 80, y: 0 }, color).is_empty()
+  }
 }
 
 test "arms never hide a figure, a spark or a ring's label" {
-  // The third frame is about to open, so its copy is shown too.
-  spot = each(floor.middle, Game.new(0).group.targets[0].spot)
+  // The third frame is about to open, so its copy is shown too. Off center, it stands by itself.
+  spot = each(floor.middle, Spot { x: 16, y: 0 }, Game.new(0).group.targets[0].spot)
   for x in -400..=400 by 200 {
     sparks = List.filled_by(3, i => Spark.new(tunnel.point_of(i, spot).x + x, 130, 480 + 20 * i))
     for now in 560..700 by 3 {

@@ -66,6 +66,9 @@ spec fn is_touching(spark: Point, figure: Point, depth: Depth) -> Bool {
   dx * dx + dy * dy <= touching_distance(depth) * touching_distance(depth)
 }
 
+// From how far a spark burns the figure of this frame, on the display.
+pub fn reach(depth: Depth) -> Int { spark_radius + tunnel.shrink(depth, body_radius) }
+
 // Whether it would burn the figure of this frame, if that stood on this spot at this tick.
 pub fn Spark.burns(self, depth: Depth, spot: Spot, tick: Int) -> Bool {
   // **Fair warning.** The figure is replaying a step that the player took at least a second
@@ -84,8 +87,7 @@ pub fn Spark.burns(self, depth: Depth, spot: Spot, tick: Int) -> Bool {
   claim never panics
 
   if not @is_falling(tick) or depth > deepest_at(tick) { return false }
-  reach = spark_radius + tunnel.shrink(depth, body_radius)
-  @point(tick).is_within(reach, of: tunnel.point_of(depth, spot))
+  @point(tick).is_within(reach(depth), of: tunnel.point_of(depth, spot))
 }
 
 // How many ticks pass between sparks. They come faster for the first four minutes.

@@ -129,6 +129,9 @@ pub fn point_of(depth: Depth, spot: Spot) -> Point {
 // How long a length of the outermost frame looks at this depth.
 pub fn shrink(depth: Depth, length: Int) -> Int { length * lenses[depth].scale / whole }
 
+// The reverse of `shrink`.
+pub fn enlarge(depth: Depth, length: Int) -> Int { length * whole / lenses[depth].scale }
+
 // A point that's close to a spot on the display is close to it on that frame's floor too.
 pub proof fn unproject_stays_close(depth: Depth, spot: Spot, point: Point, distance: Size) {
   require point.is_within(distance, of: point_of(depth, spot)) and distance <= shrink(depth, 360)
