@@ -1,3 +1,5 @@
+import ./hints
+
 // A game in which no spark appears by itself.
 fn quiet_game() -> Game { Game { ..Game.new(0), next_spark_at: 1_000_000 } }
 
@@ -150,4 +152,53 @@ test "copies that are on all of a new group's targets don't go without a score" 
   is_touched = run.group.is_caught(run.trail)
   run.follow_route()
   expect not is_touched or run.catches == 2
+}
+
+fn Game.walk_rings_until(edit self, tick: Int) {
+  while @now < tick and not @is_over() {
+    @steer(hints.toward_next_ring(self))
+    @tick()
+  }
+}
+
+test "a step from before the group can't take the last life" {
+  var run = Game.new(65)
+  run.walk_rings_until(1118)
+  expect run.group.route.starts_at == 1087 and run.lives == 1 and run.score == 11_400
+  others = run.sparks.filter(spark => not spark.burns(3, run.trail.ago(1118 - 1059), 1119))
+  expect others.size == run.sparks.size - 1
+
+  run.walk_rings_until(1119)
+  expect run.lives == 1 and run.multiplier() == 2 and not run.is_shielded()
+  expect run.sparks == others
+}
+
+test "with more lives than one, a step from before the group still burns" {
+  var run = Game.new(0)
+  run.walk_rings_until(415)
+  expect run.group.route.starts_at == 410 and run.lives == 5
+  run.walk_rings_until(416)
+  expect run.last_burn == Burn { depth: 1, tick: 416 } and run.lives == 4
+  run.walk_rings_until(6000)
+  expect run.now == 1650 and run.score == 25_800
+}
+
+test "a copy's step from after the group appeared takes the last life" {
+  var run = Game.new(2)
+  run.walk_rings_until(6000)
+  expect run.group.route.starts_at == 1450 and run.last_burn == Burn { depth: 1, tick: 1570 }
+  expect run.is_over() and run.score == 27_000
+}
+
+test "a seed and the same moves give the run that they always have" {
+  (seed, ends_at, score) = each(
+    (1, 2308, 97_800),
+    (5, 3079, 103_600),
+    (10, 4035, 156_200),
+    (38, 2084, 47_200),
+    (59, 2412, 57_600),
+  )
+  var run = Game.new(seed)
+  run.walk_rings_until(6000)
+  expect run.now == ends_at and run.score == score
 }

@@ -1,5 +1,6 @@
 import random
 import ./floor { Heading }
+import ./game { Game }
 import ./group { TargetCount }
 import ./spark { FallTime }
 
@@ -15,6 +16,12 @@ fn toward(from: Spot, goal: Spot) -> Heading {
   }
 
   :still
+}
+
+// How the ring walker steers: toward the first ring that has no check mark, and never dodging.
+pub fn toward_next_ring(run: Game) -> Heading {
+  target = run.group.targets.get(visited_count(run.group, run.trail)) else return :still
+  toward(run.trail.figure(0), target.spot)
 }
 
 test "going to each ring in turn, and waiting there until it's ticked, catches the group" (
