@@ -26,10 +26,9 @@ spec fn is_out_of_danger(run: Game) -> Bool {
 pub fn play_route(edit run: Game) -> List<Burn> {
   require run.now == run.group.route.starts_at and not run.is_over()
 
-  // **The route scores,** by its last step, unless the last life is lost first.
+  // **The route scores,** by its last step, and the run goes on, whatever the player did before.
   claim run.now <= (old run).group.route.ends_at()
-  claim run.lives == 0
-    or (run.score >= old run.score + 100 and run.now == run.group.route.starts_at)
+  claim run.lives > 0 and run.score >= old run.score + 100 and run.now == run.group.route.starts_at
 
   // **The route is safe.** A life is lost only by a copy that's replaying a step from before it.
   claim run.lives == old run.lives - result.size
