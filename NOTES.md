@@ -12,13 +12,14 @@
 
 ## Rules that must always hold
 1. Each copy walks exactly where I walked, late by its depth times the frame delay.
-2. I can really win every group of targets: when it appears, there's a way to walk from where I stand that scores it, and no step of it takes me or a copy into a spark.
+2. I can really win every group of targets: whatever I did before it appeared, following its route from that moment scores it, and no step of the route takes me or a copy into a spark.
 3. I see every spark early enough to steer even my deepest copy away from it.
 4. I score when, and only when, every target of a group is touched at the same moment, and that always takes at least two copies.
 5. I lose a life only when a falling spark touches me or a copy, and only one at a time.
 6. Deeper frames keep opening as I play, and none ever closes.
 7. However I leave the game, I get my terminal back.
 8. No copy is burned on a step unless I was shown its cross for the whole second before I took it. Where two things share a cell, one still shows.
+9. Until a last life is saved, a seed and the same moves give the run that they always have.
 
 ## Other rules that a player would notice
 - The game moves 20 times a second, and the figure takes one step each time. If the terminal can't keep up, the game slows down and skips nothing.
@@ -27,6 +28,9 @@
 - A group has no time limit, and the next appears as soon as it's caught. Its clear route is good only for a player who sets out on it at once, and its first second needs no key.
 - Groups begin with two targets and gain one with every third catch, up to five, as far as there are figures. Once a group has three, the last may be the player's own.
 - A group never appears with all of its targets touched, but steps that were taken before it appeared count, so a lucky one can score by itself.
+- A last life is saved only from a spark that would have burned, so none is put out during the shield. If several sparks touch earlier steps at one tick, all of them are put out.
+- If a spark also touches the player or a later step at that tick, the run ends, and the bottom line may name any figure that was touched.
+- "Your catch saved your copy!" stays for two seconds, or until a catch or a burn. A catch at the same tick counts as the newer.
 - A catch puts out any spark that would block the next group's route, and no other.
 - The first spark is due after a second. One that would block the group's route is put off, a tick at a time.
 - Two sparks that share a cell are shown as one, which is the first of them to fall.

@@ -19,7 +19,7 @@ It needs a UTF-8 terminal whose font has braille. 80 by 24 is enough, and it loo
 
 - **Targets ◆** come in groups, with one in each of several frames. You score when they're all touched at once, each by the figure of its own color.
 - **Rings** show where to stand in your own frame so that a copy will land on its target. Run to each in order, and stay until it shows ✓. Then you have a second to reach the next. If you miss, start again from 1.
-- **Sparks ✶** hang from the top, and then fall across the whole display. One that touches you or any copy takes one of your five lives.
+- **Sparks ✶** hang from the top, and then fall across the whole display. One that touches you or any copy takes one of your five lives. Your last life is saved if the copy is replaying a step from before the group appeared: the spark is put out, and you keep your multiplier, but get no shield.
 - **Crosses ✕** are sparks as a copy will meet them. If one touches you, nothing happens yet, but the copy of that color is burned when it gets there. Within ten steps of you, a cross grows arms that show how near your middle it has to come: two and a half steps for the first copy, and three and a half for the sixth, whose cross also moves fastest. A dim cross on the border is still outside the field, and could reach you within a second.
 
 Each pair of targets in a group is worth 100, times a multiplier that rises with each catch and goes back to 1 at a burn. A deeper frame opens every 35 seconds, groups grow, and sparks come faster.
@@ -34,14 +34,15 @@ These hold for every seed and every way of steering. A second here is 20 ticks o
 **Groups**
 - Every group comes with a route that starts where you stood when the group appeared, and whose first second needs no key. The route isn't shown. The rings mark its stops, but any other way or pace between them may meet a spark.
 - If you steer along it from that moment, you score by its last step, and neither you nor a copy is burned at any of its steps. That holds even for sparks that appear later, because each is checked against the route as the game runs, and is left out if it's in the way.
-- The route can't undo your earlier steps. A copy that's still replaying those can be burned, and if that's your last life, the run ends before you score. But a player who follows every route from the start scores every group and never loses a life.
+- That holds whatever you did before the group appeared. A copy that's still replaying earlier steps can be burned, but that never takes your last life. A player who follows every route from the start scores every group and never loses a life.
 - The score rises when every target is touched at the same moment, from at most four steps away, and at no other time. No group appears with all of its targets already touched. Every group needs at least two copies, and standing still can't score once they've caught up with you.
 - A catch is worth the points given above. Groups gain a target with every third catch, up to five, as far as there are figures.
 
 **Sparks**
 - A spark can't burn anyone until even the deepest copy is replaying steps that you took a second or more after it appeared. That allows for frames that open meanwhile. It falls in the column where it hung.
-- You lose one life when a falling spark touches a figure in an open frame, unless you were burned in the last two seconds. You never lose one otherwise. Touching means coming within 2.4 of your steps of your middle, or nearer for each deeper copy, down to 0.92.
-- A spark stays until it has crossed the display, touches a figure as that's burned, or blocks the route of a group that has just appeared.
+- You lose one life when a falling spark touches a figure in an open frame, unless you were burned in the last two seconds or the life is saved. You never lose one otherwise. Touching means coming within 2.4 of your steps of your middle, or nearer for each deeper copy, down to 0.92.
+- A life is saved when it's your last, and every figure that a spark would burn is on a step from before the group appeared. Those sparks are put out, and it neither resets the multiplier nor gives a shield.
+- A spark stays until it has crossed the display, touches a figure as that's burned or saved, or blocks the route of a group that has just appeared.
 - The wait between sparks falls steadily from two and a half seconds to half a second, over four minutes. A spark can be late only while a group's route is still running.
 
 **Drawing**

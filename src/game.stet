@@ -25,6 +25,8 @@ pub type Game {
   pub readonly sparks: List<Spark> = [],
   pub readonly lives: Size = starting_lives,
   pub readonly last_burn: Burn? = none,
+  // The tick at which a spark was last put out to save the last life.
+  pub readonly saved_at: Size? = none,
   pub readonly group: Group,
   pub readonly score: Size = 0,
   pub readonly catches: Size = 0,
@@ -46,7 +48,7 @@ pub type Game {
 pub fn Game.new(seed: Int) -> Game {
   claim result.now == 0 and result.lives == 5 and result.score == 0
   claim result.catches == 0 and result.streak == 0 and result.group.targets.size == 2
-  claim result.last_burn is none and result.sparks.is_empty()
+  claim result.last_burn is none and result.saved_at is none and result.sparks.is_empty()
   claim result.next_spark_at == seconds(1) and result.group.route.begins_by(result.heading)
   claim not are_all_touched(result.group.targets, result.trail.path)
 
@@ -105,6 +107,23 @@ spec fn shields(last_burn: Burn?, now: Int) -> Bool {
   last_burn is some(burn) and now - burn.tick < seconds(2)
 }
 
+// Whether it burns a figure that's on a step which the player took at the tick `since` or later.
+spec fn burns_step_since(spark: Spark, since: Int, path: [Spot], now: Int) -> Bool {
+  any depth in 0..=max_depth {
+    now - seconds(depth) >= since and spark.burns(depth, spot_before(path, seconds(depth)), now)
+  }
+}
+
+// Whether this run's last life would be lost, and only to steps from before its group appeared.
+spec fn needs_saving(run: Game, path: [Spot], now: Int) -> Bool {
+  run.lives == 1
+    and is_any_burned(run.sparks, path, now)
+    and not shields(run.last_burn, now)
+    and every spark in run.sparks {
+      not burns_step_since(spark, run.group.route.starts_at, path, now)
+    }
+}
+
 pub fn Game.tick(edit self) {
   require not @is_over()
 
@@ -143,11 +162,21 @@ pub fn Game.tick(edit self) {
   claim @heading == old @heading
   claim if @score > old @score { @group.route.begins_by(@heading) }
 
-  // **Lives.** One is lost if a spark touches a figure that isn't shielded, and otherwise none is.
-  claim if is_any_burned(old @sparks, @trail.path, @now) and not shields(old @last_burn, @now) {
+  // **Lives.** One is lost if a spark touches a figure that isn't shielded, unless it's saved, and
+  // otherwise none is.
+  claim if is_any_burned(old @sparks, @trail.path, @now)
+      and not shields(old @last_burn, @now)
+      and not needs_saving(old self, @trail.path, @now) {
     @lives == old @lives - 1 and @last_burn is some(burn) and burn.tick == @now
   } else {
     @lives == old @lives and @last_burn == old @last_burn
+  }
+
+  // **Saves.** The sparks that would have taken the last life are put out instead.
+  claim if needs_saving(old self, @trail.path, @now) {
+    @saved_at == @now and not is_any_burned(@sparks, @trail.path, @now)
+  } else {
+    @saved_at == old @saved_at
   }
 
   // The figure that's blamed is one that a spark really touched.
@@ -155,12 +184,14 @@ pub fn Game.tick(edit self) {
     any spark in old @sparks { has_just_burned(spark, @last_burn, @trail.path, @now) }
   }
 
-  // **Sparks stay.** One leaves only when it has crossed the display, has burned a figure, or is in
-  // the way of a group that has just appeared.
+  // **Sparks stay.** One leaves only when it has crossed the display, has burned a figure, would
+  // have taken a life that was saved, or is in the way of a group that has just appeared.
   claim every spark in old @sparks {
     @sparks.has(spark)
       or spark.gone_at <= @now
       or has_just_burned(spark, @last_burn, @trail.path, @now)
+      or (needs_saving(old self, @trail.path, @now)
+        and burns_step_since(spark, 0, @trail.path, @now))
       or (@score > old @score and not avoids(@group.route, spark))
   }
 
@@ -190,9 +221,13 @@ pub fn Game.tick(edit self) {
 fn Game.meet_sparks(edit self) {
   require not @is_over()
 
-  claim if is_any_burned(old @sparks, @trail.path, @now) and not shields(old @last_burn, @now) {
+  claim if needs_saving(old self, @trail.path, @now) {
+    identical(self, Game { ..old self, sparks: @sparks, saved_at: @now })
+      and not is_any_burned(@sparks, @trail.path, @now)
+  } else if is_any_burned(old @sparks, @trail.path, @now) and not shields(old @last_burn, @now) {
     @lives == old @lives - 1
       and @streak == 0
+      and @saved_at == old @saved_at
       and @last_burn is some(burn)
       and burn.tick == @now
       and any spark in old @sparks { has_just_burned(spark, @last_burn, @trail.path, @now) }
@@ -202,11 +237,23 @@ fn Game.meet_sparks(edit self) {
 
   claim every spark in @sparks { (old @sparks).has(spark) }
   claim every spark in old @sparks {
-    @sparks.has(spark) or has_just_burned(spark, @last_burn, @trail.path, @now)
+    @sparks.has(spark)
+      or has_just_burned(spark, @last_burn, @trail.path, @now)
+      or (needs_saving(old self, @trail.path, @now)
+        and burns_step_since(spark, 0, @trail.path, @now))
   }
 
   if @is_shielded() { return }
   (index, depth) = first_contact(@sparks, @trail, @now) else return
+
+  // Steps from before the group can't end the run, or the group could be impossible to win.
+  since = @group.route.starts_at
+  if @lives == 1 and not @sparks.any(spark => touches_since(spark, since, @trail, @now)) {
+    @sparks = @sparks.filter(spark => not touches_since(spark, 0, @trail, @now))
+    @saved_at = @now
+    return
+  }
+
   @sparks.remove(index)
   @lives -= 1
   @streak = 0
@@ -228,6 +275,17 @@ fn first_contact(falling: [Spark], walked: Trail, now: Size) -> (Size, Depth)? {
   }
 
   none
+}
+
+fn touches_since(spark: Spark, since: Size, walked: Trail, now: Size) -> Bool {
+  claim result == burns_step_since(spark, since, walked.path, now)
+
+  for depth in 0..=max_depth {
+    step = now - depth * frame_delay
+    if step >= since and spark.burns(depth, walked.figure(depth), now) { return true }
+  }
+
+  false
 }
 
 fn Game.drop_spark(edit self) {

@@ -202,3 +202,74 @@ test "a seed and the same moves give the run that they always have" {
   run.walk_rings_until(6000)
   expect run.now == ends_at and run.score == score
 }
+
+// A quiet game at tick 3000. At the next, a spark touches the third copy, on a step from tick 2941.
+pub fn about_to_burn(lives: Size, group_appeared_at: Size) -> Game {
+  var run = standing_on(Spot { x: 20, y: 0 }, 3000, [])
+  run.lives = lives
+  run.streak = 2
+  run.group = Group.random(edit run.rng, run.trail, :still, group_appeared_at, 2)
+  run.sparks = [spark_for(run, 3)]
+  run
+}
+
+// A spark that will first touch this figure at the next tick, if the player has been standing
+// still.
+pub fn spark_for(run: Game, depth: Depth) -> Spark {
+  spot = run.trail.figure(0)
+  for age in 0..400 {
+    spark = Spark.new(tunnel.point_of(depth, spot).x, 200, run.now - age)
+    if spark.burns(depth, spot, run.now + 1) { return spark }
+  }
+
+  panic("a spark never jumps over a figure")
+}
+
+test "only the last life is saved, and only on a step from before the group appeared" {
+  (lives, appeared_at, left) = each((1, 2942, 1), (1, 2941, 0), (2, 2942, 1))
+  var run = about_to_burn(Size(lives), Size(appeared_at))
+  run.tick()
+  expect run.lives == left and run.sparks.is_empty()
+  is_saved = lives == left
+  expect (run.saved_at == 3001) == is_saved and run.is_shielded() != is_saved
+  expect run.multiplier() == if is_saved { 3 } else { 1 }
+}
+
+test "a save puts out every spark that touches an earlier step, and no other" {
+  var run = about_to_burn(1, 2990)
+  harmless = Spark.new(-3000, 200, 2800)
+  run.sparks += [harmless, spark_for(run, 3), spark_for(run, 1)]
+  run.tick()
+  expect run.lives == 1 and run.sparks == [harmless]
+}
+
+test "there's no save if a spark also touches the player, or a copy on a later step" {
+  var run = about_to_burn(1, 2970)
+  run.sparks.insert(each(0, 1), spark_for(run, Depth(each(0, 1))))
+  run.tick()
+  expect run.is_over() and run.saved_at is none
+}
+
+test "a save gives no shield" {
+  var run = about_to_burn(1, 2990)
+  run.tick()
+  expect with_burn(run).is_over()
+}
+
+test "a spark isn't put out while the shield keeps it from burning" {
+  var run = Game { ..about_to_burn(1, 2990), last_burn: Burn { depth: 0, tick: 2995 } }
+  run.tick()
+  expect run.lives == 1 and run.sparks.size == 1 and run.saved_at is none
+}
+
+// The same run, with the news of a catch at this tick.
+pub fn with_catch_at(tick: Size, take run: Game) -> Game {
+  Game { ..run, last_catch: Catch { targets: run.group.targets, points: 100, doused: [], tick } }
+}
+
+// The run a tick later, when a spark has touched the player.
+pub fn with_burn(take run: Game) -> Game {
+  run.sparks = [spark_for(run, 0)]
+  run.tick()
+  run
+}

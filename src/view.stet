@@ -111,6 +111,8 @@ fn status_line(run: Game, best_score: Size) {
   centered(parts)
 }
 
+const news_time = 2 * ticks_per_second
+
 // Tells of whatever matters most just now, or else lists the keys.
 fn news(run: Game) -> Run {
   if run.last_burn is some(burn) and run.is_shielded() {
@@ -118,7 +120,15 @@ fn news(run: Game) -> Run {
     return colored("A spark burned your copy from {burn.depth} s ago!", palette.fire)
   }
 
-  if run.last_catch is some(caught) and run.now - caught.tick < 2 * ticks_per_second {
+  // Within a tick, a catch comes after a save.
+  if run.saved_at is some(saved_at) and run.now - saved_at < news_time {
+    has_caught_since = run.last_catch is some(caught) and caught.tick >= saved_at
+    if not has_caught_since {
+      return colored("Your catch saved your copy!", palette.bright(0))
+    }
+  }
+
+  if run.last_catch is some(caught) and run.now - caught.tick < news_time {
     return colored(
       "{caught.targets.size} together!  +{caught.points.with_commas()}",
       palette.bright(0),

@@ -277,3 +277,35 @@ test "a terminal that can't keep up slows the game, which doesn't jump ahead" {
   _ = player.screen()
   expect player.app.run.now == 1
 }
+
+const saved = "Your catch saved your copy!"
+
+test "the bottom line tells of a saved copy" {
+  var player = playing(65)
+  while player.app.run.now < 1119 {
+    expect news(player.app.run).text != saved
+    player.app.steer(hints.toward_next_ring(player.app.run))
+    player.app.tick()
+  }
+
+  lines = player.screen().lines().map(line => "{line}")
+  expect lines[0].contains("♥····   Score 11,400  ×2") and lines[23].trim() == saved
+}
+
+test "a save is news for two seconds, over an older catch" {
+  var run = game.with_catch_at(3000, game.about_to_burn(1, 3000))
+  for tick in 1..=41 {
+    run.tick()
+    expect (news(run).text == saved) == (tick <= 40)
+  }
+}
+
+test "a catch or a burn that follows a save takes over the news" {
+  var run = game.about_to_burn(1, 2990)
+  run.tick()
+  expect news(game.with_catch_at(3001, run)).text == "2 together!  +100"
+  run.tick()
+  expect news(game.with_catch_at(3002, run)).text == "2 together!  +100"
+  expect news(run).text == saved
+  expect news(game.with_burn(run)).text == "A spark burned you!"
+}
