@@ -309,3 +309,30 @@ test "a catch or a burn that follows a save takes over the news" {
   expect news(run).text == saved
   expect news(game.with_burn(run)).text == "A spark burned you!"
 }
+
+// Starts a run, follows this many groups' routes, and stands still until it ends. Returns the line
+// of the closing notice that has the score.
+fn Player.score_line_after(edit self, groups: Int) -> Text {
+  @press("\r")
+  while @app.mode is :playing {
+    route = @app.run.group.route.heading_at(@app.run.now)
+    @app.steer(if @app.run.catches < groups { route else :still } else { :still })
+    @app.tick()
+  }
+
+  line = @screen().lines()[1..].first_where(line => line.contains("Score")) else panic("no score")
+  "{line.split_text("│").get(1) else ""}".trim()
+}
+
+test "a tie isn't called the best yet" {
+  var player = new_player(1)
+  expect player.score_line_after(1) == "Score 100, your best yet"
+  expect player.score_line_after(1) == "Score 100"
+}
+
+test "a worse run isn't called the best yet" {
+  var player = new_player(1)
+  expect player.score_line_after(2) == "Score 300, your best yet"
+  expect player.score_line_after(1) == "Score 100"
+  expect player.screen().lines()[0].contains("Best 300")
+}
