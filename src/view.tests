@@ -336,3 +336,17 @@ test "a worse run isn't called the best yet" {
   expect player.score_line_after(1) == "Score 100"
   expect player.screen().lines()[0].contains("Best 300")
 }
+
+type Catches = Int where 0 <= it <= 2
+
+test "a run is the best yet only if it scores, and beats every earlier run" (runs: [Catches; 4]) {
+  var player = new_player(1), earlier = List<Int>()
+  for groups in runs {
+    line = player.score_line_after(groups)
+    score = player.app.run.score
+    is_best = score > 0 and earlier.all(other => other < score)
+    expect line == "Score {score}{if is_best { ", your best yet" } else { "" }}"
+    earlier.push(score)
+    expect player.screen().lines()[0].contains("Best {earlier.max() else 0} ")
+  }
+}
