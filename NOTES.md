@@ -39,5 +39,6 @@
 - A cross's arms cover borders and rings, and nothing else. So does the copy of a frame that's about to open, which covers arms too.
 - During a run, Enter pauses and carries on, as P does.
 - Esc counts as a key however soon another follows it. Most terminals send Alt with a letter as Esc and that letter, so that's read as both.
+- A run is called "your best yet" only if its score is above zero and beats every earlier run's. Any other shows the score alone.
 - Each new run uses the next seed. The best score lasts until the program ends, and nothing is saved.
 - The exit code is 0 after Q, 130 after Ctrl-C or the end of input, and 1 if there's no terminal.

@@ -10,6 +10,7 @@ pub type App {
   pub readonly mode: Mode = :title,
   pub readonly run: Game = Game.new(demo_seed),
   pub readonly best_score: Size = 0,
+  best_before_run: Size = 0,
   next_seed: Int,
 }
   claim (@mode is :over) == (@run.lives == 0)
@@ -26,6 +27,7 @@ pub fn App.new(seed: Int) -> App { App { next_seed: seed } }
 pub fn App.start_run(edit self) {
   claim @mode is :playing and @run.now == 0 and @run.lives == 5 and @run.score == 0
 
+  @best_before_run = @best_score
   @run = Game.new(@next_seed)
   @next_seed = @next_seed +% 1
   @mode = :playing
@@ -47,6 +49,9 @@ pub fn App.steer(edit self, heading: Heading) {
 
   if @mode is :playing { @run.steer(heading) }
 }
+
+// Whether this run has scored, and beaten every earlier one.
+pub fn App.is_best_yet(self) -> Bool { @run.score > @best_before_run }
 
 pub fn App.is_moving(self) -> Bool { @mode is :title | :playing }
 

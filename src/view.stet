@@ -81,11 +81,10 @@ fn play_screen(state: App) {
   ui.canvas((edit frame) => scene.draw(edit frame, state.run))
   centered([news(state.run)])
   if state.mode is :paused { notice("Paused", ["p carry on   q quit"]) }
-  if state.mode is :over { notice("Game over", summary(state.run, state.best_score)) }
+  if state.mode is :over { notice("Game over", summary(state.run, state.is_best_yet())) }
 }
 
-fn summary(run: Game, best_score: Size) -> List<Text> {
-  is_best = run.score == best_score and run.score > 0
+fn summary(run: Game, is_best: Bool) -> List<Text> {
   [
     "Score {run.score.with_commas()}{if is_best { ", your best yet" } else { "" }}",
     "{run.catches.with_noun("group", "groups")} in {run.now / ticks_per_second} seconds",
