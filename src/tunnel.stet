@@ -136,8 +136,8 @@ pub fn enlarge(depth: Depth, length: Int) -> Int { length * whole / lenses[depth
 pub proof fn unproject_stays_close(depth: Depth, spot: Spot, point: Point, distance: Size) {
   require point.is_within(distance, of: point_of(depth, spot)) and distance <= shrink(depth, 360)
 
-  claim (unproject(depth, point).x - spot.x * step_size).abs() < 600 by { cases depth }
-  claim (unproject(depth, point).y - spot.y * step_size).abs() < 600 by { cases depth }
+  claim (unproject(depth, point).x - spot.x * step_size).abs() < 600
+  claim (unproject(depth, point).y - spot.y * step_size).abs() < 600
 
   sides_are_shorter(point.x - point_of(depth, spot).x, point.y - point_of(depth, spot).y, distance)
 }
