@@ -350,3 +350,9 @@ test "a run is the best yet only if it scores, and beats every earlier run" (run
     expect player.screen().lines()[0].contains("Best {earlier.max() else 0} ")
   }
 }
+
+test "beating only the run before isn't the best yet" {
+  var player = new_player(1)
+  lines = [player.score_line_after(2), player.score_line_after(0), player.score_line_after(1)]
+  expect lines == ["Score 300, your best yet", "Score 0", "Score 100"]
+}
