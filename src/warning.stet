@@ -1,17 +1,19 @@
 // No copy is burned without a second's warning. As in winning.stet, the program never calls this:
 // it plays as a person could, and is here for its claim.
-import ./floor { Heading }
+import ./floor { Heading, Spot }
 import ./game { Burn, Game }
 import ./hints { could_reach }
 import ./tunnel { seconds }
 
-// If the burn was on a step in the second after this moment, then a spark that was on the display
-// at that moment could reach the player, so `scene.draw` showed its cross.
-spec fn was_foretold(burn: Burn, moment: Game) -> Bool {
+// If the burn was on a step in the second after this moment, then the spark that did it was on
+// the display at that moment and could reach the player, so `scene.draw` showed its cross.
+spec fn was_foretold(burn: Burn, moment: Game, path: [Spot]) -> Bool {
   step = burn.tick - seconds(burn.depth)
   if moment.now < step <= moment.now + seconds(1) {
     any spark in moment.sparks {
-      could_reach(spark, burn.depth, moment.trail.path[moment.now], moment.now)
+      step < path.size
+        and spark.burns(burn.depth, path[step], burn.tick)
+        and could_reach(spark, burn.depth, moment.trail.path[moment.now], moment.now)
     }
   } else {
     true
@@ -24,7 +26,7 @@ pub fn play_on(edit run: Game, headings: [Heading]) -> List<Burn> {
   claim run.lives == old run.lives - result.size
 
   // **Crosses warn in time,** however the player runs.
-  claim every burn in result { was_foretold(burn, old run) }
+  claim every burn in result { was_foretold(burn, old run, run.trail.path) }
 
   var burns = List<Burn>()
   for done, heading in headings {
@@ -37,7 +39,7 @@ pub fn play_on(edit run: Game, headings: [Heading]) -> List<Burn> {
       (old run).sparks.has(spark) or spark.appeared_at > old run.now
     }
 
-    invariant every burn in burns { was_foretold(burn, old run) }
+    invariant every burn in burns { was_foretold(burn, old run, run.trail.path) }
 
     if run.is_over() { break }
     lives = run.lives
