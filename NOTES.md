@@ -1,22 +1,12 @@
 # Notes
 
-## Open questions about the spec
-- **How many copies are "several"?** I took it as two or more, not counting the player.
-- **May any copy take any target?** I read "prizes of their own" as no. A target belongs to one frame, and only that frame's figure can touch it.
-- **Does "could really walk" include the sparks?** I took it that it does, so the path has to be clear of them too.
-- **Must a group be winnable whatever I did before it appeared?** I took it that it needn't. A copy that's replaying earlier steps can still be burned, and that can end the run before the group is scored.
-- **Should the game show a group's route?** It shows only the rings, so the path that's promised to be clear is one that the player can't see. Going straight from ring to ring can meet a spark.
-- **Should a cross be as large and as early as the danger?** It's one cell, but the deepest copy's burns from three and a half steps away, which is clear of the drawn figure. It's often on the screen for under a second first, though its spark was there for longer. It could be drawn larger and from farther off.
-- **Must every frame keep its own color on any terminal?** Only true color does that. With 16 colors, the fourth copy has a falling spark's yellow and the sixth a hanging one's red. With 256, four of the borders are gray.
-- **Do frames go on being added for ever?** They stop at six, since a deeper copy is a single dot on an 80 by 24 terminal.
-
 ## Rules that must always hold
 1. Each copy walks exactly where I walked, late by its depth times the frame delay.
 2. I can really win every group of targets: whatever I did before it appeared, following its route from that moment scores it, and no step of the route takes me or a copy into a spark.
 3. I see every spark early enough to steer even my deepest copy away from it.
-4. I score when, and only when, every target of a group is touched at the same moment, and that always takes at least two copies.
+4. I score when, and only when, every target of a group is touched at the same moment, and that always takes at least two copies, not counting me.
 5. I lose a life only when a falling spark touches me or a copy, and only one at a time.
-6. Deeper frames keep opening as I play, and none ever closes.
+6. Deeper frames keep opening as I play, up to six, and none ever closes.
 7. However I leave the game, I get my terminal back.
 8. No copy is burned on a step unless I was shown its cross for the whole second before I took it. Where two things share a cell, one still shows.
 9. Until a last life is saved, a seed and the same moves give the run that they always have.
@@ -25,6 +15,8 @@
 - The game moves 20 times a second, and the figure takes one step each time. If the terminal can't keep up, the game slows down and skips nothing.
 - The field is the same at any terminal size, and is only drawn larger or smaller.
 - A run begins with two inner frames. A new frame blinks for seven seconds before it opens, and its copy can't be burned until then.
+- A target belongs to one frame, and only that frame's figure can touch it.
+- A group's route stays hidden. Finding a way between the rings is the game, and the crosses make it fair.
 - A group has no time limit, and the next appears as soon as it's caught. Its clear route is good only for a player who sets out on it at once, and its first second needs no key.
 - Groups begin with two targets and gain one with every third catch, up to five, as far as there are figures. Once a group has three, the last may be the player's own.
 - A group never appears with all of its targets touched, but steps that were taken before it appeared count, so a lucky one can score by itself.
@@ -37,6 +29,7 @@
 - The spark that burns a figure is used up, and nobody can be burned for the next two seconds.
 - A cross is shown if it's in the field and within 22 steps of the player, or if it could reach the player within a second, by any way of running. No other is shown, even where the terminal has room beside the field.
 - A cross's arms cover borders and rings, and nothing else. So does the copy of a frame that's about to open, which covers arms too.
+- Only true color has to keep every frame's color apart.
 - During a run, Enter pauses and carries on, as P does.
 - Esc counts as a key however soon another follows it. Most terminals send Alt with a letter as Esc and that letter, so that's read as both.
 - A run is called "your best yet" only if its score is above zero and beats every earlier run's. Any other shows the score alone.

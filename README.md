@@ -6,7 +6,7 @@ A game for the terminal. You steer one figure in the outermost of several nested
     tmp/main
     tmp/main --seed 7     # the same seed and the same moves give the same run
 
-It needs a UTF-8 terminal whose font has braille. 80 by 24 is enough, and it looks better larger. With only 16 colors, two of the deeper copies share the sparks' colors.
+It needs a UTF-8 terminal whose font has braille. 80 by 24 is enough, and it looks better larger. With only 16 colors, two of the deeper copies share the sparks' colors. With 256, four of the inner frames' borders are gray, as are their dimmed crosses.
 
 ## How to play
 | Key | What it does |
@@ -55,7 +55,9 @@ These hold for every seed and every way of steering. A second here is 20 ticks o
 - That a single spark can be dodged by every figure after its warning. Nothing promises a way out of several sparks once you've left a group's route.
 - That the random search for a group ends quickly. The proofs about groups suppose that it ends.
 - That a burn uses up its spark and no other, and that sparks are spread across the display.
-- The rings and crosses, the text around the field, what each key does, that none is lost when keys come quickly, that the clock ticks 20 times a second, and playing again.
+- That a cross is on the screen for the second before it counts, which harmless ones are shown, and that its arms are as long as its reach and hide no figure, spark or ring's label.
+- That only a run that beats every earlier one is called your best, and that a seed's run stays the same from one version to the next.
+- The rings, the text around the field, what each key does, that none is lost when keys come quickly, that the clock ticks 20 times a second, and playing again.
 - That the keyboard, the screen and the cursor are put back after Q, Ctrl-C, the end of input, SIGTERM, SIGINT, SIGHUP or SIGQUIT.
 
 Indexes and arithmetic that the compiler can't prove safe are checked as the game runs, and the proofs say nothing about a tick in which such a check fails.
