@@ -10,6 +10,10 @@
 7. However I leave the game, I get my terminal back.
 8. No copy is burned on a step unless I was shown its cross for the whole second before I took it. Where two things share a cell, one still shows.
 9. Until a last life is saved, a seed and the same moves give the run that they always have.
+10. At every tick, a tape shows exactly the run that I played, however I got to that tick.
+11. No tape among the ten best is lost, even with two games open on one folder. Killing the game loses at most the run that it was playing or saving.
+12. Watching and practice never change a tape, the list or Best.
+13. Nothing damaged is played or overwritten.
 
 ## Other rules that a player would notice
 - The game moves 20 times a second, and the figure takes one step each time. If the terminal can't keep up, the game slows down and skips nothing.
@@ -32,6 +36,15 @@
 - Only true color has to keep every frame's color apart.
 - During a run, Enter pauses and carries on, as P does.
 - Esc counts as a key however soon another follows it. Most terminals send Alt with a letter as Esc and that letter, so that's read as both.
-- A run is called "your best yet" only if its score is above zero and beats every earlier run's. Any other shows the score alone.
-- Each new run uses the next seed. The best score lasts until the program ends, and nothing is saved.
+- A run is called "your best yet" only if its score is above zero and beats every kept tape's. Any other shows the score alone.
+- Each new run uses the next seed. Watching and practice use none.
 - The exit code is 0 after Q, 130 after Ctrl-C or the end of input, and 1 if there's no terminal.
+- A run that scores becomes a tape however it ends. The ten highest are kept, and of equal scores the one that ended first ranks first.
+- Another game's tapes are taken in when this one starts, when a run starts or ends, and when the list opens. A box keeps the rank that its run had when it ended.
+- A tape that couldn't be saved is tried again at each of those times, and on leaving. If tapes can neither be read nor saved, the line tells of the saving.
+- A damaged tape doesn't stop the others from being read or saved. It stays in the folder, and is reported, until the player removes it.
+- A tape is always paused on its last picture, even if a jump took it there, and P does nothing there.
+- The keys that steer also choose in the list and jump in a tape.
+- "As the tape was heading" is the way that it took its last step, so at tick 0 it's standing still.
+- The run-up can be paused like the practice itself, and Space counts as a steering key in it. Each try forgets the key from the one before.
+- Practice ends in a game-over box, where T lists the tapes too. Esc pauses practice, as it does a run, and only R leaves it.
