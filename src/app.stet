@@ -1,14 +1,16 @@
 // What surrounds a run: the title screen, pausing, and playing again.
 import ./floor { Heading }
 import ./game { Game }
+import ./tape { Tape }
 import ./tunnel { ticks_per_second }
 
 pub type Mode = title | playing | paused | over
 
-// On the title screen, `run` is a demonstration that plays itself.
+// On the title screen, `run` is a demonstration that plays itself, and isn't on `tape`.
 pub type App {
   pub readonly mode: Mode = :title,
   pub readonly run: Game = Game.new(demo_seed),
+  pub readonly tape: Tape = Tape.new(demo_seed),
   pub readonly best_score: Size = 0,
   best_before_run: Size = 0,
   next_seed: Int,
@@ -29,6 +31,7 @@ pub fn App.start_run(edit self) {
 
   @best_before_run = @best_score
   @run = Game.new(@next_seed)
+  @tape = Tape.new(@next_seed)
   @next_seed = @next_seed +% 1
   @mode = :playing
 }
@@ -73,6 +76,7 @@ pub fn App.tick(edit self) {
     }
     :playing => {
       @run.tick()
+      @tape.record(@run)
       @best_score = max(@best_score, @run.score)
       if @run.is_over() { @mode = :over }
     }

@@ -39,3 +39,18 @@ test "the best score outlasts its run, and the next run is a new one" {
   expect app.best_score == 100 and app.run.score == 0 and app.run.lives == 5
   expect app.run.group.targets != first_targets
 }
+
+test "the tape has the run's steps, and neither its pauses nor the demonstration" {
+  var app = App.new(1)
+  app.wait(30)
+  app.start_run()
+  app.steer(:up)
+  app.steer(:left)
+  app.wait(2)
+  app.toggle_pause()
+  app.wait(100)
+  app.toggle_pause()
+  app.steer(:down)
+  app.wait(1)
+  expect app.tape.headings == [:left, :left, :down] and game.are_alike(app.tape.picture(3), app.run)
+}

@@ -273,3 +273,19 @@ pub fn with_burn(take run: Game) -> Game {
   run.tick()
   run
 }
+
+// Whether two runs stand exactly alike. `==` can't compare their random numbers, so this draws one.
+pub fn are_alike(one: Game, other: Game) -> Bool {
+  var rng = copy one.rng, other_rng = copy other.rng
+  (one.now, one.heading, one.lives, one.score)
+      == (other.now, other.heading, other.lives, other.score)
+    and (one.sparks, one.group) == (other.sparks, other.group)
+    and recent_spots(one) == recent_spots(other)
+    and (one.last_burn, one.saved_at, one.last_catch)
+      == (other.last_burn, other.saved_at, other.last_catch)
+    and (one.catches, one.streak, one.next_spark_at)
+      == (other.catches, other.streak, other.next_spark_at)
+    and rng.below(1 << 60) == other_rng.below(1 << 60)
+}
+
+fn recent_spots(run: Game) -> List<Spot> { List.filled_by(trail.kept, age => run.trail.ago(age)) }

@@ -1,0 +1,48 @@
+import ./hints
+
+// Plays a run for at most this many ticks. Returns its tape, and the run as it was at each tick.
+pub fn played(seed: Int, ticks: Int, steer: fn(Game) -> Heading) -> (Tape, List<Game>) {
+  var run = Game.new(seed), tape = Tape.new(seed), seen: List<Game> = [run]
+  while run.now < ticks and not run.is_over() {
+    run.steer(steer(run))
+    run.tick()
+    tape.record(run)
+    seen.push(run)
+  }
+
+  (tape, seen)
+}
+
+pub fn ring_walk(seed: Int) -> Tape { played(seed, 6000, run => hints.toward_next_ring(run)).0 }
+
+test "a tape sums up its run" {
+  tape = ring_walk(2)
+  expect (tape.score, tape.catches, tape.seconds(), tape.seed) == (27_000, 18, 78, 2)
+  expect tape.burns.map(burn => (Int(burn.tick), Int(burn.depth)))
+    == [(274, 0), (1024, 0), (1376, 2), (1511, 0), (1570, 1)]
+}
+
+test "a life that was saved isn't one of a tape's burns" {
+  tape = ring_walk(65)
+  expect tape.picture(1119).saved_at == 1119 and tape.burns.all(burn => burn.tick != 1119)
+}
+
+test "a tape gives back every tick of its run" {
+  (tape, seen) = played(each(0, 2, 65), 6000, run => hints.toward_next_ring(run))
+  var run = tape.picture(0)
+  for tick, picture in seen {
+    tape.wind(edit run, tick)
+    expect game.are_alike(run, picture)
+  }
+}
+
+// The turns are slow enough to run into walls, where the heading matters but the spot is the same.
+test "a tape gives back any run, in any order" (seed: Int, turns: [Heading; 8], stops: [u16; 4]) {
+  (tape, seen) = played(seed, 400, run => turns[run.now / 50])
+  var run = tape.picture(0)
+  for stop in stops {
+    tick = Int(stop) % seen.size
+    tape.wind(edit run, tick)
+    expect game.are_alike(run, seen[tick])
+  }
+}
