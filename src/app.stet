@@ -1,6 +1,7 @@
 // What surrounds a run: the title screen, pausing, and playing again.
 import ./floor { Heading }
 import ./game { Game }
+import ./review { Review }
 import ./tape { Tape }
 import ./tunnel { ticks_per_second }
 
@@ -12,6 +13,7 @@ pub type App {
   pub readonly run: Game = Game.new(demo_seed),
   pub readonly tape: Tape = Tape.new(demo_seed),
   pub readonly best_score: Size = 0,
+  pub review: Review = Review.new(),
   best_before_run: Size = 0,
   next_seed: Int,
 }

@@ -7,6 +7,7 @@ import ./floor { Heading }
 import ./game { Game }
 import ./hints
 import ./palette
+import ./playback { Playback }
 import ./scene
 import ./tunnel { ticks_per_second }
 
@@ -21,12 +22,38 @@ table steering(key: Key) -> Heading? {
 
 // Returns whether the key means anything.
 fn press(edit state: App, key: Key) -> Bool {
+  if key is :char('q') {
+    ui.quit()
+    return true
+  }
+
+  if state.review.is_open() {
+    press_in_review(edit state, key)
+  } else {
+    press_in_game(edit state, key)
+  }
+}
+
+fn press_in_game(edit state: App, key: Key) -> Bool {
   match key {
-    :char('q') => ui.quit()
     :char('p') | :escape => state.toggle_pause()
+    :char('r') if state.mode is :over => state.review.watch(Frozen.of(state.tape))
     // Space doesn't start a run, since a player who has just lost may still be pressing it.
     :enter => if state.mode is :title | :over { state.start_run() } else { state.toggle_pause() }
     else => state.steer(steering(key) else return false)
+  }
+
+  true
+}
+
+fn press_in_review(edit state: App, key: Key) -> Bool {
+  edit screen = state.review.top() else return false
+  match edit screen {
+    :watching(playback) => match key {
+      :escape => state.review.go_back()
+      :char('p') | :char(' ') => playback.toggle_pause()
+      else => return false
+    }
   }
 
   true
@@ -40,12 +67,21 @@ pub fn show(edit state: App) {
     else => false
   })
 
-  if state.is_moving() and ui.every("tick", tunnel.tick_time) { state.tick() }
+  if state.review.is_open() {
+    if state.review.is_moving() and is_tick_due() { state.review.tick() }
+  } else if state.is_moving() and is_tick_due() {
+    state.tick()
+  }
 
   ui.column(height: :fill, style: on_black(palette.bright(0)), () => {
-    if state.mode is :title { title_screen(state.run) } else { play_screen(state) }
+    match state.review.top() {
+      none => if state.mode is :title { title_screen(state.run) } else { play_screen(state) }
+      some(:watching(playback)) => tape_screen(playback)
+    }
   })
 }
+
+fn is_tick_due() -> Bool { ui.every("tick", tunnel.tick_time) }
 
 fn title_screen(demo: Game) {
   var title = List<Run>()
@@ -84,12 +120,35 @@ fn play_screen(state: App) {
   if state.mode is :over { notice("Game over", summary(state.run, state.is_best_yet())) }
 }
 
+// The keys share the top and bottom lines, so that the field is as large as it was in the run.
+fn tape_screen(playback: Playback) {
+  run = playback.run
+  time = "   Tape {clock_time(run.now)} / {clock_time(playback.tape.length())}"
+  state = if playback.is_paused { "   Paused" } else { "" }
+  line_with_keys(lives_and_score(run) + [plain(time + state)], "esc back  q quit")
+  ui.canvas((edit frame) => scene.draw(edit frame, run))
+  line_with_keys([news(run, keys: "")], if playback.is_paused { "p play" } else { "p pause" })
+}
+
+fn clock_time(tick: Size) -> Text {
+  seconds = tick / ticks_per_second
+  "{seconds / 60}:{(seconds % 60).zero_pad(2)}"
+}
+
+fn line_with_keys(parts: [Run], keys: Str) {
+  ui.row(() => {
+    ui.styled_text(parts, wraps: false, width: :fill)
+    ui.label(keys, style: on_black(palette.bright(4)))
+  })
+}
+
 fn summary(run: Game, is_best: Bool) -> List<Text> {
   [
     "Score {run.score.with_commas()}{if is_best { ", your best yet" } else { "" }}",
     "{run.catches.with_noun("group", "groups")} in {run.now / ticks_per_second} seconds",
     "",
     "enter play again   q quit",
+    "r watch this run",
   ]
 }
 
@@ -99,13 +158,14 @@ fn notice(title: Str, lines: [Text]) {
   })
 }
 
-fn status_line(run: Game, best_score: Size) {
+fn lives_and_score(run: Game) -> List<Run> {
   lives = "♥".repeat(run.lives) + "·".repeat(game.starting_lives - run.lives)
-  var parts: List<Run> = [
-    colored(lives, palette.ember),
-    plain("   Score {run.score.with_commas()}  ×{run.multiplier()}"),
-    plain("   Best {best_score.with_commas()}   Frames"),
-  ]
+  [colored(lives, palette.ember), plain("   Score {run.score.with_commas()}  ×{run.multiplier()}")]
+}
+
+fn status_line(run: Game, best_score: Size) {
+  var parts = lives_and_score(run)
+  parts.push(plain("   Best {best_score.with_commas()}   Frames"))
   for depth in 1..=run.deepest() { parts.push(colored(" ■", palette.bright(depth))) }
   centered(parts)
 }
@@ -113,7 +173,7 @@ fn status_line(run: Game, best_score: Size) {
 const news_time = 2 * ticks_per_second
 
 // Tells of whatever matters most just now, or else lists the keys.
-fn news(run: Game) -> Run {
+fn news(run: Game, keys: Str = "arrows steer   space stop   p pause   q quit") -> Run {
   if run.last_burn is some(burn) and run.is_shielded() {
     if burn.depth == 0 { return colored("A spark burned you!", palette.fire) }
     return colored("A spark burned your copy from {burn.depth} s ago!", palette.fire)
@@ -143,7 +203,7 @@ fn news(run: Game) -> Run {
     return colored("A deeper frame opens in {seconds}", palette.bright(run.deepest() + 1))
   }
 
-  colored("arrows steer   space stop   p pause   q quit", palette.faint(0))
+  colored(keys, palette.faint(0))
 }
 
 fn centered(parts: [Run]) { ui.styled_text(parts, wraps: false, align: :center) }

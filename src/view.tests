@@ -356,3 +356,87 @@ test "beating only the run before isn't the best yet" {
   lines = [player.score_line_after(2), player.score_line_after(0), player.score_line_after(1)]
   expect lines == ["Score 300, your best yet", "Score 0", "Score 100"]
 }
+
+// Steers as the ring walker until the run ends.
+fn Player.walk_rings(edit self) {
+  while @app.mode is :playing {
+    @app.steer(hints.toward_next_ring(@app.run))
+    @app.tick()
+  }
+}
+
+fn Player.line(edit self, row: Int) -> Text { "{@screen().split('\n').get(row) else ""}" }
+
+// The picture that the tape is showing.
+fn Player.watched(self) -> Playback {
+  some(:watching(playback)) = @app.review.top() else panic("no tape is being watched")
+  playback
+}
+
+// What a tape has to show again: the lives, score and multiplier, the field, and any news.
+fn Player.picture(edit self) -> (Text, Text, Text) {
+  lines = @screen().split('\n').map(line => "{line}")
+  status = lines[0].cut_text("   Best").0.cut_text("   Tape").0
+  news = lines[23].cut_text("arrows steer").0.cut_text("p p").0
+  (status.trim(), lines[1..23].join("\n"), news.trim())
+}
+
+test "R shows the run that just ended, a picture every tick, without its pauses" {
+  var player = playing(65), seen = List<(Text, Text, Text)>()
+  while player.app.mode is :playing {
+    seen.push(player.picture())
+    if player.app.run.now == 100 {
+      player.press("p")
+      player.wait(30)
+      player.press("p")
+    }
+
+    player.press(key_for(hints.toward_next_ring(player.app.run)))
+    player.wait(1)
+  }
+
+  player.press("r")
+  for picture in seen {
+    expect player.picture() == picture
+    player.wait(1)
+  }
+
+  expect seen[1119].2 == saved
+  expect player.line(0).contains("·····   Score 12,600  ×1   Tape 1:00 / 1:00   Paused")
+}
+
+test "a tape pauses on its last picture, which no box covers" {
+  var player = playing(16)
+  while player.app.mode is :playing { player.app.tick() }
+  box = player.screen()
+  player.press("r")
+  for _ in 0..player.app.run.now + 10 { player.app.review.tick() }
+  player.press(each("", "p", " "))
+  player.wait(3)
+  var field = tui.Frame.new((80, 22))
+  scene.draw(edit field, player.app.run)
+  expect player.picture().1 == field.text() and player.watched().is_paused
+  player.press("\x1b")
+  expect player.screen() == box
+}
+
+test "P or Space pauses a tape and carries on" {
+  var player = playing()
+  player.walk_rings()
+  player.press("r")
+  player.wait(25)
+  player.press(each("p", " "))
+  player.wait(10)
+  expect player.watched().run.now == 25 and player.line(0).contains("Tape 0:01 / 1:55   Paused")
+  player.press(each("P", " "))
+  player.wait(10)
+  expect player.watched().run.now == 35 and not player.screen().contains("Paused")
+}
+
+test "R does nothing until a run has ended" {
+  var player = new_player()
+  for keys in ["r", "\rr", "pr"] {
+    player.press(keys)
+    expect not player.app.review.is_open()
+  }
+}

@@ -1,0 +1,32 @@
+// The screens for going back over runs. They open on top of the title or game-over screen, and of
+// each other, and closing one brings back the one below as it was left.
+import ./playback { Playback }
+import ./tape { Tape }
+
+pub type Screen = watching(Playback)
+
+pub type Review { screens: List<Screen> = [] }
+
+pub fn Review.new() -> Review { Review {} }
+
+pub fn Review.is_open(self) -> Bool { not @screens.is_empty() }
+
+// The screen that's shown, if any is open.
+pub fn Review.top(self) -> edit Screen? { @screens.last() }
+
+pub fn Review.watch(edit self, take tape: Frozen<Tape>) { @screens.push(:watching(Playback(tape))) }
+
+pub fn Review.go_back(edit self) { _ = @screens.pop() }
+
+pub fn Review.is_moving(self) -> Bool {
+  match @top() else return false {
+    :watching(playback) => not playback.is_paused
+  }
+}
+
+pub fn Review.tick(edit self) {
+  edit screen = @top() else return
+  match edit screen {
+    :watching(playback) => playback.tick()
+  }
+}
