@@ -1,6 +1,12 @@
 // A tape that's being watched.
-import ./game { Game }
+import ./game { Burn, Game }
 import ./tape { Tape }
+import ./tunnel { frame_delay, ticks_per_second }
+
+const jump_length = 5 * ticks_per_second
+
+// How long before a step that was burned its jump lands.
+const lead_in = 2 * ticks_per_second
 
 // `run` is the picture that's shown.
 pub type Playback {
@@ -25,3 +31,17 @@ pub fn Playback.tick(edit self) {
 }
 
 pub fn Playback.toggle_pause(edit self) { @is_paused = not @is_paused or @is_at_end() }
+
+pub fn Playback.jump_back(edit self) { @go_to(max(@run.now - jump_length, 0)) }
+
+pub fn Playback.jump_ahead(edit self) { @go_to(min(@run.now + jump_length, @tape.length())) }
+
+pub fn Playback.jump_to_burn(edit self) { @go_to(next_place(@tape.burns, @run.now) else return) }
+
+// The nearest place after this tick from which to see a step that was burned, or else the earliest.
+// A deep copy's step can come before that of an earlier burn, so the places aren't in order.
+fn next_place(burns: [Burn], tick: Size) -> Size? {
+  // No step of a run's first two seconds can be burned, so no place is before its start.
+  places = burns.map(burn => Size(burn.tick - burn.depth * frame_delay - lead_in))
+  places.filter(place => place > tick).min() else places.min()
+}

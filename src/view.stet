@@ -52,6 +52,9 @@ fn press_in_review(edit state: App, key: Key) -> Bool {
     :watching(playback) => match key {
       :escape => state.review.go_back()
       :char('p') | :char(' ') => playback.toggle_pause()
+      :char('b') => playback.jump_to_burn()
+      _ if steering(key) is some(:left) => playback.jump_back()
+      _ if steering(key) is some(:right) => playback.jump_ahead()
       else => return false
     }
   }
@@ -127,7 +130,8 @@ fn tape_screen(playback: Playback) {
   state = if playback.is_paused { "   Paused" } else { "" }
   line_with_keys(lives_and_score(run) + [plain(time + state)], "esc back  q quit")
   ui.canvas((edit frame) => scene.draw(edit frame, run))
-  line_with_keys([news(run, keys: "")], if playback.is_paused { "p play" } else { "p pause" })
+  pause = if playback.is_paused { "play" } else { "pause" }
+  line_with_keys([news(run, keys: "")], "p {pause}  ←→ 5 s  b burn")
 }
 
 fn clock_time(tick: Size) -> Text {

@@ -440,3 +440,51 @@ test "R does nothing until a run has ended" {
     expect not player.app.review.is_open()
   }
 }
+
+const left = key_for(:left)
+const right = key_for(:right)
+
+// Watches the ring walker's run with this seed, paused at its start.
+fn watching(seed: Int) -> Player {
+  var player = playing(seed)
+  player.walk_rings()
+  player.press("rp")
+  player
+}
+
+test "left and right jump five seconds, and stop at either end" {
+  var player = watching(0)
+  player.press(left)
+  expect player.watched().run.now == 0
+  player.press(right.repeat(4))
+  expect player.watched().run.now == 400
+  expect player.line(0).contains("♥♥♥♥♥   Score 3,300  ×6   Tape 0:20 / 1:22")
+  player.press(right.repeat(13))
+  expect player.watched().run.now == 1650 and player.line(0).contains("·····   Score 25,800")
+  player.press(left)
+  expect player.watched().run.now == 1550 and player.line(0).contains("♥····   Score 20,800  ×5")
+}
+
+test "a tape has the same news after a jump" {
+  var player = watching(65)
+  player.press(right.repeat(12) + left + " ")
+  player.wait(19)
+  expect player.watched().run.now == 1119 and player.line(23).contains(saved)
+}
+
+test "B goes to two seconds before each step that was burned, and then starts again" {
+  var player = watching(2)
+  for tick in [234, 984, 1296, 1471, 1510, 234] {
+    player.press("b")
+    player.wait(2)
+    expect player.watched().run.now == tick and player.watched().is_paused
+  }
+}
+
+test "a jump leaves a tape playing" {
+  var player = watching(2)
+  (keys, tick) = each((left, 0), (right, 100), ("B", 234))
+  player.press("p{keys}")
+  player.wait(2)
+  expect player.watched().run.now == tick + 2
+}
