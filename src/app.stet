@@ -1,6 +1,7 @@
 // What surrounds a run: the title screen, pausing, and playing again.
 import ./floor { Heading }
 import ./game { Game }
+import ./library { Library }
 import ./review { Review }
 import ./tape { Tape }
 import ./tunnel { ticks_per_second }
@@ -13,8 +14,10 @@ pub type App {
   pub readonly run: Game = Game.new(demo_seed),
   pub readonly tape: Tape = Tape.new(demo_seed),
   pub readonly best_score: Size = 0,
+  // Where the run stood among the tapes when it ended, if it was kept.
+  pub readonly rank: Size? = none,
+  pub readonly library: Library = Library.new(),
   pub review: Review = Review.new(),
-  best_before_run: Size = 0,
   next_seed: Int,
 }
   claim (@mode is :over) == (@run.lives == 0)
@@ -31,7 +34,7 @@ pub fn App.new(seed: Int) -> App { App { next_seed: seed } }
 pub fn App.start_run(edit self) {
   claim @mode is :playing and @run.now == 0 and @run.lives == 5 and @run.score == 0
 
-  @best_before_run = @best_score
+  @rank = none
   @run = Game.new(@next_seed)
   @tape = Tape.new(@next_seed)
   @next_seed = @next_seed +% 1
@@ -55,9 +58,6 @@ pub fn App.steer(edit self, heading: Heading) {
   if @mode is :playing { @run.steer(heading) }
 }
 
-// Whether this run has scored, and beaten every earlier one.
-pub fn App.is_best_yet(self) -> Bool { @run.score > @best_before_run }
-
 pub fn App.is_moving(self) -> Bool { @mode is :title | :playing }
 
 pub fn App.tick(edit self) {
@@ -80,7 +80,10 @@ pub fn App.tick(edit self) {
       @run.tick()
       @tape.record(@run)
       @best_score = max(@best_score, @run.score)
-      if @run.is_over() { @mode = :over }
+      if @run.is_over() {
+        @mode = :over
+        @rank = @library.keep(@tape)
+      }
     }
     :paused | :over => {}
   }

@@ -46,3 +46,15 @@ test "a tape gives back any run, in any order" (seed: Int, turns: [Heading; 8], 
     expect game.are_alike(run, seen[tick])
   }
 }
+
+// Seed 1's run, left as soon as this many routes have been followed. One scores 100, and two 300.
+pub fn with_catches(groups: Int) -> Tape {
+  var run = Game.new(1), tape = Tape.new(1)
+  while run.catches < groups {
+    run.steer_along_route()
+    run.tick()
+    tape.record(run)
+  }
+
+  tape
+}

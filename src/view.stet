@@ -120,7 +120,10 @@ fn play_screen(state: App) {
   ui.canvas((edit frame) => scene.draw(edit frame, state.run))
   centered([news(state.run)])
   if state.mode is :paused { notice("Paused", ["p carry on   q quit"]) }
-  if state.mode is :over { notice("Game over", summary(state.run, state.is_best_yet())) }
+  if state.mode is :over {
+    keys: List<Text> = ["", "enter play again   q quit", "r watch this run"]
+    notice("Game over", summary(state.run, state.tape.seed, state.rank) + keys)
+  }
 }
 
 // The keys share the top and bottom lines, so that the field is as large as it was in the run.
@@ -146,18 +149,19 @@ fn line_with_keys(parts: [Run], keys: Str) {
   })
 }
 
-fn summary(run: Game, is_best: Bool) -> List<Text> {
+// A tie ranks below the earlier run, so only a run that beats every other has rank 1.
+fn summary(run: Game, seed: Int, rank: Size?) -> List<Text> {
   [
-    "Score {run.score.with_commas()}{if is_best { ", your best yet" } else { "" }}",
+    "Score {run.score.with_commas()}{if rank == 1 { ", your best yet" } else { "" }}",
     "{run.catches.with_noun("group", "groups")} in {run.now / ticks_per_second} seconds",
-    "",
-    "enter play again   q quit",
-    "r watch this run",
+    if rank is some(place) { "Seed {seed}, rank {place}" } else { "Seed {seed}" },
   ]
 }
 
 fn notice(title: Str, lines: [Text]) {
-  ui.dialog("notice", title, width: :fixed(36), () => {
+  // A long seed widens the box, whose border and padding take four columns.
+  width = max(lines.map(line => line.char_count() + 4).max() else 0, 36)
+  ui.dialog("notice", title, width: :fixed(width), () => {
     for line in lines { ui.label(line, align: :center) }
   })
 }

@@ -488,3 +488,41 @@ test "a jump leaves a tape playing" {
   player.wait(2)
   expect player.watched().run.now == tick + 2
 }
+
+// The line of the box that begins with this word.
+fn Player.box_line(edit self, word: Str) -> Text {
+  lines =
+    @screen().lines().filter_map(line => line.split_text("│").get(1).map(text => "{text.trim()}"))
+  lines.first_where(line => line.starts_with(word)) else panic("the box has no {word}")
+}
+
+fn Player.kept(self) -> List<(Int, Int)> {
+  @app.library.shelf.entries.map(entry => (Int(entry.tape.score), entry.tape.seed))
+}
+
+test "only the ten best runs are kept, and any can be watched when it ends" {
+  var player = new_player(1)
+  for groups in [1, 1, 1, 2, 1, 1, 1, 1, 1, 1] { _ = player.score_line_after(groups) }
+  hundreds = [1, 2, 3, 5, 6, 7, 8, 9, 10].map(seed => (100, seed))
+  expect player.kept() == [(300, 4)] + hundreds and player.box_line("Seed") == "Seed 10, rank 10"
+
+  expect player.score_line_after(1) == "Score 100" and player.box_line("Seed") == "Seed 11"
+  player.press("r")
+  expect player.watched().tape.seed == 11 and player.kept() == [(300, 4)] + hundreds
+  player.press("\x1b")
+
+  expect player.score_line_after(2) == "Score 300" and player.box_line("Seed") == "Seed 12, rank 2"
+  expect player.kept() == [(300, 4), (300, 12)] + hundreds[..8]
+}
+
+test "a run that scores nothing is never kept" {
+  var player = new_player(1)
+  expect player.score_line_after(0) == "Score 0" and player.box_line("Seed") == "Seed 1"
+  expect player.kept().is_empty()
+}
+
+test "the box has room for the longest seed and rank" {
+  var player = new_player(Int.max_value() - 8)
+  for _ in 0..10 { _ = player.score_line_after(1) }
+  expect player.box_line("Seed") == "Seed -9223372036854775808, rank 10"
+}

@@ -1,0 +1,45 @@
+// The ten best tapes, in order.
+import ./tape { Tape }
+
+const capacity = 10
+
+// `id` is random, and tells apart runs that two games end at the same moment.
+pub data Entry { tape: Frozen<Tape>, ended_at: Moment, id: Int }
+
+// Every game that shares a folder puts its tapes in this same order.
+pub fn Entry.outranks(self, other: Entry) -> Bool {
+  if @tape.score != other.tape.score { return @tape.score > other.tape.score }
+  if @ended_at != other.ended_at { return @ended_at < other.ended_at }
+  @id < other.id
+}
+
+pub fn Entry.is_same_run(self, other: Entry) -> Bool {
+  @tape.score == other.tape.score and @ended_at == other.ended_at and @id == other.id
+}
+
+pub type Shelf { pub readonly entries: List<Entry> }
+
+pub fn Shelf.new() -> Shelf { Shelf { entries: [] } }
+
+pub fn Shelf.best_score(self) -> Size { @entries.first()?.tape.score else 0 }
+
+// The best has rank 1.
+pub fn Shelf.rank_of(self, entry: Entry) -> Size? {
+  1 + try @entries.find_where(kept => kept.is_same_run(entry))
+}
+
+// Puts an entry in its place, unless it's there already or isn't among the best.
+pub fn Shelf.add(edit self, take entry: Entry) {
+  if @rank_of(entry) is not none { return }
+  place = @entries.find_where(kept => entry.outranks(kept)) else @entries.size
+  @entries.insert(place, entry)
+  @entries.truncate(capacity)
+}
+
+// When to say that a run has just ended. That's after every run here, even if the clock has been
+// put back.
+pub fn Shelf.end_time(self, now: Moment) -> Moment {
+  var time = now
+  for kept in @entries { time = max(time, kept.ended_at + 1us) }
+  time
+}
