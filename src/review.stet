@@ -3,7 +3,7 @@
 import ./playback { Playback }
 import ./tape { Tape }
 
-pub type Screen = watching(Playback)
+pub type Screen = list(chosen: Size) | watching(Playback)
 
 pub type Review { screens: List<Screen> = [] }
 
@@ -14,12 +14,15 @@ pub fn Review.is_open(self) -> Bool { not @screens.is_empty() }
 // The screen that's shown, if any is open.
 pub fn Review.top(self) -> edit Screen? { @screens.last() }
 
+pub fn Review.open_list(edit self) { @screens.push(:list(0)) }
+
 pub fn Review.watch(edit self, take tape: Frozen<Tape>) { @screens.push(:watching(Playback(tape))) }
 
 pub fn Review.go_back(edit self) { _ = @screens.pop() }
 
 pub fn Review.is_moving(self) -> Bool {
   match @top() else return false {
+    :list(_) => false
     :watching(playback) => not playback.is_paused
   }
 }
@@ -27,6 +30,7 @@ pub fn Review.is_moving(self) -> Bool {
 pub fn Review.tick(edit self) {
   edit screen = @top() else return
   match edit screen {
+    :list(_) => {}
     :watching(playback) => playback.tick()
   }
 }

@@ -6,6 +6,7 @@ import ./dots
 import ./floor { Heading }
 import ./game { Game }
 import ./hints
+import ./library { Library }
 import ./palette
 import ./playback { Playback }
 import ./scene
@@ -37,6 +38,7 @@ fn press(edit state: App, key: Key) -> Bool {
 fn press_in_game(edit state: App, key: Key) -> Bool {
   match key {
     :char('p') | :escape => state.toggle_pause()
+    :char('t') if state.mode is :title | :over => state.review.open_list()
     :char('r') if state.mode is :over => state.review.watch(Frozen.of(state.tape))
     // Space doesn't start a run, since a player who has just lost may still be pressing it.
     :enter => if state.mode is :title | :over { state.start_run() } else { state.toggle_pause() }
@@ -48,7 +50,15 @@ fn press_in_game(edit state: App, key: Key) -> Bool {
 
 fn press_in_review(edit state: App, key: Key) -> Bool {
   edit screen = state.review.top() else return false
+  entries = state.library.shelf.entries
   match edit screen {
+    :list(chosen) => match key {
+      :escape => state.review.go_back()
+      :enter => if entries.get(chosen) is some(entry) { state.review.watch(entry.tape) }
+      _ if steering(key) is some(:up) => if chosen > 0 { chosen -= 1 }
+      _ if steering(key) is some(:down) => if chosen + 1 < entries.size { chosen += 1 }
+      else => return false
+    }
     :watching(playback) => match key {
       :escape => state.review.go_back()
       :char('p') | :char(' ') => playback.toggle_pause()
@@ -79,6 +89,7 @@ pub fn show(edit state: App) {
   ui.column(height: :fill, style: on_black(palette.bright(0)), () => {
     match state.review.top() {
       none => if state.mode is :title { title_screen(state.run) } else { play_screen(state) }
+      some(:list(chosen)) => list_screen(state.library, chosen)
       some(:watching(playback)) => tape_screen(playback)
     }
   })
@@ -99,7 +110,10 @@ fn title_screen(demo: Game) {
   }
 
   centered([
-    colored("enter play   arrows steer   space stop   p pause   q quit", palette.bright(4)),
+    colored(
+      "enter play   arrows steer   space stop   p pause   t tapes   q quit",
+      palette.bright(4),
+    ),
   ])
 }
 
@@ -121,9 +135,46 @@ fn play_screen(state: App) {
   centered([news(state.run)])
   if state.mode is :paused { notice("Paused", ["p carry on   q quit"]) }
   if state.mode is :over {
-    keys: List<Text> = ["", "enter play again   q quit", "r watch this run"]
+    keys: List<Text> = ["", "enter play again   q quit", "r watch this run   t tapes"]
     notice("Game over", summary(state.run, state.tape.seed, state.rank) + keys)
   }
+}
+
+fn list_screen(library: Library, chosen: Size) {
+  ui.spacer()
+  centered([colored("T A P E S", palette.bright(1))])
+  centered([])
+  if library.shelf.entries.is_empty() {
+    centered([plain("No tapes yet")])
+  } else {
+    centered([
+      colored("  " + list_row(["Rank", "Score", "Groups", "Seconds", "Seed"]), palette.bright(1)),
+    ])
+  }
+
+  for index, entry in library.shelf.entries {
+    tape = entry.tape
+    row = list_row([
+      "{index + 1}",
+      tape.score.with_commas(),
+      "{tape.catches}",
+      "{tape.seconds()}",
+      "{tape.seed}",
+    ])
+    centered([
+      if index == chosen { colored("▸ {row}", palette.bright(2)) } else { plain("  {row}") },
+    ])
+  }
+
+  ui.spacer()
+  centered([colored("↑↓ choose   enter watch   esc back   q quit", palette.bright(4))])
+}
+
+// The last column is wide enough for any seed.
+const column_widths = [4, 16, 9, 10, 23]
+
+fn list_row(cells: [Text; 5]) -> Text {
+  List.filled_by(5, i => cells[i].pad_start(column_widths[i])).join("")
 }
 
 // The keys share the top and bottom lines, so that the field is as large as it was in the run.

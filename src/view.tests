@@ -526,3 +526,57 @@ test "the box has room for the longest seed and rank" {
   for _ in 0..10 { _ = player.score_line_after(1) }
   expect player.box_line("Seed") == "Seed -9223372036854775808, rank 10"
 }
+
+// The words of each row of the list.
+fn Player.rows(edit self) -> List<Text> {
+  lines = @screen().lines().map(line => line.words().map(word => "{word}").join(" "))
+  lines.filter(line => line.trim_prefix("▸ ").get(0) is some('1'..='9'))
+}
+
+// Has the ring walker play three runs, and is at the third's game-over screen.
+fn with_three_tapes() -> Player {
+  var player = new_player(0)
+  for _ in 0..3 {
+    player.press("\r")
+    player.walk_rings()
+  }
+
+  player
+}
+
+test "T on the title screen says that there are no tapes, and Esc goes back" {
+  var player = new_player()
+  title = player.screen()
+  player.press("t\x1b[B\x1b[A\r")
+  player.wait(5)
+  expect player.screen().contains("No tapes yet") and player.app.mode is :title
+  player.press("\x1b")
+  expect player.screen() == title and title.contains("t tapes")
+}
+
+test "T does nothing during a run" {
+  var player = playing()
+  player.press(each("t", "pt"))
+  expect not player.app.review.is_open()
+}
+
+test "the list has each tape's rank, score, groups, seconds and seed" {
+  var player = with_three_tapes()
+  player.press("t")
+  expect player.rows() == ["▸ 1 97,800 26 115 1", "2 27,000 18 78 2", "3 25,800 19 82 0"]
+}
+
+test "up and down choose a tape, Enter watches it, and Esc goes back a screen at a time" {
+  var player = with_three_tapes()
+  box = player.screen()
+  (keys, seed) = each(("", 1), ("\x1b[A", 1), ("\x1b[B", 2), ("sssss", 0), ("jjjk", 2))
+  player.press("t{keys}")
+  list = player.screen()
+  player.press("\r")
+  player.wait(3)
+  expect player.watched().tape.seed == seed and player.watched().run.now == 3
+  player.press("\x1b")
+  expect player.screen() == list
+  player.press("\x1b")
+  expect player.screen() == box
+}
