@@ -50,3 +50,16 @@ pub fn Tape.picture(self, tick: Size) -> Game {
   @wind(edit run, tick)
   run
 }
+
+// The tape of a run that's steered this way, or none if the run would end before the last heading.
+pub fn Tape.of(seed: Int, headings: [Heading]) -> Tape? {
+  var tape = Tape.new(seed), run = Game.new(seed)
+  for heading in headings {
+    if run.is_over() { return none }
+    run.steer(heading)
+    run.tick()
+    tape.record(run)
+  }
+
+  tape
+}
