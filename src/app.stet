@@ -16,7 +16,7 @@ pub type App {
   pub readonly best_score: Size = 0,
   // Where the run stood among the tapes when it ended, if it was kept.
   pub readonly rank: Size? = none,
-  pub readonly library: Library = Library.new(),
+  pub readonly library: Library = Library.new(none),
   pub review: Review = Review.new(),
   next_seed: Int,
 }

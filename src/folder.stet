@@ -1,0 +1,85 @@
+// The folder that holds the tapes, with a file for each.
+//
+// Games share it without a lock. A file appears whole and never changes, and it's removed only by a
+// game that has seen ten better ones there, so no order of events can lose one of the ten best.
+import io
+import tasks
+import ./shelf { Entry, Shelf }
+import ./tape_file
+
+// How long a disk that doesn't answer may hold up the game, at each attempt.
+const patience = 5s
+
+pub data Found { name: Text, entry: Entry }
+
+// `problem` says what was wrong with the first file that had to be left out.
+pub data Contents { tapes: List<Found> = [], problem: Text? = none }
+
+// Makes the folder if it's missing. Tapes that are `known` are only checked for damage.
+pub fn read(folder: Path, known: Shelf) -> Contents {
+  var contents = Contents {}
+  for file in tasks.limit_waits(patience, () => read_files(folder)) {
+    if file.bytes is some(bytes) and tape_file.decode(bytes, known) is some(entry) {
+      contents.tapes.push(Found { name: file.name, entry })
+    } else if contents.problem is none {
+      contents.problem = file.problem else "{file.name} is damaged"
+    }
+  }
+
+  contents
+}
+
+data File { name: Text, bytes: List<u8>? = none, problem: Text? = none }
+
+// If another game swaps a tape for a better one meanwhile, this could miss both, so it starts
+// again.
+fn read_files(folder: Path) -> List<File> {
+  loop {
+    names = tape_names(folder)
+    files = names.map(name => read_file(folder, name))
+    if tape_names(folder) == names { return files }
+  }
+}
+
+fn tape_names(folder: Path) -> List<Text> {
+  names = io.list_names(folder) catch io.Error { reason: :missing, .. } {
+    io.make_folders(folder)
+    return []
+  }
+
+  names.filter(name => tape_file.is_tape_name(name))
+}
+
+fn read_file(folder: Path, name: Str) -> File {
+  bytes = io.read("{folder}/{name}") catch e { return File { name, problem: describe(e) } }
+  File { name, bytes }
+}
+
+// The reason comes first, since the screen may cut off a long path.
+pub fn describe(error: io.Error) -> Text { "{error.reason} ({error.path})" }
+
+// Saves a tape, and removes any that it pushes out. `found` is what the folder held just before.
+pub fn save(folder: Path, entry: Entry, found: [Found]) {
+  tasks.limit_waits(patience, () => {
+    io.make_folders(folder)
+
+    // An earlier attempt may have written the file before it failed.
+    if found.any(file => file.entry.is_same_run(entry)) {
+      io.sync(folder)
+    } else {
+      io.save_new("{folder}/{tape_file.name_for(entry)}", tape_file.encode(entry))
+    }
+
+    // One that can't be removed isn't listed anyway, and the next save tries again.
+    for name in pushed_out(found, entry) {
+      io.remove("{folder}/{name}") catch _ {}
+    }
+  })
+}
+
+fn pushed_out(found: [Found], saved: Entry) -> List<Text> {
+  var best = Shelf.new()
+  best.add(saved)
+  for file in found { best.add(file.entry) }
+  found.filter(file => best.rank_of(file.entry) is none).map(file => file.name)
+}
