@@ -16,7 +16,7 @@ pub type App {
   pub readonly best_score: Size = 0,
   // Where the run stood among the tapes when it ended, if it was kept.
   pub readonly rank: Size? = none,
-  pub readonly library: Library = Library.new(none),
+  pub readonly library: Library,
   pub review: Review = Review.new(),
   next_seed: Int,
 }
@@ -29,11 +29,36 @@ const demo_seed = 4
 // It starts again before it gets too busy to learn from.
 const demo_length = 100 * ticks_per_second
 
-pub fn App.new(seed: Int) -> App { App { next_seed: seed } }
+pub fn App.new(seed: Int, take folder: Path? = none) -> App {
+  App { next_seed: seed, library: Library.new(folder) }
+}
+
+// Takes in the tapes that are in the folder now, which another game may have added to.
+pub fn App.refresh_tapes(edit self) {
+  @library.refresh()
+  @best_score = max(@best_score, @library.shelf.best_score())
+}
+
+fn App.keep_run(edit self) {
+  @rank = @library.keep(@tape)
+  @best_score = max(@best_score, @library.shelf.best_score())
+}
+
+pub fn App.open_list(edit self) {
+  @refresh_tapes()
+  @review.open_list()
+}
+
+// Saves what there is to save, as the program ends. A run that's under way ends here.
+pub fn App.leave(edit self) {
+  if @mode is :playing | :paused { @keep_run() }
+  if @library.has_unsaved() { @refresh_tapes() }
+}
 
 pub fn App.start_run(edit self) {
   claim @mode is :playing and @run.now == 0 and @run.lives == 5 and @run.score == 0
 
+  @refresh_tapes()
   @rank = none
   @run = Game.new(@next_seed)
   @tape = Tape.new(@next_seed)
@@ -82,7 +107,7 @@ pub fn App.tick(edit self) {
       @best_score = max(@best_score, @run.score)
       if @run.is_over() {
         @mode = :over
-        @rank = @library.keep(@tape)
+        @keep_run()
       }
     }
     :paused | :over => {}

@@ -2,6 +2,7 @@
 //
 // Games share it without a lock. A file appears whole and never changes, and it's removed only by a
 // game that has seen ten better ones there, so no order of events can lose one of the ten best.
+import cores
 import io
 import tasks
 import ./shelf { Entry, Shelf }
@@ -9,6 +10,16 @@ import ./tape_file
 
 // How long a disk that doesn't answer may hold up the game, at each attempt.
 const patience = 5s
+
+// Works on the folder without letting a signal interrupt that, or a mount that has hung freeze the
+// game for good.
+fn patiently<R: Owned>(folder: Path, work: concurrent fn() -> R fails io.Error) -> R {
+  as_cleanup(
+    () => tasks.limit_waits(patience, () => cores.without_blocking(work))
+  ) catch cores.Interrupted(_) {
+    fail io.error(folder, :busy)
+  }
+}
 
 pub data Found { name: Text, entry: Entry }
 
@@ -18,7 +29,7 @@ pub data Contents { tapes: List<Found> = [], problem: Text? = none }
 // Makes the folder if it's missing. Tapes that are `known` are only checked for damage.
 pub fn read(folder: Path, known: Shelf) -> Contents {
   var contents = Contents {}
-  for file in tasks.limit_waits(patience, () => read_files(folder)) {
+  for file in patiently(folder, () => read_files(folder)) {
     if file.bytes is some(bytes) and tape_file.decode(bytes, known) is some(entry) {
       contents.tapes.push(Found { name: file.name, entry })
     } else if contents.problem is none {
@@ -60,7 +71,7 @@ pub fn describe(error: io.Error) -> Text { "{error.reason} ({error.path})" }
 
 // Saves a tape, and removes any that it pushes out. `found` is what the folder held just before.
 pub fn save(folder: Path, entry: Entry, found: [Found]) {
-  tasks.limit_waits(patience, () => {
+  patiently(folder, () => {
     io.make_folders(folder)
 
     // An earlier attempt may have written the file before it failed.

@@ -20,6 +20,8 @@ pub fn Library.trouble(self) -> Text? {
   "Tapes can't be read: {try @read_problem}"
 }
 
+pub fn Library.has_unsaved(self) -> Bool { not @unsaved.is_empty() }
+
 // Takes in the folder's tapes, and tries again to save any of this game's that aren't there.
 pub fn Library.refresh(edit self) {
   found = @read()
@@ -41,12 +43,9 @@ pub fn Library.keep(edit self, tape: Tape) -> Size? {
   @shelf.rank_of(entry)
 }
 
-// This and `save` run as cleanups, so that a signal doesn't stop them.
 fn Library.read(edit self) -> List<Found> {
   path = @path else return []
-  contents = as_cleanup(() => folder.read(path, @shelf)) catch e {
-    folder.Contents { problem: folder.describe(e) }
-  }
+  contents = folder.read(path, @shelf) catch e { folder.Contents { problem: folder.describe(e) } }
 
   for file in contents.tapes { @shelf.add(file.entry) }
   @read_problem = contents.problem
@@ -62,7 +61,7 @@ fn Library.save(edit self, found: [Found]) {
 
   for entry in replace(edit @unsaved, []) {
     if @shelf.rank_of(entry) is none { continue }
-    as_cleanup(() => folder.save(path, entry, found)) catch e {
+    folder.save(path, entry, found) catch e {
       @save_problem = folder.describe(e)
       @unsaved.push(entry)
     }

@@ -38,7 +38,7 @@ fn press(edit state: App, key: Key) -> Bool {
 fn press_in_game(edit state: App, key: Key) -> Bool {
   match key {
     :char('p') | :escape => state.toggle_pause()
-    :char('t') if state.mode is :title | :over => state.review.open_list()
+    :char('t') if state.mode is :title | :over => state.open_list()
     :char('r') if state.mode is :over => state.review.watch(Frozen.of(state.tape))
     // Space doesn't start a run, since a player who has just lost may still be pressing it.
     :enter => if state.mode is :title | :over { state.start_run() } else { state.toggle_pause() }
@@ -164,6 +164,11 @@ fn list_screen(library: Library, chosen: Size) {
     centered([
       if index == chosen { colored("▸ {row}", palette.bright(2)) } else { plain("  {row}") },
     ])
+  }
+
+  if library.trouble() is some(line) {
+    centered([])
+    ui.label(line, style: on_black(palette.fire), align: :center)
   }
 
   ui.spacer()

@@ -114,7 +114,7 @@ test "a spark is on the screen from the tick that it appears" {
   expect player.screen().contains("✶")
 }
 
-table key_for(heading: Heading) -> Str {
+pub table key_for(heading: Heading) -> Str {
   :up    => "\x1b[A"
   :down  => "\x1b[B"
   :right => "\x1b[C"
@@ -528,8 +528,8 @@ test "the box has room for the longest seed and rank" {
 }
 
 // The words of each row of the list.
-fn Player.rows(edit self) -> List<Text> {
-  lines = @screen().lines().map(line => line.words().map(word => "{word}").join(" "))
+pub fn list_rows(screen: Str) -> List<Text> {
+  lines = screen.lines().map(line => line.words().map(word => "{word}").join(" "))
   lines.filter(line => line.trim_prefix("▸ ").get(0) is some('1'..='9'))
 }
 
@@ -563,7 +563,8 @@ test "T does nothing during a run" {
 test "the list has each tape's rank, score, groups, seconds and seed" {
   var player = with_three_tapes()
   player.press("t")
-  expect player.rows() == ["▸ 1 97,800 26 115 1", "2 27,000 18 78 2", "3 25,800 19 82 0"]
+  expect list_rows(player.screen())
+    == ["▸ 1 97,800 26 115 1", "2 27,000 18 78 2", "3 25,800 19 82 0"]
 }
 
 test "up and down choose a tape, Enter watches it, and Esc goes back a screen at a time" {

@@ -22,6 +22,7 @@ fn main() {
     output: :terminal,
     rows: 24,
     columns: 80,
+    settings: [exec.EnvVar { name: "HOME", value: "home" }],  // to leave the user's own tapes alone
     input_permit: exec.any_input(),
   }
 

@@ -1,0 +1,262 @@
+// These tests start the real program, once or several times, on a simulated machine.
+import sim
+import extra/tui
+import server/scenarios { HostProcess, becomes_true, main_host, start_command }
+import ./library { Library }
+import ./main
+import ./tape { Tape }
+import ./view
+
+// The machine's calls take no time, so that keys can be typed between two given ticks.
+fn on_a_machine(scene: fn()) {
+  run_as_written()
+  sim.set_max_delay(0ms)
+  scenarios.run(main.main, autostart: false, settings: ["HOME=/home/me"], scene)
+}
+
+fn screen(game: HostProcess) -> Text {
+  var pane = tui.Pane.new(80, 24, 0)
+  _ = pane.push(game.terminal_output().bytes)
+  pane.frame(0).text()
+}
+
+// Returns halfway to the first tick.
+fn open_game(arguments: Str = "--tapes tapes --seed 1") -> HostProcess {
+  game = start_command(arguments, has_terminal: true)
+  scenarios.wait(25ms)
+  expect screen(game).contains("enter play")
+  game
+}
+
+fn press(game: HostProcess, keys: Str) -> Text {
+  game.type_text(keys)
+  scenarios.wait(10ms)
+  screen(game)
+}
+
+// Starts a run, and types this tape's steps. The terminal is tiny meanwhile, to make that quick.
+fn play(game: HostProcess, steps: Tape) {
+  game.resize(1, 1)
+  game.type_text("\r")
+  for heading in steps.headings {
+    game.type_text(view.key_for(heading))
+    scenarios.wait(50ms)
+  }
+
+  game.resize(80, 24)
+  scenarios.wait(1ms)
+}
+
+// Waits for the game to give the terminal back, and returns what it left there.
+fn last_words(game: HostProcess, exit_code: Int = 0) -> Text {
+  expect game.wait_for_exit(10s) == exit_code
+  screen(game).trim()
+}
+
+fn quit(game: HostProcess) -> Text {
+  game.type_text("q")
+  last_words(game)
+}
+
+fn kept_in(folder: Path) -> Library {
+  var library = Library.new(folder)
+  main_host().run_function(() => library.refresh())
+  library
+}
+
+fn tapes_in(folder: Path) -> List<Tape> {
+  kept_in(folder).shelf.entries.map(entry => entry.tape.value)
+}
+
+fn keep_in(folder: Path, tapes: [Tape]) {
+  var library = Library.new(folder)
+  for tape in tapes { _ = main_host().run_function(() => library.keep(tape)) }
+}
+
+test "three sittings' runs are ranked, and listed at the fourth" with scenarios {
+  set_time_limit(120s)
+  on_a_machine(() => {
+    for (seed, score, rank) in [
+      (0, " Score 25,800, your best yet ", " Seed 0, rank 1 "),
+      (65, " Score 12,600 ", " Seed 65, rank 2 "),
+      (2, " Score 27,000, your best yet ", " Seed 2, rank 1 "),
+    ] {
+      game = open_game("--seed {seed}")
+      play(game, tape.ring_walk(seed))
+      box = screen(game).lines()[1..].join("\n")
+      expect box.contains(score) and box.contains(rank)
+      expect quit(game) == ""
+    }
+
+    fourth = open_game("")
+    expect view.list_rows(press(fourth, "t"))
+      == ["▸ 1 27,000 18 78 2", "2 25,800 19 82 0", "3 12,600 16 60 65"]
+    expect press(fourth, "\x1b\r").contains("Best 27,000")
+    expect tapes_in("/home/me/.local/share/me-and-my-feedback")
+      == [tape.ring_walk(2), tape.ring_walk(0), tape.ring_walk(65)]
+  })
+}
+
+type Exit = q | ctrl_c | end_of_input | sigterm | sigint | sighup | sigquit
+
+test "a run is kept however it's left, playing or paused" with scenarios {
+  on_a_machine(() => {
+    game = open_game()
+    play(game, tape.with_catches(1))
+    if each(false, true) { expect press(game, "p").contains("Paused") }
+    exit_code = match each(Exit.all) {
+      :q => {
+        game.type_text("q")
+        0
+      }
+      :ctrl_c => {
+        game.type_text("\x03")
+        130
+      }
+      :end_of_input => {
+        game.close_input()
+        130
+      }
+      :sighup => {
+        game.signal(:hup)
+        129
+      }
+      :sigint => {
+        game.signal(:int)
+        130
+      }
+      :sigquit => {
+        game.signal(:quit)
+        131
+      }
+      :sigterm => {
+        game.signal(:term)
+        143
+      }
+    }
+
+    expect last_words(game, exit_code) == "" and tapes_in("tapes") == [tape.with_catches(1)]
+  })
+}
+
+test "a signal during the save at the end of a run neither loses it nor keeps it twice"
+    with scenarios {
+  on_a_machine(() => {
+    (lost, _) = tape.played(1, 6000, run => {
+      if run.catches == 0 { run.group.route.headings[run.now] } else { :still }
+    })
+
+    game = open_game()
+    scenarios.set_disk_fault(:slow(500ms))
+    play(game, lost)
+    expect not screen(game).contains("Game over")
+    game.signal(:hup)
+    expect last_words(game, 129) == "" and tapes_in("tapes") == [lost]
+  })
+}
+
+test "two games on one folder each keep their run, up to where it was left" with scenarios {
+  on_a_machine(() => {
+    (first, second) = (open_game(), open_game())
+    scenarios.wait(25ms)
+    play(first, tape.with_catches(1))
+    first.type_text("p")
+    scenarios.wait(25ms)
+    play(second, tape.with_catches(2))
+    first.type_text("q")
+    second.signal(:hup)
+    expect last_words(first) == "" and last_words(second, 129) == ""
+    expect view.list_rows(press(open_game(), "t")).map(row => row.contains(" 300 "))
+      == [true, false]
+    expect tapes_in("tapes") == [tape.with_catches(2), tape.with_catches(1)]
+  })
+}
+
+test "another game's tape counts in the next list, and in the next run's Best" with scenarios {
+  on_a_machine(() => {
+    game = open_game()
+    keep_in("tapes", [tape.with_catches(2)])
+    (keys, words) = each(("t", " 300 "), ("\r", "Best 300"))
+    expect press(game, keys).contains(words)
+  })
+}
+
+test "if the folder is an ordinary file, the game plays on and leaves it alone" with scenarios {
+  on_a_machine(() => {
+    scenarios.write_file("tapes", "my shopping list")
+    game = open_game()
+    play(game, tape.with_catches(1))
+    game.type_text(" ")
+    while not screen(game).contains("Game over") { scenarios.wait(20s) }
+    list = press(game, "t")
+    expect list.contains(" 100 ") and list.contains("Tapes can't be saved: ")
+    words = quit(game)
+    expect words.starts_with("feedback: Tapes can't be saved: ") and words.lines().size == 1
+    expect scenarios.read_file("tapes") == "my shopping list"
+  })
+}
+
+test "tapes that were cut in half are reported, and kept byte for byte" with scenarios {
+  on_a_machine(() => {
+    keep_in("tapes", [tape.ring_walk(0), tape.ring_walk(65), tape.ring_walk(2)])
+    files = main_host().edit_disk(disk => copy disk.files)
+    halves = files.filter_map((path, whole) => {
+      if path.contains("tapes/") { ("{path}", copy whole[..whole.size / 2]) } else { none }
+    })
+
+    for (path, half) in halves { scenarios.write_file(path, half) }
+
+    game = open_game()
+    list = press(game, "t")
+    expect list.contains("No tapes yet") and list.contains("Tapes can't be read: ")
+    game.type_text("\x1b")
+    scenarios.wait(125ms)
+    play(game, tape.with_catches(1))
+    expect quit(game).starts_with("feedback: Tapes can't be read: ")
+    expect halves.size == 3
+      and halves.all(((path, half)) => scenarios.read_file_bytes(path) == half)
+    expect tapes_in("tapes").map(kept => kept.score) == [100]
+  })
+}
+
+test "a disk that doesn't answer holds up neither a run nor a signal for long" with scenarios {
+  on_a_machine(() => {
+    game = open_game()
+    scenarios.set_disk_fault(:stalled("tapes"))
+    play(game, tape.with_catches(0))
+    expect becomes_true(6s, () => screen(game).contains("Score 0"))
+    game.signal(:term)
+    expect last_words(game, 143).starts_with("feedback: Tapes can't be ")
+  })
+}
+
+test "whatever fails as two games save at once, none of the ten best is lost" with scenarios {
+  set_time_limit(120s)
+  on_a_machine(() => {
+    keep_in("tapes", List.filled(10, tape.with_catches(1)))
+    before = kept_in("tapes").shelf.entries
+    games = [2, 3].map(groups => {
+      game = open_game()
+      play(game, tape.with_catches(groups))
+      expect press(game, "p").contains("Paused")
+      (game, tape.with_catches(groups))
+    })
+
+    sim.set_max_delay(100ms)
+    simulate(() => {
+      for (game, _) in games { game.type_text("q") }
+      for (game, _) in games { expect game.wait_for_exit(1m) is not none }
+    })
+
+    // A run may be missing only if its game was killed, or said that it couldn't be saved.
+    after = kept_in("tapes")
+    added = after.shelf.entries.filter(entry => entry.tape.score > 100)
+    for (game, run) in games {
+      is_saved = game.exit_code() == 0 and not screen(game).contains("can't be saved")
+      count = added.count(entry => entry.tape.value == run)
+      expect count == 1 or (count == 0 and not is_saved)
+    }
+
+    expect after.shelf.entries == added + before[..10 - added.size] and after.trouble() is none
+  })
+}
