@@ -30,6 +30,8 @@ pub fn Playback.tick(edit self) {
   if not @is_paused { @go_to(@run.now + 1) }
 }
 
+pub fn Playback.pause(edit self) { @is_paused = true }
+
 pub fn Playback.toggle_pause(edit self) { @is_paused = not @is_paused or @is_at_end() }
 
 pub fn Playback.jump_back(edit self) { @go_to(max(@run.now - jump_length, 0)) }

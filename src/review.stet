@@ -1,9 +1,10 @@
 // The screens for going back over runs. They open on top of the title or game-over screen, and of
 // each other, and closing one brings back the one below as it was left.
 import ./playback { Playback }
+import ./practice { Practice }
 import ./tape { Tape }
 
-pub type Screen = list(chosen: Size) | watching(Playback)
+pub type Screen = list(chosen: Size) | watching(Playback) | practicing(Practice)
 
 pub type Review { screens: List<Screen> = [] }
 
@@ -18,12 +19,24 @@ pub fn Review.open_list(edit self) { @screens.push(:list(0)) }
 
 pub fn Review.watch(edit self, take tape: Frozen<Tape>) { @screens.push(:watching(Playback(tape))) }
 
+// Practices from the picture that's being watched, unless no life is left there. The tape waits
+// below, paused at that tick.
+pub fn Review.take_over(edit self) {
+  edit screen = @top() else return
+  if edit screen is :watching(playback) and not playback.run.is_over() {
+    playback.pause()
+    practice = Practice(playback.tape, playback.run.now)
+    @screens.push(:practicing(practice))
+  }
+}
+
 pub fn Review.go_back(edit self) { _ = @screens.pop() }
 
 pub fn Review.is_moving(self) -> Bool {
   match @top() else return false {
     :list(_) => false
     :watching(playback) => not playback.is_paused
+    :practicing(practice) => practice.is_moving()
   }
 }
 
@@ -32,5 +45,6 @@ pub fn Review.tick(edit self) {
   match edit screen {
     :list(_) => {}
     :watching(playback) => playback.tick()
+    :practicing(practice) => practice.tick()
   }
 }

@@ -9,6 +9,7 @@ import ./hints
 import ./library { Library }
 import ./palette
 import ./playback { Playback }
+import ./practice { Practice }
 import ./scene
 import ./tunnel { ticks_per_second }
 
@@ -61,11 +62,19 @@ fn press_in_review(edit state: App, key: Key) -> Bool {
     }
     :watching(playback) => match key {
       :escape => state.review.go_back()
+      :enter => state.review.take_over()
       :char('p') | :char(' ') => playback.toggle_pause()
       :char('b') => playback.jump_to_burn()
       _ if steering(key) is some(:left) => playback.jump_back()
       _ if steering(key) is some(:right) => playback.jump_ahead()
       else => return false
+    }
+    :practicing(practice) => match key {
+      :char('r') => state.review.go_back()
+      :char('t') if practice.run.is_over() => state.open_list()
+      :enter if practice.run.is_over() => practice.try_again()
+      :char('p') | :escape | :enter => practice.toggle_pause()
+      else => practice.steer(steering(key) else return false)
     }
   }
 
@@ -91,6 +100,7 @@ pub fn show(edit state: App) {
       none => if state.mode is :title { title_screen(state.run) } else { play_screen(state) }
       some(:list(chosen)) => list_screen(state.library, chosen)
       some(:watching(playback)) => tape_screen(playback)
+      some(:practicing(practice)) => practice_screen(practice, state.best_score)
     }
   })
 }
@@ -130,7 +140,7 @@ const instructions: List<(Text, Color, Text)> = [
 ]
 
 fn play_screen(state: App) {
-  status_line(state.run, state.best_score)
+  centered(status(state.run, state.best_score))
   ui.canvas((edit frame) => scene.draw(edit frame, state.run))
   centered([news(state.run)])
   if state.mode is :paused { notice("Paused", ["p carry on   q quit"]) }
@@ -190,7 +200,24 @@ fn tape_screen(playback: Playback) {
   line_with_keys(lives_and_score(run) + [plain(time + state)], "esc back  q quit")
   ui.canvas((edit frame) => scene.draw(edit frame, run))
   pause = if playback.is_paused { "play" } else { "pause" }
-  line_with_keys([news(run, keys: "")], "p {pause}  ←→ 5 s  b burn")
+  line_with_keys([news(run, keys: "")], "p {pause}  ←→ 5 s  b burn  enter take over")
+}
+
+fn practice_screen(practice: Practice, best_score: Size) {
+  run = practice.run
+  centered([colored("Practice   ", palette.bright(4))] + status(run, best_score))
+  ui.canvas((edit frame) => scene.draw(edit frame, run))
+  count = if practice.count() is some(number) { "Your turn in {number}   " } else { "" }
+  centered([
+    colored(count, palette.bright(4)),
+    news(run, keys: "arrows steer   space stop   p pause   r tape   q quit"),
+  ])
+
+  if practice.is_paused { notice("Paused", ["p carry on   r tape   q quit"]) }
+  if run.is_over() {
+    keys: List<Text> = ["", "enter try again   q quit", "r back to the tape   t tapes"]
+    notice("Game over", summary(run, practice.tape.seed, rank: none) + keys)
+  }
 }
 
 fn clock_time(tick: Size) -> Text {
@@ -227,11 +254,11 @@ fn lives_and_score(run: Game) -> List<Run> {
   [colored(lives, palette.ember), plain("   Score {run.score.with_commas()}  ×{run.multiplier()}")]
 }
 
-fn status_line(run: Game, best_score: Size) {
+fn status(run: Game, best_score: Size) -> List<Run> {
   var parts = lives_and_score(run)
   parts.push(plain("   Best {best_score.with_commas()}   Frames"))
   for depth in 1..=run.deepest() { parts.push(colored(" ■", palette.bright(depth))) }
-  centered(parts)
+  parts
 }
 
 const news_time = 2 * ticks_per_second

@@ -1,3 +1,5 @@
+import ./tape
+
 // A Session runs the view with no terminal.
 type Player { app: App, session: ui.Session }
 
@@ -580,4 +582,177 @@ test "up and down choose a tape, Enter watches it, and Esc goes back a screen at
   expect player.screen() == list
   player.press("\x1b")
   expect player.screen() == box
+}
+
+fn Player.practice(self) -> Practice {
+  some(:practicing(practice)) = @app.review.top() else panic("this isn't practice")
+  practice
+}
+
+// Practices until it ends, and returns the first burn. The run-up has to be over.
+fn Player.finish_practice(edit self, steer: fn(Game) -> Heading?) -> game.Burn? {
+  var first: game.Burn? = none
+  while not @practice().run.is_over() {
+    run = @practice().run
+    if steer(run) is some(heading) and heading != run.heading { @press(key_for(heading)) }
+    @app.review.tick()
+    if first is none { first = @practice().run.last_burn }
+  }
+
+  first
+}
+
+test "a tape is taken over three times from one tick, and the list stays as it was" {
+  var player = with_three_tapes()
+  shelf = player.app.library.shelf
+  player.press("tss\rp{right.repeat(4)}\r")
+  for tick in 340..400 {
+    expect player.practice().run.now == tick
+    expect player.line(23).contains("Your turn in {3 - (tick - 340) / 20}")
+    player.wait(1)
+  }
+
+  expect not player.screen().contains("Your turn") and player.practice().run.heading is :left
+  expect player.finish_practice(_ => none) == game.Burn { depth: 1, tick: 416 }
+  expect player.practice().run.now == 1278 and player.box_line("Score") == "Score 3,300"
+
+  player.press("\r")
+  player.wait(30)
+  player.press(right)
+  player.wait(30)
+  expect player.finish_practice(_ => none) == game.Burn { depth: 0, tick: 403 }
+  expect player.practice().run.now == 1441 and player.box_line("Score") == "Score 3,300"
+
+  player.press("r")
+  expect player.watched().run.now == 400 and player.watched().is_paused
+  player.press("\r")
+  player.wait(60)
+  _ = player.finish_practice(run => hints.toward_next_ring(run))
+  expect player.practice().run.now == 1650 and player.box_line("Score") == "Score 25,800"
+  player.press("t")
+  expect list_rows(player.screen()).size == 3 and player.app.library.shelf == shelf
+}
+
+test "practice from tick 0 isn't ranked, isn't the best, and uses no seed" {
+  var player = new_player(1)
+  expect player.score_line_after(1) == "Score 100, your best yet"
+  box = player.screen()
+  player.press("r")
+  first_picture = player.picture().1
+  player.press("\r")
+  for _ in 0..=60 {
+    expect player.picture().1 == first_picture and player.practice().run.now == 0
+    player.wait(1)
+  }
+
+  _ = player.finish_practice(run => {
+    if run.catches < 2 { run.group.route.heading_at(run.now) } else { :still }
+  })
+
+  expect player.box_line("Score") == "Score 300" and not player.screen().contains("rank")
+  expect player.line(0).contains("Practice") and player.line(0).contains("Best 100 ")
+  player.press("r\x1b")
+  expect player.screen() == box
+  player.press("\r")
+  expect player.app.mode is :playing and player.app.tape.seed == 2 and player.kept() == [(100, 1)]
+}
+
+test "Enter does nothing where no life is left" {
+  var player = watching(0)
+  player.press(right.repeat(17))
+  end = player.screen()
+  player.press("\r")
+  expect player.screen() == end and player.watched().run.now == 1650
+}
+
+test "R returns from practice at any time to the tape, paused where it was taken over" {
+  var player = watching(0)
+  player.press("{right}p")
+  player.wait(7)
+  player.press("\r")
+  player.wait(each(0, 30, 90))
+  player.press(each("r", "pr"))
+  player.wait(5)
+  expect player.watched().run.now == 107 and player.watched().is_paused
+}
+
+test "practice pauses by a run's keys" {
+  var player = watching(0)
+  player.press("\r")
+  player.wait(70)
+  player.press(each("p", "\x1b", "\r"))
+  player.wait(5)
+  expect player.screen().contains("Paused") and player.practice().run.now == 10
+  player.press(each("p", "\x1b", "\r"))
+  player.wait(1)
+  expect not player.screen().contains("Paused") and player.practice().run.now == 11
+}
+
+// The keys that lead from a game-over screen to each screen that's new with tapes.
+const review_screens: List<Text> = ["t", "r", "r\r", "r\rp"]
+
+test "Q quits from the list, a tape and practice" {
+  var player = playing()
+  player.walk_rings()
+  player.press(each(review_screens) + "q")
+  expect player.session.has_quit()
+}
+
+test "the list, a tape and practice draw on a terminal of any size" {
+  columns = each(0, 1, 7, 300)
+  rows = each(0, 1, 3, 90)
+  var player = new_player(size: (columns, rows))
+  player.press("\r")
+  player.walk_rings()
+  for keys in ["t", "\r", "\r", "p"] {
+    player.press(keys)
+    expect player.screen().lines().all(line => line.char_count() <= columns)
+  }
+}
+
+test "a tape's keys fit beside the longest news, and an hour's score beside its time" {
+  var player = playing(2)
+  player.walk_rings()
+  player.press("r{"b".repeat(5)}")
+  player.wait(59)
+  expect player.line(23).ends_with("p pause  ←→ 5 s  b burn  enter take over")
+  player.wait(1)
+  expect player.line(23).starts_with("A spark burned your copy from 1 s ago!  ")
+
+  player.app.review.watch(Frozen.of(tape.with_catches(444)))
+  player.press("p")
+  for _ in 0..720 { player.session.send_keys(right) }
+  expect not player.screen().contains("…")
+    and player.line(0).ends_with("Paused    esc back  q quit")
+  player.press("\r")
+  expect player.line(0).trim().starts_with("Practice")
+    and player.line(0).trim().ends_with("■ ■ ■ ■ ■ ■")
+}
+
+type ReviewAction = press(Button) | list | back | burn | wait(u8)
+
+test "no keys change a tape, the list, Best or the next seed while they're being reviewed" (
+  actions: List<ReviewAction>,
+) {
+  var player = new_player(1)
+  _ = player.score_line_after(1)
+  (box, shelf, recorded) = (player.screen(), player.app.library.shelf, player.app.tape)
+  for action in actions.first_items(30) {
+    if not player.app.review.is_open() { player.press("r") }
+    match action {
+      :press(button) => player.press(button.keys)
+      :list => player.press("t")
+      :back => player.press("r")
+      :burn => player.press("b")
+      :wait(ticks) => for _ in 0..Int(ticks) * 4 { player.app.review.tick() }
+    }
+
+    expect player.app.library.shelf == shelf and player.app.tape == recorded
+    expect player.app.best_score == 100
+  }
+
+  while player.app.review.is_open() { player.press("r\x1b") }
+  expect player.screen() == box
+  player.press("\r")
+  expect player.app.tape.seed == 2
 }
