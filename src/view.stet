@@ -205,7 +205,7 @@ fn tape_screen(playback: Playback) {
 
 fn practice_screen(practice: Practice, best_score: Size) {
   run = practice.run
-  centered([colored("Practice   ", palette.bright(4))] + status(run, best_score))
+  centered([colored("Practice  ", palette.bright(4))] + status(run, best_score))
   ui.canvas((edit frame) => scene.draw(edit frame, run))
   count = if practice.count() is some(number) { "Your turn in {number}   " } else { "" }
   centered([
