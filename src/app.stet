@@ -22,6 +22,8 @@ pub type App {
 }
   claim (@mode is :over) == (@run.lives == 0)
   claim if @mode is not :title { @best_score >= @run.score }
+  // **The tape is the run,** up to the present tick.
+  claim if @mode is not :title { @run.now == @tape.headings.size and @tape.leads_to(@run) }
   claim every method { @best_score >= old @best_score }
 
 const demo_seed = 4
@@ -83,6 +85,11 @@ pub fn App.steer(edit self, heading: Heading) {
   if @mode is :playing { @run.steer(heading) }
 }
 
+// Whether nothing differs but the screens for reviewing: not the tapes, Best, or the next seed.
+pub spec fn App.has_only_reviewed(self, before: App) -> Bool {
+  identical(self, App { ..before, review: @review })
+}
+
 pub fn App.is_moving(self) -> Bool { @mode is :title | :playing }
 
 pub fn App.tick(edit self) {
@@ -91,6 +98,14 @@ pub fn App.tick(edit self) {
   claim if old @mode is :playing {
     @run.trail.path
       == old @run.trail.path + [old @run.trail.path[old @run.now].step(old @run.heading)]
+  }
+
+  // The tape gains this tick, exactly as it's shown, and keeps the earlier ones.
+  claim if old @mode is :playing {
+    @tape.shows(@run)
+      and @tape.score == @run.score
+      and @tape.seed == old @tape.seed
+      and @tape.headings == old @tape.headings + [old @run.heading]
   }
 
   claim if old @mode is :paused | :over { identical(self, old self) }
@@ -102,8 +117,7 @@ pub fn App.tick(edit self) {
       if @run.now >= demo_length or @run.is_over() { @run = Game.new(demo_seed) }
     }
     :playing => {
-      @run.tick()
-      @tape.record(@run)
+      @tape.record_tick(edit @run)
       @best_score = max(@best_score, @run.score)
       if @run.is_over() {
         @mode = :over

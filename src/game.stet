@@ -75,6 +75,9 @@ pub fn Game.steer(edit self, heading: Heading) {
   @heading = heading
 }
 
+// This run, with nothing changed but where the player will go next.
+pub spec fn Game.steered(self, heading: Heading) -> Game { Game { ..self, heading } }
+
 // Steers as a perfect player would, who has kept to the group's route since it appeared.
 pub fn Game.steer_along_route(edit self) {
   @heading = @group.route.heading_at(@now) else panic("a route that's followed ends in a catch")

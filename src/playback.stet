@@ -1,7 +1,7 @@
 // A tape that's being watched.
 import ./game { Burn, Game }
 import ./tape { Tape }
-import ./tunnel { frame_delay, ticks_per_second }
+import ./tunnel { frame_delay, seconds, ticks_per_second }
 
 const jump_length = 5 * ticks_per_second
 
@@ -14,6 +14,10 @@ pub type Playback {
   pub readonly run: Game,
   pub readonly is_paused: Bool,
 }
+  // **The picture is the run that was played,** however it got to this tick.
+  claim @tape.shows(@run)
+  claim @is_paused or @run.now < @tape.headings.size
+  claim every method { identical(@tape, old @tape) }
 
 pub fn Playback.new(take tape: Frozen<Tape>) -> Playback {
   Playback { run: tape.picture(0), is_paused: tape.length() == 0, tape }
@@ -22,11 +26,17 @@ pub fn Playback.new(take tape: Frozen<Tape>) -> Playback {
 fn Playback.is_at_end(self) -> Bool { @run.now == @tape.length() }
 
 fn Playback.go_to(edit self, tick: Size) {
+  require tick <= @tape.length()
+
+  claim @run.now == tick and @is_paused == (old @is_paused or @is_at_end())
+
   @tape.wind(edit @run, tick)
-  if @is_at_end() { @is_paused = true }
+  if tick == @tape.length() { @is_paused = true }
 }
 
 pub fn Playback.tick(edit self) {
+  claim @run.now == old @run.now + if old @is_paused { 0 } else { 1 }
+
   if not @is_paused { @go_to(@run.now + 1) }
 }
 
@@ -34,9 +44,17 @@ pub fn Playback.pause(edit self) { @is_paused = true }
 
 pub fn Playback.toggle_pause(edit self) { @is_paused = not @is_paused or @is_at_end() }
 
-pub fn Playback.jump_back(edit self) { @go_to(max(@run.now - jump_length, 0)) }
+pub fn Playback.jump_back(edit self) {
+  claim @run.now == max(old @run.now - seconds(5), 0)
 
-pub fn Playback.jump_ahead(edit self) { @go_to(min(@run.now + jump_length, @tape.length())) }
+  @go_to(max(@run.now - jump_length, 0))
+}
+
+pub fn Playback.jump_ahead(edit self) {
+  claim @run.now == min(old @run.now + seconds(5), @tape.length())
+
+  @go_to(min(@run.now + jump_length, @tape.length()))
+}
 
 pub fn Playback.jump_to_burn(edit self) { @go_to(next_place(@tape.burns, @run.now) else return) }
 

@@ -2,7 +2,7 @@
 import ./floor { Heading }
 import ./game { Game }
 import ./tape { Tape }
-import ./tunnel { ticks_per_second }
+import ./tunnel { seconds, ticks_per_second }
 
 const run_up_time = 3 * ticks_per_second
 
@@ -16,9 +16,13 @@ pub type Practice {
   pub readonly is_paused: Bool = false,
   chosen: Heading? = none,
 }
+  claim if @run_up > 0 { @tape.shows(@run) and @run.now == max(@from - @run_up, 0) }
+  claim every method { identical(@tape, old @tape) and @from == old @from }
 
 pub fn Practice.new(take tape: Frozen<Tape>, from: Size) -> Practice {
   require from <= tape.length()
+
+  claim result.from == from and result.run_up == seconds(3)
 
   Practice { run: tape.picture(run_up_tick(from, run_up_time)), tape, from }
 }
@@ -45,6 +49,13 @@ pub fn Practice.steer(edit self, heading: Heading) {
 }
 
 pub fn Practice.tick(edit self) {
+  // **The player takes over with everything as it stood,** and sets off as chosen, if at all.
+  claim if old @run_up > 0 and @run_up == 0 {
+    @run.now == @from
+      and @tape.leads_to(@run)
+      and if @chosen is some(heading) { @run.heading == heading } else { @tape.shows(@run) }
+  }
+
   if not @is_moving() { return }
   if @run_up == 0 { return @run.tick() }
 

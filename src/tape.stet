@@ -13,6 +13,36 @@ pub type Tape {
   pub readonly burns: List<Burn> = [],
 }
 
+// The run that this seed gives when it's steered by these headings, a tick for each.
+spec fn replayed(seed: Int, headings: [Heading]) -> Game? {
+  last = headings.last() else return started(seed)
+  before = try replayed(seed, headings[..headings.size - 1])
+  ticked(before.steered(last))
+}
+
+// These two are only for the claims, which read a call that doesn't return as none.
+fn started(seed: Int) -> Game? { Game.new(seed) }
+
+fn ticked(take run: Game) -> Game? {
+  if run.is_over() { return none }
+  run.tick()
+  run
+}
+
+// Whether the run is this tape's, in every detail, as it stood at one of its ticks.
+pub spec fn Tape.shows(self, run: Game) -> Bool {
+  run.now <= @headings.size
+    and replayed(@seed, @headings[..run.now]) is some(played)
+    and identical(run, played)
+}
+
+// The same, but the player may have steered since that tick.
+pub spec fn Tape.leads_to(self, run: Game) -> Bool {
+  run.now <= @headings.size
+    and replayed(@seed, @headings[..run.now]) is some(played)
+    and identical(run, played.steered(run.heading))
+}
+
 pub fn Tape.new(seed: Int) -> Tape { Tape { seed } }
 
 // The tick of its last picture.
@@ -20,10 +50,16 @@ pub fn Tape.length(self) -> Size { @headings.size }
 
 pub fn Tape.seconds(self) -> Size { @length() / ticks_per_second }
 
-// Adds the tick that the run has just taken.
-pub fn Tape.record(edit self, run: Game) {
-  require run.now == @length() + 1
+// Moves the tape's run on by a tick, and adds that tick.
+pub fn Tape.record_tick(edit self, edit run: Game) {
+  require run.now == @length() and not run.is_over()
 
+  claim if (old self).leads_to(old run) { @shows(run) }
+
+  claim @seed == old @seed and @headings == old @headings + [run.heading]
+  claim @score == run.score and @catches == run.catches
+
+  run.tick()
   @headings.push(run.heading)
   @score = run.score
   @catches = run.catches
@@ -34,9 +70,14 @@ pub fn Tape.record(edit self, run: Game) {
 // earlier tick it starts again.
 pub fn Tape.wind(self, edit run: Game, tick: Size) {
   require tick <= @length()
+  proved require @shows(run)
+
+  claim run.now == tick and @shows(run)
 
   if tick < run.now { run = Game.new(@seed) }
   while run.now < tick {
+    invariant run.now <= tick and @shows(run)
+
     run.steer(@headings[run.now])
     run.tick()
   }
@@ -45,6 +86,8 @@ pub fn Tape.wind(self, edit run: Game, tick: Size) {
 // The run as it stood at this tick.
 pub fn Tape.picture(self, tick: Size) -> Game {
   require tick <= @length()
+
+  claim result.now == tick and @shows(result)
 
   var run = Game.new(@seed)
   @wind(edit run, tick)
@@ -57,8 +100,7 @@ pub fn Tape.of(seed: Int, headings: [Heading]) -> Tape? {
   for heading in headings {
     if run.is_over() { return none }
     run.steer(heading)
-    run.tick()
-    tape.record(run)
+    tape.record_tick(edit run)
   }
 
   tape

@@ -5,8 +5,7 @@ pub fn played(seed: Int, ticks: Int, steer: fn(Game) -> Heading) -> (Tape, List<
   var run = Game.new(seed), tape = Tape.new(seed), seen: List<Game> = [run]
   while run.now < ticks and not run.is_over() {
     run.steer(steer(run))
-    run.tick()
-    tape.record(run)
+    tape.record_tick(edit run)
     seen.push(run)
   }
 
@@ -52,8 +51,7 @@ pub fn with_catches(groups: Int) -> Tape {
   var run = Game.new(1), tape = Tape.new(1)
   while run.catches < groups {
     run.steer_along_route()
-    run.tick()
-    tape.record(run)
+    tape.record_tick(edit run)
   }
 
   tape

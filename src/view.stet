@@ -50,6 +50,9 @@ fn press_in_game(edit state: App, key: Key) -> Bool {
 }
 
 fn press_in_review(edit state: App, key: Key) -> Bool {
+  // **Watching and practice change nothing else.** Opening the list takes in other games' tapes.
+  claim key is :char('t') or state.has_only_reviewed(old state)
+
   edit screen = state.review.top() else return false
   entries = state.library.shelf.entries
   match edit screen {

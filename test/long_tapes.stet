@@ -11,8 +11,7 @@ fn an_hour(seed: Int) -> Tape {
   var run = Game.new(seed), tape = Tape.new(seed)
   while tape.seconds() < 3600 {
     run.steer_along_route()
-    run.tick()
-    tape.record(run)
+    tape.record_tick(edit run)
   }
 
   tape
