@@ -22,6 +22,7 @@ pub type App {
 }
   claim (@mode is :over) == (@run.lives == 0)
   claim if @mode is not :title { @best_score >= @run.score }
+  claim @best_score >= @library.shelf.best_score()
   // **The tape is the run,** up to the present tick.
   claim if @mode is not :title { @run.now == @tape.headings.size and @tape.leads_to(@run) }
   claim every method { @best_score >= old @best_score }

@@ -45,6 +45,8 @@ data File { name: Text, bytes: List<u8>? = none, problem: Text? = none }
 // If another game swaps a tape for a better one meanwhile, this could miss both, so it starts
 // again.
 fn read_files(folder: Path) -> List<File> {
+  claim never uses files except [files.read, io.make_folders]
+
   loop {
     names = tape_names(folder)
     files = names.map(name => read_file(folder, name))
@@ -71,26 +73,56 @@ pub fn describe(error: io.Error) -> Text { "{error.reason} ({error.path})" }
 
 // Saves a tape, and removes any that it pushes out. `found` is what the folder held just before.
 pub fn save(folder: Path, entry: Entry, found: [Found]) {
-  patiently(folder, () => {
-    io.make_folders(folder)
-
-    // An earlier attempt may have written the file before it failed.
-    if found.any(file => file.entry.is_same_run(entry)) {
-      io.sync(folder)
-    } else {
-      io.save_new("{folder}/{tape_file.name_for(entry)}", tape_file.encode(entry))
-    }
-
-    // One that can't be removed isn't listed anyway, and the next save tries again.
-    for name in pushed_out(found, entry) {
-      io.remove("{folder}/{name}") catch _ {}
-    }
-  })
+  patiently(folder, () => add_tape(folder, entry, found))
 }
 
-fn pushed_out(found: [Found], saved: Entry) -> List<Text> {
+fn add_tape(folder: Path, entry: Entry, found: [Found]) {
+  // **Nothing is overwritten,** and nothing is removed until the new tape is safe.
+  claim never uses files except [io.make_folders, io.save_new, io.sync, remove_if_beaten]
+  claim before remove_if_beaten(_, _, _) { io.save_new returned _ or io.sync returned _ }
+
+  io.make_folders(folder)
+
+  // An earlier attempt may have written the file before it failed.
+  if found.any(file => file.entry.is_same_run(entry)) {
+    io.sync(folder)
+  } else {
+    io.save_new("{folder}/{tape_file.name_for(entry)}", tape_file.encode(entry))
+  }
+
+  best = best_of(found, entry)
+  for file in found { remove_if_beaten(folder, file, best) }
+}
+
+fn best_of(found: [Found], saved: Entry) -> Shelf {
+  claim every file in found { result.accounts_for(file.entry) }
+  claim every kept in result.entries {
+    kept == saved or any file in found { file.entry == kept }
+  }
+
   var best = Shelf.new()
   best.add(saved)
-  for file in found { best.add(file.entry) }
-  found.filter(file => best.rank_of(file.entry) is none).map(file => file.name)
+  for done, file in found {
+    invariant every earlier in found[..done] { best.accounts_for(earlier.entry) }
+    invariant every kept in best.entries {
+      kept == saved or any other in found { other.entry == kept }
+    }
+
+    best.add(file.entry)
+  }
+
+  best
+}
+
+fn remove_if_beaten(folder: Path, file: Found, best: Shelf) {
+  proved require best.accounts_for(file.entry)
+
+  // **A tape is only removed for ten better ones.**
+  claim before io.remove(_, _) { best.has_ten_better_than(file.entry) }
+  claim never uses files except [io.remove]
+
+  if best.rank_of(file.entry) is not none { return }
+
+  // One that can't be removed isn't listed anyway, and the next save tries again.
+  io.remove("{folder}/{file.name}") catch _ {}
 }

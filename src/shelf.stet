@@ -8,6 +8,11 @@ pub data Entry { tape: Frozen<Tape>, ended_at: Moment, id: Int }
 
 // Every game that shares a folder puts its tapes in this same order.
 pub fn Entry.outranks(self, other: Entry) -> Bool {
+  claim if @tape.score != other.tape.score { result == (@tape.score > other.tape.score) }
+  claim if @tape.score == other.tape.score and @ended_at != other.ended_at {
+    result == (@ended_at < other.ended_at)
+  }
+
   if @tape.score != other.tape.score { return @tape.score > other.tape.score }
   if @ended_at != other.ended_at { return @ended_at < other.ended_at }
   @id < other.id
@@ -18,6 +23,19 @@ pub fn Entry.is_same_run(self, other: Entry) -> Bool {
 }
 
 pub type Shelf { pub readonly entries: List<Entry> }
+  claim @entries.size <= 10
+  claim every later in 0..@entries.size {
+    every earlier in 0..later { @entries[earlier].outranks(@entries[later]) }
+  }
+
+// Whether this run is here, or else ten better ones are.
+pub spec fn Shelf.accounts_for(self, entry: Entry) -> Bool {
+  (any kept in @entries { kept.is_same_run(entry) }) or @has_ten_better_than(entry)
+}
+
+pub spec fn Shelf.has_ten_better_than(self, entry: Entry) -> Bool {
+  @entries.size == 10 and every kept in @entries { kept.outranks(entry) }
+}
 
 pub fn Shelf.new() -> Shelf { Shelf { entries: [] } }
 
@@ -30,6 +48,14 @@ pub fn Shelf.rank_of(self, entry: Entry) -> Size? {
 
 // Puts an entry in its place, unless it's there already or isn't among the best.
 pub fn Shelf.add(edit self, take entry: Entry) {
+  // **None of the ten best is lost.** A run only leaves, or is turned away, for ten better ones.
+  claim @accounts_for(old entry)
+  claim every other: Entry {
+    if (old self).accounts_for(other) { @accounts_for(other) }
+  }
+
+  claim every kept in @entries { (old @entries).has(kept) or kept == old entry }
+
   if @rank_of(entry) is not none { return }
   place = @entries.find_where(kept => entry.outranks(kept)) else @entries.size
   @entries.insert(place, entry)
