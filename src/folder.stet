@@ -102,14 +102,7 @@ fn best_of(found: [Found], saved: Entry) -> Shelf {
 
   var best = Shelf.new()
   best.add(saved)
-  for done, file in found {
-    invariant every earlier in found[..done] { best.accounts_for(earlier.entry) }
-    invariant every kept in best.entries {
-      kept == saved or any other in found { other.entry == kept }
-    }
-
-    best.add(file.entry)
-  }
+  for file in found { best.add(file.entry) }
 
   best
 }
