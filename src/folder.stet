@@ -81,6 +81,13 @@ fn add_tape(folder: Path, entry: Entry, found: [Found]) {
   claim never uses files except [io.make_folders, io.save_new, io.sync, remove_if_beaten]
   claim before remove_if_beaten(_, _, _) { io.save_new returned _ or io.sync returned _ }
 
+  // A tape is only measured against those in the folder.
+  claim before remove_if_beaten(_, _, rivals) {
+    every rival in rivals.entries {
+      rival == entry or any file in found { file.entry == rival }
+    }
+  }
+
   io.make_folders(folder)
 
   // An earlier attempt may have written the file before it failed.

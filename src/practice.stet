@@ -49,6 +49,8 @@ pub fn Practice.steer(edit self, heading: Heading) {
 }
 
 pub fn Practice.tick(edit self) {
+  claim @run_up == if (old self).is_moving() { max(old @run_up - 1, 0) } else { old @run_up }
+
   // **The player takes over with everything as it stood,** and sets off as chosen, if at all.
   claim if old @run_up > 0 and @run_up == 0 {
     @run.now == @from
