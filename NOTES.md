@@ -42,6 +42,7 @@
 - A run that scores becomes a tape however it ends. The ten highest are kept, and of equal scores the one that ended first ranks first.
 - Another game's tapes are taken in when this one starts, when a run starts or ends, and when the list opens. A box keeps the rank that its run had when it ended.
 - A tape that couldn't be saved is tried again at each of those times, and on leaving. If tapes can neither be read nor saved, the line tells of the saving.
+- A disk that doesn't answer holds the game up for five seconds at each read or save, which then counts as failed.
 - A damaged tape doesn't stop the others from being read or saved. It stays in the folder, and is reported, until the player removes it.
 - A tape is always paused on its last picture, even if a jump took it there, and P does nothing there.
 - The keys that steer also choose in the list and jump in a tape.

@@ -5,6 +5,7 @@ A game for the terminal. You steer one figure in the outermost of several nested
     stet build
     tmp/main
     tmp/main --seed 7     # the same seed and the same moves give the same run
+    tmp/main --tapes DIR  # keep the tapes in DIR
 
 It needs a UTF-8 terminal whose font has braille. 80 by 24 is enough, and it looks better larger. With only 16 colors, two of the deeper copies share the sparks' colors. With 256, four of the inner frames' borders are gray, as are their dimmed crosses.
 
@@ -15,7 +16,9 @@ It needs a UTF-8 terminal whose font has braille. 80 by 24 is enough, and it loo
 | Space | Stop |
 | Enter | Start, or play again |
 | P or Esc | Pause |
-| Q | Quit |
+| T | List the tapes, from the title or game-over screen |
+| R | Watch the run that just ended |
+| Q | Quit, from any screen |
 
 - **Targets ◆** come in groups, with one in each of several frames. You score when they're all touched at once, each by the figure of its own color.
 - **Rings** show where to stand in your own frame so that a copy will land on its target. Run to each in order, and stay until it shows ✓. Then you have a second to reach the next. If you miss, start again from 1.
@@ -23,6 +26,21 @@ It needs a UTF-8 terminal whose font has braille. 80 by 24 is enough, and it loo
 - **Crosses ✕** are sparks as a copy will meet them. If one touches you, nothing happens yet, but the copy of that color is burned when it gets there. Within ten steps of you, a cross grows arms that show how near your middle it has to come: two and a half steps for the first copy, and three and a half for the sixth, whose cross also moves fastest. A dim cross on the border is still outside the field, and could reach you within a second.
 
 Each pair of targets in a group is worth 100, times a multiplier that rises with each catch and goes back to 1 at a burn. A deeper frame opens every 35 seconds, groups grow, and sparks come faster.
+
+## Tapes
+A run that scores becomes a tape when it ends, even if you quit in the middle of it. The ten best are kept in `~/.local/share/me-and-my-feedback`, or in the folder that `--tapes` names, and "Best" counts them. Several games can share one folder. In the list, up and down choose a tape, and Enter watches it.
+
+| Key | While you watch |
+|-|-|
+| P or Space | Pause, or carry on |
+| Left or right | Jump five seconds |
+| B | Jump to two seconds before the next step that got you or a copy burned |
+| Enter | Take over from here |
+| Esc | Go back |
+
+Taking over is **practice**. The three seconds before play as a run-up, and then you steer, setting off by the last key that you pressed in it, or else as the tape was heading. Practice is never kept and never counts as your best. When it ends, Enter tries again, and R goes back to the tape at any time.
+
+If tapes can't be read or saved, the game plays on, and a line under the list and on standard error says why. Each tape is one `.tape` file. A damaged one is left alone, so remove it yourself to stop hearing about it.
 
 ## What's proved
 These hold for every seed and every way of steering. A second here is 20 ticks of the game's clock.
@@ -49,6 +67,14 @@ These hold for every seed and every way of steering. A second here is 20 ticks o
 - Every picture asks for each open frame's figure to be drawn on the spot that it's replaying, and for each spark to be drawn where it is, hanging or falling. The proof stops at those requests.
 - If a step of yours burns a copy, every picture in the second before that step asked for its cross, however you ran: bright in the field, or else dimmed at the nearest point of the border.
 
+**Tapes**
+- Every tick that you play is added to the run's tape. However you get to a tick of a tape, by playing or jumping, the game stands in every detail as it did when that tick was recorded. The proof stops short of the screen and of the tape's file.
+- A tape plays a tick at a time, a jump is five seconds unless it meets an end, and a tape is always paused on its last picture.
+- A run-up lasts 60 ticks and follows the tape. You then take over with everything as it stood, apart from your heading if you chose one.
+- No key in the list, a tape or practice changes the tapes, Best, the last run or the next seed, apart from T, which takes in other games' tapes.
+- The list has at most ten tapes, by score and then by when they ended. One that's offered to it is only turned away, or pushed out later, for ten better ones. Best is never below its top score.
+- No file is overwritten. A tape's file is only removed once the new tape has been saved, and only if ten better ones are among that and those that were just read from the folder.
+
 ## What's only tested
 - That those requests reach the screen. Tests look among the cells for the figures, borders and targets of all the frames, and for every spark at each tick of a run that opens them all. Where two things share a cell, only one shows, and of two sparks it's the first to fall.
 - How frames are shrunk and turned, and that a spark falls steadily from top to bottom. The proofs about touching take their places on the display as given.
@@ -56,7 +82,10 @@ These hold for every seed and every way of steering. A second here is 20 ticks o
 - That the random search for a group ends quickly. The proofs about groups suppose that it ends.
 - That a burn uses up its spark and no other, and that sparks are spread across the display.
 - That a cross is on the screen for the second before it counts, which harmless ones are shown, and that its arms are as long as its reach and hide no figure, spark or ring's label.
-- That only a run that beats every earlier one is called your best, and that a seed's run stays the same from one version to the next.
+- That a run is offered to the list and saved however it ends, and that a tape is read back as it was saved. A damaged one is refused by its checksum, and by playing it through to its score.
+- That none of the ten best is lost when two games save at once, or when a game is killed, the disk fails or the power is cut during a save.
+- That the clock's ticks in a tape or practice change nothing else, where B goes, which key you set off by, and that practice goes on as the run would have.
+- That only a run that beats every kept tape is called your best, and that a seed's run stays the same from one version to the next.
 - The rings, the text around the field, what each key does, that none is lost when keys come quickly, that the clock ticks 20 times a second, and playing again.
 - That the keyboard, the screen and the cursor are put back after Q, Ctrl-C, the end of input, SIGTERM, SIGINT, SIGHUP or SIGQUIT.
 
@@ -68,6 +97,8 @@ Indexes and arithmetic that the compiler can't prove safe are checked as the gam
 | floor, tunnel, trail | Walking, the nested frames, and the path that the copies replay |
 | spark, route, group | Hazards, walks that the player could take, and the targets placed from them |
 | game, app | One run, a tick at a time, and the screens around it |
+| tape, playback, practice, review | A run's record, watching it, taking it over, and the stack of those screens |
+| shelf, library, folder, tape_file | The ten best, keeping them up to date with the folder, its files and their format |
 | winning, warning | The proofs that following routes wins and that crosses come in time, which the program doesn't run |
 | hints, scene, dots, palette | The rings and crosses, and drawing in braille |
 | view, main | Keys, text and the terminal |
