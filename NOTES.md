@@ -1,5 +1,9 @@
 # Notes
 
+## Open questions
+- A swap should leave the sparks as they are, but its group needs a clear route (rule 2). Where no route can get past a spark, usually because the player or a copy is about to meet it, the swap puts that spark out. So a well-timed N can spare a life. Should N be refused or wait there instead?
+- A swap's group protects the last life as any new group does. The line then still says "Your catch saved your copy!", though nothing was caught. Should it have other words?
+
 ## Rules that must always hold
 1. Each copy walks exactly where I walked, late by its depth times the frame delay.
 2. I can really win every group of targets: whatever I did before it appeared, following its route from that moment scores it, and no step of the route takes me or a copy into a spark.
@@ -14,6 +18,8 @@
 11. No tape among the ten best is lost, even with two games open on one folder. Killing the game loses at most the run that it was playing or saving.
 12. Watching and practice never change a tape, the list or Best.
 13. Nothing damaged is played or overwritten.
+14. A swap never gives me points, and always costs me my multiplier.
+15. A run in which I never press N plays as it did before there were swaps.
 
 ## Other rules that a player would notice
 - The game moves 20 times a second, and the figure takes one step each time. If the terminal can't keep up, the game slows down and skips nothing.
@@ -21,13 +27,16 @@
 - A run begins with two inner frames. A new frame blinks for seven seconds before it opens, and its copy can't be burned until then.
 - A target belongs to one frame, and only that frame's figure can touch it.
 - A group's route stays hidden. Finding a way between the rings is the game, and the crosses make it fair.
-- A group has no time limit, and the next appears as soon as it's caught. Its clear route is good only for a player who sets out on it at once, and its first second needs no key.
-- Groups begin with two targets and gain one with every third catch, up to five, as far as there are figures. Once a group has three, the last may be the player's own.
-- A group never appears with all of its targets touched, but steps that were taken before it appeared count, so a lucky one can score by itself.
+- A group has no time limit, and the next appears as soon as it's caught or swapped. Its clear route is good only for a player who sets out on it at once, and its first second needs no key.
+- Groups begin with two targets and gain one with every third catch, up to five, as far as there are figures. A swap keeps the number. Once a group has three, the last may be the player's own.
+- A group never appears with all of its targets touched, but steps that were taken before it appeared count, so a lucky one can score by itself. That's a catch, even if the group came from a swap.
 - A last life is saved only from a spark that would have burned, so none is put out during the shield. If several sparks touch earlier steps at one tick, all of them are put out.
 - If a spark also touches the player or a later step at that tick, the run ends, and the bottom line may name any figure that was touched.
 - "Your catch saved your copy!" stays for two seconds, or until a catch or a burn. A catch at the same tick counts as the newer.
 - A catch puts out any spark that would block the next group's route, and no other.
+- A swap's route goes around the sparks, for as long as that takes. Only where there's no way past them all is one put out, and older ones are kept first. A swap doesn't change which sparks are due next, unless one would block its route.
+- A swap that was asked for just before a pause happens at the first tick after it. A burn at the swap's tick doesn't stop it, even if that ends the run.
+- "New group" takes over from older news, but not from a burn or a saved life at the same tick. "n new group" is one of the keys, so news hides it as it does the others.
 - The first spark is due after a second. One that would block the group's route is put off, a tick at a time.
 - Two sparks that share a cell are shown as one, which is the first of them to fall.
 - The spark that burns a figure is used up, and nobody can be burned for the next two seconds.
@@ -44,6 +53,7 @@
 - A tape that couldn't be saved is tried again at each of those times, and on leaving. If tapes can neither be read nor saved, the line tells of the saving.
 - A disk that doesn't answer holds the game up for five seconds at each read or save, which then counts as failed.
 - A damaged tape doesn't stop the others from being read or saved. It stays in the folder, and is reported, until the player removes it.
+- A tape and a run-up show the run's swaps. One that the run asked for at the tick where practice takes over isn't made.
 - A tape is always paused on its last picture, even if a jump took it there, and P does nothing there.
 - The keys that steer also choose in the list and jump in a tape.
 - "As the tape was heading" is the way that it took its last step, so at tick 0 it's standing still.
