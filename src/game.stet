@@ -12,8 +12,14 @@ pub const starting_lives = 5
 // For this many ticks after a burn, no figure can be burned.
 pub const shield_time = 2 * ticks_per_second
 
+// A group can be swapped once it has been up for this many ticks.
+const swap_wait = 10 * ticks_per_second
+
 // A group was caught at this tick, and the sparks at the points in `doused` were put out.
 pub data Catch { targets: List<Target>, points: Int, doused: List<Point>, tick: Size }
+
+// A group was swapped at this tick, and the sparks at the points in `doused` were put out.
+pub data Swap { doused: List<Point>, tick: Size }
 
 // A spark met the figure of this frame at this tick.
 pub data Burn { depth: Depth, tick: Size }
@@ -30,9 +36,12 @@ pub type Game {
   pub readonly group: Group,
   pub readonly score: Size = 0,
   pub readonly catches: Size = 0,
-  // How many groups have been caught since the last burn.
+  // How many groups have been caught since the last burn or swap.
   pub readonly streak: Size = 0,
   pub readonly last_catch: Catch? = none,
+  // Whether the player has asked for a swap at the next tick.
+  pub readonly wants_swap: Bool = false,
+  pub readonly last_swap: Swap? = none,
   next_spark_at: Size = ticks_per_second,
   rng: Rng,
 }
@@ -44,12 +53,14 @@ pub type Game {
     and @group.route.spots[0] == @trail.path[@group.route.starts_at]
   claim every spark in @sparks { avoids(@group.route, spark) }
   claim are_apart(@group.targets)
+  claim if @wants_swap { @now - @group.route.starts_at >= seconds(10) }
 
 pub fn Game.new(seed: Int) -> Game {
   claim result.now == 0 and result.lives == 5 and result.score == 0
   claim result.catches == 0 and result.streak == 0 and result.group.targets.size == 2
   claim result.last_burn is none and result.saved_at is none and result.sparks.is_empty()
   claim result.next_spark_at == seconds(1) and result.group.route.begins_by(result.heading)
+  claim not result.wants_swap and result.last_swap is none
   claim not are_all_touched(result.group.targets, result.trail.path)
 
   var rng = random.new(seed)
@@ -73,6 +84,19 @@ pub fn Game.steer(edit self, heading: Heading) {
   claim identical(self, Game { ..old self, heading })
 
   @heading = heading
+}
+
+pub fn Game.can_swap(self) -> Bool {
+  claim result == (@lives > 0 and @now - @group.route.starts_at >= seconds(10))
+
+  not @is_over() and @now - @group.route.starts_at >= swap_wait
+}
+
+// Asks for a swap at the next tick. One that isn't allowed now isn't remembered.
+pub fn Game.ask_for_swap(edit self) {
+  claim identical(self, Game { ..old self, wants_swap: old @wants_swap or (old self).can_swap() })
+
+  if @can_swap() { @wants_swap = true }
 }
 
 // This run, with nothing changed but where the player will go next.
@@ -127,6 +151,11 @@ spec fn needs_saving(run: Game, path: [Spot], now: Int) -> Bool {
     }
 }
 
+// Whether this run's next tick is a swap, if the player's path is then this one.
+spec fn swaps(run: Game, path: [Spot]) -> Bool {
+  run.wants_swap and not are_all_touched(run.group.targets, path)
+}
+
 pub fn Game.tick(edit self) {
   require not @is_over()
 
@@ -135,20 +164,41 @@ pub fn Game.tick(edit self) {
   claim @trail.path == old @trail.path + [old @trail.path[old @now].step(old @heading)]
 
   // **Scoring.** The score rises if every target is touched at this tick, and otherwise it stays,
-  // as does the group.
+  // as does the group unless a swap was asked for.
   claim if are_all_touched((old @group).targets, @trail.path) {
     @score >= old @score + 100 and @group.route.starts_at == @now
   } else {
-    @score == old @score and @group == old @group
+    @score == old @score and (@group == old @group or old @wants_swap)
+  }
+
+  // **Swaps.** One that was asked for happens at this tick, unless the group is caught, and either
+  // way the key is forgotten.
+  claim not @wants_swap
+  claim if swaps(old self, @trail.path) {
+    @last_swap?.tick == @now
+      and @group.route.starts_at == @now
+      and @group.targets.size == (old @group).targets.size
+  } else {
+    @last_swap == old @last_swap
+  }
+
+  // **A new group is either earned or paid for.** One that comes without points costs the
+  // multiplier, and isn't a catch.
+  claim if @group != old @group and not are_all_touched((old @group).targets, @trail.path) {
+    @score == old @score
+      and @multiplier() == 1
+      and @catches == old @catches
+      and @last_catch == old @last_catch
   }
 
   // **No catch is missed.** The player is never shown a group that's all touched and not scored.
   claim not are_all_touched(@group.targets, @trail.path)
 
   // **Points.** Each pair of targets is worth 100, times a multiplier that rises with each catch
-  // and goes back to 1 at a burn. A burn comes before a catch at the same tick.
+  // and goes back to 1 at a burn or a swap. A burn comes before a catch at the same tick.
   claim if @score == old @score {
-    @catches == old @catches and @streak == if @lives < old @lives { 0 } else { old @streak }
+    @catches == old @catches
+      and @streak == if @lives < old @lives or old @wants_swap { 0 } else { old @streak }
   } else {
     @catches == old @catches + 1
       and @streak == if @lives < old @lives { 1 } else { old @streak + 1 }
@@ -163,7 +213,7 @@ pub fn Game.tick(edit self) {
   // There's time to see a new group, since its route carries on for a second as the player was
   // going.
   claim @heading == old @heading
-  claim if @score > old @score { @group.route.begins_by(@heading) }
+  claim if @score > old @score or old @wants_swap { @group.route.begins_by(@heading) }
 
   // **Lives.** One is lost if a spark touches a figure that isn't shielded, unless it's saved, and
   // otherwise none is.
@@ -195,7 +245,7 @@ pub fn Game.tick(edit self) {
       or has_just_burned(spark, @last_burn, @trail.path, @now)
       or (needs_saving(old self, @trail.path, @now)
         and burns_step_since(spark, 0, @trail.path, @now))
-      or (@score > old @score and not avoids(@group.route, spark))
+      or ((@score > old @score or old @wants_swap) and not avoids(@group.route, spark))
   }
 
   // **Sparks keep coming.** One joins when it's due and no sooner, and only a route that hasn't yet
@@ -212,10 +262,11 @@ pub fn Game.tick(edit self) {
   // A spark's warning is counted from the tick at which it really joins the display.
   claim every spark in @sparks { (old @sparks).has(spark) or spark.appeared_at == @now }
 
+  wants_swap = replace(edit @wants_swap, false)
   @now += 1
   @trail.walk(@heading)
   @meet_sparks()
-  @catch_group()
+  if @group.is_caught(@trail) { @catch_group() } else if wants_swap { @swap_group() }
   @drop_spark()
 }
 
@@ -315,30 +366,55 @@ fn Game.drop_spark(edit self) {
 }
 
 fn Game.catch_group(edit self) {
-  claim if are_all_touched((old @group).targets, @trail.path) {
-    @score >= old @score + 100
-      and @group.route.starts_at == @now
-      and @catches == old @catches + 1
-      and @streak == old @streak + 1
-      and @score == old @score + 100 * pairs((old @group).targets.size) * @streak
-  } else {
-    identical(self, old self)
-  }
+  proved require not @wants_swap
 
+  claim @score >= old @score + 100
+    and @group.route.starts_at == @now
+    and @catches == old @catches + 1
+    and @streak == old @streak + 1
+    and @score == old @score + 100 * pairs((old @group).targets.size) * @streak
+
+  claim @group.route.begins_by(@heading)
+  claim @group.targets.size == min(2 + @catches / 3, min(tunnel.deepest_at(@now) + 1, 5))
   claim not are_all_touched(@group.targets, @trail.path)
   claim every spark in @sparks { (old @sparks).has(spark) }
-  claim every spark in old @sparks {
-    @sparks.has(spark) or (@score > old @score and not avoids(@group.route, spark))
-  }
+  claim every spark in old @sparks { @sparks.has(spark) == avoids(@group.route, spark) }
 
-  if not @group.is_caught(@trail) { return }
   points = @group.points() * @multiplier()
   targets = @group.targets
   @score += points
   @catches += 1
   @streak += 1
-  doused = @replace_group()
+
+  // A catch doesn't look for a route that's already clear. It puts out the sparks in the way.
+  group = Group.random(edit @rng, @trail, @heading, @now, @target_count())
+  doused = @replace_group(group)
   @last_catch = Catch { targets, points, doused, tick: @now }
+}
+
+fn Game.swap_group(edit self) {
+  proved require not @wants_swap
+
+  claim identical(self, Game {
+    ..old self,
+    group: @group,
+    sparks: @sparks,
+    streak: 0,
+    last_swap: @last_swap,
+  })
+
+  claim @last_swap?.tick == @now and @group.route.starts_at == @now
+  claim @group.route.begins_by(@heading) and @group.targets.size == (old @group).targets.size
+  claim not are_all_touched(@group.targets, @trail.path)
+  claim every spark in @sparks { (old @sparks).has(spark) }
+  claim every spark in old @sparks { @sparks.has(spark) == avoids(@group.route, spark) }
+
+  // This leaves the run's own numbers alone, so that the same sparks are still to come.
+  var ahead = copy @rng, rng = random.new(ahead.next())
+  group = Group.among(edit rng, @trail, @heading, @now, @group.targets.size, @sparks)
+  doused = @replace_group(group)
+  @streak = 0
+  @last_swap = Swap { doused, tick: @now }
 }
 
 // Groups grow with every third catch, as far as there are figures to touch them.
@@ -346,17 +422,16 @@ fn Game.target_count(self) -> TargetCount {
   min(2 + @catches / 3, min(@deepest() + 1, groups.max_targets))
 }
 
-// Puts out the sparks that block the new route, and returns where they were. Waiting for a route
-// that's already clear would leave the player with no group for many seconds once sparks are thick.
-fn Game.replace_group(edit self) -> List<Point> {
-  claim @group.route.starts_at == @now and @group.route.begins_by(@heading)
-  claim @group.targets.size == min(2 + @catches / 3, min(tunnel.deepest_at(@now) + 1, 5))
-  claim not are_all_touched(@group.targets, @trail.path)
+// Puts out the sparks that block the new group's route, and returns where they were.
+fn Game.replace_group(edit self, take group: Group) -> List<Point> {
+  proved require not @wants_swap and are_apart(group.targets)
+  proved require group.route.starts_at == @now and group.route.spots[0] == @trail.path[@now]
+
+  claim identical(self, Game { ..old self, group: old group, sparks: @sparks })
   claim every spark in @sparks { (old @sparks).has(spark) }
   claim every spark in old @sparks { @sparks.has(spark) == avoids(@group.route, spark) }
 
   now = @now
-  group = Group.random(edit @rng, @trail, @heading, now, @target_count())
   blocking = @sparks.filter(spark => not group.route.is_clear_of(spark))
   @sparks.retain(spark => group.route.is_clear_of(spark))
   @group = group

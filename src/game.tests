@@ -1,3 +1,4 @@
+import ./dodge
 import ./hints
 
 // A game in which no spark appears by itself.
@@ -262,9 +263,102 @@ test "a spark isn't put out while the shield keeps it from burning" {
   expect run.lives == 1 and run.sparks.size == 1 and run.saved_at is none
 }
 
+// The run a tick later, when the player has pressed N.
+pub fn after_n(take run: Game) -> Game {
+  run.ask_for_swap()
+  run.tick()
+  run
+}
+
+fn after_tick(take run: Game) -> Game {
+  run.tick()
+  run
+}
+
+test "a group can be swapped after ten seconds, and then so can the next" {
+  var run = quiet_game(), swaps = List<Int>()
+  for _ in 0..700 {
+    before = run.group
+    run = after_n(run)
+    if run.group != before { swaps.push(run.now) }
+  }
+
+  expect swaps == [201, 402, 603] and run.score == 0 and run.catches == 0
+}
+
+test "a swap changes the group and the multiplier, and leaves the rest as it would have been" {
+  var run = Game { ..Game.new(each(0..10)), streak: 3, last_burn: Burn { depth: 0, tick: 190 } }
+  run.hold(:up, 200)
+  (swapped, kept) = (after_n(run), after_tick(run))
+  expect swapped.group != kept.group and swapped.multiplier() == 1 and swapped.is_shielded()
+  expect swapped.last_swap == Swap { doused: [], tick: 201 }
+  expect are_alike(
+    Game { ..swapped, group: kept.group, streak: kept.streak, last_swap: none },
+    kept,
+  )
+}
+
+test "a swap puts out a spark only if no route could get past it" {
+  var run = about_to_burn(5, 2800)
+  (first_copy, beside) = (spark_for(run, 1), Spark.new(0, 200, 2990))
+
+  // This one will meet the player in half a second, before there's time to see the group.
+  unavoidable = Spark.new(2000, 200, spark_for(run, 0).appeared_at + 10)
+  run.sparks = [first_copy, unavoidable, beside]
+  run = after_n(run)
+  expect run.sparks == [beside] and run.last_swap?.doused == [unavoidable.point(3001)]
+  expect run.last_burn == Burn { depth: 1, tick: 3001 }
+}
+
+// A run with lives to spare, in which the player has stood still for the ten seconds up to `tick`.
+pub fn stuck_at(tick: Int, seed: Int) -> Game {
+  var run = Game { ..Game.new(seed), lives: 100 }
+  while run.now < tick - 200 { run.follow_route() }
+  run.steer(:still)
+  while not run.can_swap() { run.tick() }
+  run
+}
+
+test "however thick the sparks, a swap keeps those that can be dodged, and can be won" (
+  seed: Int,
+  heading: Heading,
+  tenths_of_a_minute: u8,
+) {
+  var run = stuck_at(200 + 120 * (tenths_of_a_minute % 50), seed)
+  run.steer(heading)
+  (swapped, kept) = (after_n(run), after_tick(run))
+  if kept.catches > run.catches { return }
+  opening = groups.opening(swapped.trail, heading, swapped.now)
+  stayed = swapped.sparks.filter(spark => spark.appeared_at < swapped.now)
+  for spark in kept.sparks.filter(spark => spark.appeared_at < kept.now and not stayed.has(spark)) {
+    expect not dodge.has_way_past(opening, stayed + [spark])
+  }
+
+  var winner = copy swapped
+  while winner.catches == swapped.catches {
+    winner.follow_route()
+    if winner.last_burn is some(burn) { expect burn.tick - 20 * burn.depth <= swapped.now }
+  }
+}
+
+test "a step from before a swap can't take the last life, but one at its tick is too late" {
+  var run = about_to_burn(1, 2800)
+  expect after_n(run).is_over()
+  run.sparks = []
+  run = after_n(run)
+  run.sparks = [spark_for(run, 3)]
+  run.tick()
+  expect run.lives == 1 and run.saved_at == 3002
+}
+
 // The same run, with the news of a catch at this tick.
 pub fn with_catch_at(tick: Size, take run: Game) -> Game {
   Game { ..run, last_catch: Catch { targets: run.group.targets, points: 100, doused: [], tick } }
+}
+
+// The same run, with the news of a swap at this tick.
+pub fn with_swap_at(tick: Size, take run: Game, take doused: List<Point> = []) -> Game {
+  Game { ..run, last_swap: Swap { doused, tick } }
 }
 
 // The run a tick later, when a spark has touched the player.
@@ -283,6 +377,7 @@ pub fn are_alike(one: Game, other: Game) -> Bool {
     and recent_spots(one) == recent_spots(other)
     and (one.last_burn, one.saved_at, one.last_catch)
       == (other.last_burn, other.saved_at, other.last_catch)
+    and (one.wants_swap, one.last_swap) == (other.wants_swap, other.last_swap)
     and (one.catches, one.streak, one.next_spark_at)
       == (other.catches, other.streak, other.next_spark_at)
     and rng.below(1 << 60) == other_rng.below(1 << 60)

@@ -1,7 +1,9 @@
 // The prize: targets in several frames, which all have to be touched at once.
 import random { Rng }
+import ./dodge { Dodge }
 import ./floor { Heading, Spot }
 import ./route { Route }
+import ./spark { Spark }
 import ./trail { Trail, spot_before }
 import ./tunnel { Depth, deepest_at, frame_delay, reaction_time }
 
@@ -48,9 +50,7 @@ fn Group.along(take walk: Route, deepest: Depth, count: TargetCount) -> Group {
   Group { targets, route: walk }
 }
 
-// A group for a player who has left this trail and is walking this way. Even for the largest
-// groups, over one proposal in ten is spread out, and hardly any is already caught, so it doesn't
-// take long to find one.
+// A group for a player who has left this trail and is walking this way.
 pub fn Group.random(
   edit rng: Rng,
   walked: Trail,
@@ -64,30 +64,67 @@ pub fn Group.random(
   claim result.targets.size == count and not result.is_caught(walked)
   claim result.route.begins_by(heading) and are_apart(result.targets)
 
+  Group.after(edit rng, walked, opening(walked, heading, now), count)
+}
+
+// The same, with a route that's clear of every spark that can be dodged. Among thick sparks hardly
+// any random route is, so each try dodges them for longer first, until none is left to meet.
+pub fn Group.among(
+  edit rng: Rng,
+  walked: Trail,
+  heading: Heading,
+  now: Size,
+  count: TargetCount,
+  sparks: [Spark],
+) -> Group {
+  require count <= deepest_at(now) + 1
+
+  claim result.route.starts_at == now and result.route.spots[0] == spot_before(walked.path, 0)
+  claim result.targets.size == count and not result.is_caught(walked)
+  claim result.route.begins_by(heading) and are_apart(result.targets)
+
+  var lead = opening(walked, heading, now), group = Group.after(edit rng, walked, lead, count)
+  dodge = Dodge.after(lead, sparks)
+  for steps in dodge.headings.chunks(steps_between_tries) {
+    if dodge.avoided.all(spark => group.route.is_clear_of(spark)) { break }
+    for step in steps { lead.walk(step, 1) }
+    group = Group.after(edit rng, walked, lead, count)
+  }
+
+  group
+}
+
+const steps_between_tries = 5
+
+// The player carries on as before, until there has been time to see the group.
+pub fn opening(walked: Trail, heading: Heading, now: Size) -> Route {
+  var walk = Route.new(walked.figure(0), now)
+  walk.walk(heading, reaction_time)
+  walk
+}
+
+// A group whose route begins with `lead`. Even for the largest groups, over one proposal in ten is
+// spread out, and hardly any is already caught, so it doesn't take long to find one.
+fn Group.after(edit rng: Rng, walked: Trail, lead: Route, count: TargetCount) -> Group {
+  require count <= deepest_at(lead.starts_at) + 1
+
+  claim result.route.continues(lead) and result.targets.size == count
+  claim not result.is_caught(walked) and are_apart(result.targets)
+
   loop {
-    group = Group.propose(edit rng, walked.figure(0), heading, now, count)
+    group = Group.propose(edit rng, lead, count)
     if group.is_spread_out() and not group.is_caught(walked) { return group }
   }
 }
 
-// Makes up a walk, and places targets from it.
-fn Group.propose(
-  edit rng: Rng,
-  start: Spot,
-  heading: Heading,
-  now: Size,
-  count: TargetCount,
-) -> Group {
-  require count <= deepest_at(now) + 1
+// Makes up the rest of a walk, and places targets from it.
+fn Group.propose(edit rng: Rng, lead: Route, count: TargetCount) -> Group {
+  require count <= deepest_at(lead.starts_at) + 1
 
-  claim result.route.starts_at == now and result.route.spots[0] == start
-  claim result.targets.size == count and result.route.begins_by(heading)
+  claim result.route.continues(lead) and result.targets.size == count
 
-  deepest = rng.between(max(count - 1, 2), deepest_at(now))
-  var walk = Route.new(start, now)
-
-  // The player carries on as before, until there has been time to see the group.
-  walk.walk(heading, reaction_time)
+  deepest = rng.between(max(count - 1, 2), deepest_at(lead.starts_at))
+  var walk = lead
   walk.walk_to(random_spot(edit rng))
   walk.walk(:still, pause_at_first_target)
   for _ in 0..deepest { add_leg(edit walk, edit rng) }

@@ -44,9 +44,10 @@ test "targets that one spot could touch aren't spread out" {
 }
 
 test "enough of the largest proposals are spread out" {
+  lead = opening(Trail.new(floor.middle), :still, 5000)
   var rng = random.new(1), good = 0
   for _ in 0..1000 {
-    if Group.propose(edit rng, floor.middle, :still, 5000, 5).is_spread_out() { good += 1 }
+    if Group.propose(edit rng, lead, 5).is_spread_out() { good += 1 }
   }
 
   expect good >= 100

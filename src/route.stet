@@ -58,6 +58,14 @@ pub spec fn Route.begins_by(self, heading: Heading) -> Bool {
   @headings.size >= seconds(1) and every i in 0..seconds(1) { @headings[i] == heading }
 }
 
+// It starts when and where `lead` does, and takes all of its steps first.
+pub spec fn Route.continues(self, lead: Route) -> Bool {
+  @starts_at == lead.starts_at
+    and @spots[0] == lead.spots[0]
+    and @headings.size >= lead.headings.size
+    and every i, heading in lead.headings { @headings[i] == heading }
+}
+
 // No step of the route leads into the spark, either when the player takes it or when a copy does.
 pub spec fn avoids(route: Route, spark: Spark) -> Bool {
   every i in 0..route.spots.size {

@@ -156,6 +156,10 @@ fn Scene.bursts(edit self, run: Game) {
     @burst(point, run.now - burn.tick, 70, palette.fire)
   }
 
+  if run.last_swap is some(swapped) {
+    for point in swapped.doused { @burst(point, run.now - swapped.tick, 20, palette.faint(0)) }
+  }
+
   caught = run.last_catch else return
   age = run.now - caught.tick
   for point in caught.doused { @burst(point, age, 20, palette.faint(0)) }

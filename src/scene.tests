@@ -488,3 +488,10 @@ test "arms never hide a figure, a spark or a ring's label" {
     }
   }
 }
+
+test "a spark that a swap puts out leaves a puff, for a moment" {
+  run = game.standing_on(floor.middle, 3000, [])
+  age = each(0, 11, 12)
+  swapped = game.with_swap_at(Size(3000 - age), run, [Point { x: 3500, y: 0 }])
+  expect (screen_of(swapped, (80, 22)) != screen_of(run, (80, 22))) == (age < 12)
+}
