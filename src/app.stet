@@ -24,7 +24,7 @@ pub type App {
   claim if @mode is not :title { @best_score >= @run.score }
   claim @best_score >= @library.shelf.best_score()
   // **The tape is the run,** up to the present tick.
-  claim if @mode is not :title { @run.now == @tape.headings.size and @tape.leads_to(@run) }
+  claim if @mode is not :title { @run.now == @tape.moves.size and @tape.leads_to(@run) }
   claim every method { @best_score >= old @best_score }
 
 const demo_seed = 4
@@ -106,7 +106,7 @@ pub fn App.tick(edit self) {
     @tape.shows(@run)
       and @tape.score == @run.score
       and @tape.seed == old @tape.seed
-      and @tape.headings == old @tape.headings + [old @run.heading]
+      and @tape.moves == old @tape.moves + [(old @run).next_move()]
   }
 
   claim if old @mode is :paused | :over { identical(self, old self) }

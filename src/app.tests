@@ -52,5 +52,6 @@ test "the tape has the run's steps, and neither its pauses nor the demonstration
   app.toggle_pause()
   app.steer(:down)
   app.wait(1)
-  expect app.tape.headings == [:left, :left, :down] and game.are_alike(app.tape.picture(3), app.run)
+  expect app.tape.moves == [Heading.left, :left, :down].map(heading => game.Move { heading })
+  expect game.are_alike(app.tape.picture(3), app.run)
 }

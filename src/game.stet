@@ -15,6 +15,9 @@ pub const shield_time = 2 * ticks_per_second
 // A group can be swapped once it has been up for this many ticks.
 const swap_wait = 10 * ticks_per_second
 
+// All that the player decides about one tick.
+pub data Move { heading: Heading, wants_swap: Bool = false }
+
 // A group was caught at this tick, and the sparks at the points in `doused` were put out.
 pub data Catch { targets: List<Target>, points: Int, doused: List<Point>, tick: Size }
 
@@ -99,8 +102,24 @@ pub fn Game.ask_for_swap(edit self) {
   if @can_swap() { @wants_swap = true }
 }
 
-// This run, with nothing changed but where the player will go next.
-pub spec fn Game.steered(self, heading: Heading) -> Game { Game { ..self, heading } }
+pub fn Game.next_move(self) -> Move { Move { heading: @heading, wants_swap: @wants_swap } }
+
+// Presses the keys for this move.
+pub fn Game.choose(edit self, move: Move) {
+  claim identical(self, (old self).with_move(move))
+
+  @steer(move.heading)
+  if move.wants_swap { @ask_for_swap() }
+}
+
+// This run, with nothing changed but what the player will do next.
+pub spec fn Game.with_move(self, move: Move) -> Game {
+  Game {
+    ..self,
+    heading: move.heading,
+    wants_swap: @wants_swap or (move.wants_swap and @can_swap()),
+  }
+}
 
 // Steers as a perfect player would, who has kept to the group's route since it appeared.
 pub fn Game.steer_along_route(edit self) {

@@ -16,7 +16,7 @@ pub type Playback {
 }
   // **The picture is the run that was played,** however it got to this tick.
   claim @tape.shows(@run)
-  claim @is_paused or @run.now < @tape.headings.size
+  claim @is_paused or @run.now < @tape.moves.size
   claim every method { identical(@tape, old @tape) }
 
 pub fn Playback.new(take tape: Frozen<Tape>) -> Playback {

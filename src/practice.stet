@@ -55,6 +55,7 @@ pub fn Practice.tick(edit self) {
   claim if old @run_up > 0 and @run_up == 0 {
     @run.now == @from
       and @tape.leads_to(@run)
+      and not @run.wants_swap
       and if @chosen is some(heading) { @run.heading == heading } else { @tape.shows(@run) }
   }
 

@@ -72,3 +72,13 @@ test "a new try forgets the key from the one before" {
   practice.wait(60)
   expect practice.run.now == 400 and practice.run.heading is :left
 }
+
+test "the run-up has the tape's swaps, but not one that it asked for where the player takes over" {
+  (recorded, seen) = tape.with_swaps()
+  from = each(200, 201, 230)
+  var practice = Practice(Frozen.of(recorded), Size(from))
+  practice.wait(60)
+  expect game.are_alike(practice.run, seen[from])
+  practice.tick()
+  expect practice.run.group == seen[from].group
+}

@@ -38,8 +38,8 @@ fn press(game: HostProcess, keys: Str) -> Text {
 fn play(game: HostProcess, steps: Tape) {
   game.resize(1, 1)
   game.type_text("\r")
-  for heading in steps.headings {
-    game.type_text(view.key_for(heading))
+  for move in steps.moves {
+    game.type_text(view.key_for(move.heading))
     scenarios.wait(50ms)
   }
 

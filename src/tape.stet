@@ -1,23 +1,22 @@
-// The record of a run. A seed and the way that the player was heading at each tick decide all of
-// it, so its pictures are made by playing it again.
-import ./floor { Heading }
-import ./game { Burn, Game }
+// The record of a run. A seed and the player's move at each tick decide all of it, so its pictures
+// are made by playing it again.
+import ./game { Burn, Game, Move }
 import ./tunnel { ticks_per_second }
 
-// `headings[i]` led from tick i to the next. The other fields sum up the run so far.
+// `moves[i]` led from tick i to the next. The other fields sum up the run so far.
 pub type Tape {
   pub readonly seed: Int,
-  pub readonly headings: List<Heading> = [],
+  pub readonly moves: List<Move> = [],
   pub readonly score: Size = 0,
   pub readonly catches: Size = 0,
   pub readonly burns: List<Burn> = [],
 }
 
-// The run that this seed gives when it's steered by these headings, a tick for each.
-spec fn replayed(seed: Int, headings: [Heading]) -> Game? {
-  last = headings.last() else return started(seed)
-  before = try replayed(seed, headings[..headings.size - 1])
-  ticked(before.steered(last))
+// The run that this seed gives when it's played by these moves, a tick for each.
+spec fn replayed(seed: Int, moves: [Move]) -> Game? {
+  last = moves.last() else return started(seed)
+  before = try replayed(seed, moves[..moves.size - 1])
+  ticked(before.with_move(last))
 }
 
 // These two are only for the claims, which read a call that doesn't return as none.
@@ -31,22 +30,22 @@ fn ticked(take run: Game) -> Game? {
 
 // Whether the run is this tape's, in every detail, as it stood at one of its ticks.
 pub spec fn Tape.shows(self, run: Game) -> Bool {
-  run.now <= @headings.size
-    and replayed(@seed, @headings[..run.now]) is some(played)
+  run.now <= @moves.size
+    and replayed(@seed, @moves[..run.now]) is some(played)
     and identical(run, played)
 }
 
-// The same, but the player may have steered since that tick.
+// The same, but the player may have chosen the next move since that tick.
 pub spec fn Tape.leads_to(self, run: Game) -> Bool {
-  run.now <= @headings.size
-    and replayed(@seed, @headings[..run.now]) is some(played)
-    and identical(run, played.steered(run.heading))
+  run.now <= @moves.size
+    and replayed(@seed, @moves[..run.now]) is some(played)
+    and identical(run, played.with_move(run.next_move()))
 }
 
 pub fn Tape.new(seed: Int) -> Tape { Tape { seed } }
 
 // The tick of its last picture.
-pub fn Tape.length(self) -> Size { @headings.size }
+pub fn Tape.length(self) -> Size { @moves.size }
 
 pub fn Tape.seconds(self) -> Size { @length() / ticks_per_second }
 
@@ -56,11 +55,11 @@ pub fn Tape.record_tick(edit self, edit run: Game) {
 
   claim if (old self).leads_to(old run) { @shows(run) }
 
-  claim @seed == old @seed and @headings == old @headings + [run.heading]
+  claim @seed == old @seed and @moves == old @moves + [(old run).next_move()]
   claim @score == run.score and @catches == run.catches
 
+  @moves.push(run.next_move())
   run.tick()
-  @headings.push(run.heading)
   @score = run.score
   @catches = run.catches
   if run.last_burn is some(burn) and burn.tick == run.now { @burns.push(burn) }
@@ -78,7 +77,7 @@ pub fn Tape.wind(self, edit run: Game, tick: Size) {
   while run.now < tick {
     invariant run.now <= tick and @shows(run)
 
-    run.steer(@headings[run.now])
+    run.choose(@moves[run.now])
     run.tick()
   }
 }
@@ -94,12 +93,12 @@ pub fn Tape.picture(self, tick: Size) -> Game {
   run
 }
 
-// The tape of a run that's steered this way, or none if the run would end before the last heading.
-pub fn Tape.of(seed: Int, headings: [Heading]) -> Tape? {
+// The tape of a run that's played this way, or none if the run would end before the last move.
+pub fn Tape.of(seed: Int, moves: [Move]) -> Tape? {
   var tape = Tape.new(seed), run = Game.new(seed)
-  for heading in headings {
+  for move in moves {
     if run.is_over() { return none }
-    run.steer(heading)
+    run.choose(move)
     tape.record_tick(edit run)
   }
 

@@ -1,10 +1,15 @@
+import ./floor { Heading }
 import ./hints
 
 // Plays a run for at most this many ticks. Returns its tape, and the run as it was at each tick.
 pub fn played(seed: Int, ticks: Int, steer: fn(Game) -> Heading) -> (Tape, List<Game>) {
+  played_by(seed, ticks, run => Move { heading: steer(run) })
+}
+
+fn played_by(seed: Int, ticks: Int, decide: fn(Game) -> Move) -> (Tape, List<Game>) {
   var run = Game.new(seed), tape = Tape.new(seed), seen: List<Game> = [run]
   while run.now < ticks and not run.is_over() {
-    run.steer(steer(run))
+    run.choose(decide(run))
     tape.record_tick(edit run)
     seen.push(run)
   }
@@ -55,4 +60,25 @@ pub fn with_catches(groups: Int) -> Tape {
   }
 
   tape
+}
+
+// Seed 1's run. The player stands still, pressing N all the while, until it has swapped twice, and
+// then follows the new group's route.
+pub fn with_swaps() -> (Tape, List<Game>) {
+  played_by(1, 520, run => if run.now < 402 {
+    Move { heading: :still, wants_swap: true }
+  } else {
+    Move { heading: run.group.route.heading_at(run.now) else :still }
+  })
+}
+
+test "a tape has the swaps that were allowed, and gives back every tick around them" {
+  (tape, seen) = with_swaps()
+  expect tape.moves.count(move => move.wants_swap) == 2 and tape.score > 0
+  expect tape.moves[200].wants_swap and tape.moves[401].wants_swap
+  var run = tape.picture(0)
+  for tick, picture in reverse seen {
+    tape.wind(edit run, tick)
+    expect game.are_alike(run, picture)
+  }
 }

@@ -2,12 +2,27 @@
 import bytes { Bytes }
 import crc
 import ./floor { Heading }
+import ./game { Move }
 import ./shelf { Entry, Shelf }
 import ./tape { Tape }
 
-// Playing the headings gives the score too. If it gives another, they aren't the run that was
-// saved.
-data Saved { seed: Int, headings: List<Heading>, score: Size, ended_at: Moment, id: Int }
+// `swaps` has the ticks at which the player asked for one. Playing the moves gives the score too.
+// If it gives another, they aren't the run that was saved.
+data Saved {
+  seed: Int,
+  headings: List<Heading>,
+  score: Size,
+  ended_at: Moment,
+  id: Int,
+  swaps: List<Size> = [],
+}
+
+fn Saved.moves(self) -> List<Move> {
+  swaps = Set.of(@swaps)
+  List.filled_by(@headings.size, tick => {
+    Move { heading: @headings[tick], wants_swap: swaps.has(tick) }
+  })
+}
 
 Saved is Bytes { is_saved = true }
 
@@ -24,12 +39,18 @@ pub fn encode(entry: Entry) -> List<u8> { with_checksum(bytes.encode(saved_form(
 
 fn saved_form(entry: Entry) -> Saved {
   tape = entry.tape
+  var swaps = List<Size>()
+  for tick, move in tape.moves {
+    if move.wants_swap { swaps.push(tick) }
+  }
+
   Saved {
     seed: tape.seed,
-    headings: tape.headings,
+    headings: tape.moves.map(move => move.heading),
     score: tape.score,
     ended_at: entry.ended_at,
     id: entry.id,
+    swaps,
   }
 }
 
@@ -42,7 +63,8 @@ pub fn decode(contents: [u8], known: Shelf) -> Entry? {
   saved = try bytes.try_decode<Saved>(body)
   if known.entries.first_where(entry => saved_form(entry) == saved) is some(entry) { return entry }
 
-  tape = try Tape.of(saved.seed, saved.headings)
-  if tape.score != saved.score or tape.score == 0 { return none }
-  Entry { tape: Frozen.of(tape), ended_at: saved.ended_at, id: saved.id }
+  tape = try Tape.of(saved.seed, saved.moves())
+  entry = Entry { tape: Frozen.of(tape), ended_at: saved.ended_at, id: saved.id }
+  if saved_form(entry) != saved or saved.score == 0 { return none }
+  entry
 }

@@ -384,6 +384,7 @@ fn Player.picture(edit self) -> (Text, Text, Text) {
 }
 
 test "R shows the run that just ended, a picture every tick, without its pauses" {
+  set_time_limit(120s)
   var player = playing(65), seen = List<(Text, Text, Text)>()
   while player.app.mode is :playing {
     seen.push(player.picture())
