@@ -86,6 +86,18 @@ pub fn App.steer(edit self, heading: Heading) {
   if @mode is :playing { @run.steer(heading) }
 }
 
+pub fn App.can_swap(self) -> Bool { @mode is :playing and @run.can_swap() }
+
+pub fn App.ask_for_swap(edit self) {
+  claim if @mode is :playing and (old @run).can_swap() {
+    @run.wants_swap
+  } else {
+    identical(self, old self)
+  }
+
+  if @can_swap() { @run.ask_for_swap() }
+}
+
 // Whether nothing differs but the screens for reviewing: not the tapes, Best, or the next seed.
 pub spec fn App.has_only_reviewed(self, before: App) -> Bool {
   identical(self, App { ..before, review: @review })

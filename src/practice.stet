@@ -48,6 +48,18 @@ pub fn Practice.steer(edit self, heading: Heading) {
   if @run_up > 0 { @chosen = heading } else { @run.steer(heading) }
 }
 
+pub fn Practice.can_swap(self) -> Bool { @is_moving() and @run_up == 0 and @run.can_swap() }
+
+pub fn Practice.ask_for_swap(edit self) {
+  claim if @run_up == 0 and not @is_paused and (old @run).can_swap() {
+    @run.wants_swap
+  } else {
+    identical(self, old self)
+  }
+
+  if @can_swap() { @run.ask_for_swap() }
+}
+
 pub fn Practice.tick(edit self) {
   claim @run_up == if (old self).is_moving() { max(old @run_up - 1, 0) } else { old @run_up }
 

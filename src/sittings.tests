@@ -40,6 +40,7 @@ fn play(game: HostProcess, steps: Tape) {
   game.type_text("\r")
   for move in steps.moves {
     game.type_text(view.key_for(move.heading))
+    if move.wants_swap { game.type_text("n") }
     scenarios.wait(50ms)
   }
 
@@ -94,6 +95,15 @@ test "three sittings' runs are ranked, and listed at the fourth" with scenarios 
     expect press(fourth, "\x1b\r").contains("Best 27,000")
     expect tapes_in("/home/me/.local/share/me-and-my-feedback")
       == [tape.ring_walk(2), tape.ring_walk(0), tape.ring_walk(65)]
+  })
+}
+
+test "a run with swaps is kept as it was played, for a later sitting" with scenarios {
+  on_a_machine(() => {
+    (swapping, _) = tape.with_swaps()
+    game = open_game()
+    play(game, swapping)
+    expect quit(game) == "" and tapes_in("tapes") == [swapping]
   })
 }
 

@@ -39,6 +39,7 @@ fn press(edit state: App, key: Key) -> Bool {
 fn press_in_game(edit state: App, key: Key) -> Bool {
   match key {
     :char('p') | :escape => state.toggle_pause()
+    :char('n') => state.ask_for_swap()
     :char('t') if state.mode is :title | :over => state.open_list()
     :char('r') if state.mode is :over => state.review.watch(Frozen.of(state.tape))
     // Space doesn't start a run, since a player who has just lost may still be pressing it.
@@ -74,6 +75,7 @@ fn press_in_review(edit state: App, key: Key) -> Bool {
     }
     :practicing(practice) => match key {
       :char('r') => state.review.go_back()
+      :char('n') => practice.ask_for_swap()
       :char('t') if practice.run.is_over() => state.open_list()
       :enter if practice.run.is_over() => practice.try_again()
       :char('p') | :escape | :enter => practice.toggle_pause()
@@ -145,7 +147,7 @@ const instructions: List<(Text, Color, Text)> = [
 fn play_screen(state: App) {
   centered(status(state.run, state.best_score))
   ui.canvas((edit frame) => scene.draw(edit frame, state.run))
-  centered([news(state.run)])
+  centered([news(state.run, keys: "{playing_keys(state.can_swap())}   q quit")])
   if state.mode is :paused { notice("Paused", ["p carry on   q quit"]) }
   if state.mode is :over {
     keys: List<Text> = ["", "enter play again   q quit", "r watch this run   t tapes"]
@@ -203,7 +205,7 @@ fn tape_screen(playback: Playback) {
   line_with_keys(lives_and_score(run) + [plain(time + state)], "esc back  q quit")
   ui.canvas((edit frame) => scene.draw(edit frame, run))
   pause = if playback.is_paused { "play" } else { "pause" }
-  line_with_keys([news(run, keys: "")], "p {pause}  ←→ 5 s  b burn  enter take over")
+  line_with_keys([news(run)], "p {pause}  ←→ 5 s  b burn  enter take over")
 }
 
 fn practice_screen(practice: Practice, best_score: Size) {
@@ -213,7 +215,7 @@ fn practice_screen(practice: Practice, best_score: Size) {
   count = if practice.count() is some(number) { "Your turn in {number}   " } else { "" }
   centered([
     colored(count, palette.bright(4)),
-    news(run, keys: "arrows steer   space stop   p pause   r tape   q quit"),
+    news(run, keys: "{playing_keys(practice.can_swap())}   r tape   q quit"),
   ])
 
   if practice.is_paused { notice("Paused", ["p carry on   r tape   q quit"]) }
@@ -264,10 +266,16 @@ fn status(run: Game, best_score: Size) -> List<Run> {
   parts
 }
 
+fn playing_keys(can_swap: Bool) -> Text {
+  "arrows steer   space stop   {if can_swap { "n new group   " } else { "" }}p pause"
+}
+
 const news_time = 2 * ticks_per_second
 
 // Tells of whatever matters most just now, or else lists the keys.
-fn news(run: Game, keys: Str = "arrows steer   space stop   p pause   q quit") -> Run {
+fn news(run: Game, keys: Str = "") -> Run {
+  if is_swap_news(run) { return colored("New group", palette.bright(0)) }
+
   if run.last_burn is some(burn) and run.is_shielded() {
     if burn.depth == 0 { return colored("A spark burned you!", palette.fire) }
     return colored("A spark burned your copy from {burn.depth} s ago!", palette.fire)
@@ -298,6 +306,14 @@ fn news(run: Game, keys: Str = "arrows steer   space stop   p pause   q quit") -
   }
 
   colored(keys, palette.faint(0))
+}
+
+// A burn or a save at the swap's own tick matters more than the swap.
+fn is_swap_news(run: Game) -> Bool {
+  swapped = run.last_swap else return false
+  others = [run.last_catch?.tick, run.last_burn?.tick, run.saved_at]
+  run.now - swapped.tick < news_time
+    and not others.any(other => other is some(tick) and tick >= swapped.tick)
 }
 
 fn centered(parts: [Run]) { ui.styled_text(parts, wraps: false, align: :center) }
