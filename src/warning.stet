@@ -1,7 +1,7 @@
 // No copy is burned without a second's warning. As in winning.stet, the program never calls this:
 // it plays as a person could, and is here for its claim.
-import ./floor { Heading, Spot }
-import ./game { Burn, Game }
+import ./floor { Spot }
+import ./game { Burn, Game, Move }
 import ./hints { could_reach }
 import ./tunnel { seconds }
 
@@ -20,16 +20,16 @@ spec fn was_foretold(burn: Burn, moment: Game, path: [Spot]) -> Bool {
   }
 }
 
-// Plays on from any moment of a run, with one heading for each tick, and returns the burns.
-pub fn play_on(edit run: Game, headings: [Heading]) -> List<Burn> {
-  claim run.lives == 0 or run.now == old run.now + headings.size
+// Plays on from any moment of a run, with one move for each tick, and returns the burns.
+pub fn play_on(edit run: Game, moves: [Move]) -> List<Burn> {
+  claim run.lives == 0 or run.now == old run.now + moves.size
   claim run.lives == old run.lives - result.size
 
-  // **Crosses warn in time,** however the player runs.
+  // **Crosses warn in time,** however the player runs or swaps.
   claim every burn in result { was_foretold(burn, old run, run.trail.path) }
 
   var burns = List<Burn>()
-  for done, heading in headings {
+  for done, move in moves {
     invariant run.now == old run.now + done and run.lives == old run.lives - burns.size
     invariant every tick in old run.now..=run.now {
       (old run).trail.path[old run.now].steps_to(run.trail.path[tick]) <= tick - old run.now
@@ -43,7 +43,7 @@ pub fn play_on(edit run: Game, headings: [Heading]) -> List<Burn> {
 
     if run.is_over() { break }
     lives = run.lives
-    run.steer(heading)
+    run.choose(move)
     run.tick()
     if run.lives < lives and run.last_burn is some(burn) { burns.push(burn) }
   }
@@ -53,6 +53,6 @@ pub fn play_on(edit run: Game, headings: [Heading]) -> List<Burn> {
 
 test "playing on returns each burn, and stops with the last life" {
   var run = Game.new(0)
-  burns = play_on(edit run, List.filled(6000, Heading.still))
+  burns = play_on(edit run, List.filled(6000, Move { heading: :still }))
   expect burns.size == 5 and run.is_over() and burns.last() == run.last_burn
 }
