@@ -14,6 +14,7 @@ It needs a UTF-8 terminal whose font has braille. 80 by 24 is enough, and it loo
 |-|-|
 | Arrows, WASD or HJKL | Run that way, and keep running |
 | Space | Stop |
+| N | Swap a group that has been up for ten seconds for a new one |
 | Enter | Start, or play again |
 | P or Esc | Pause |
 | T | List the tapes, from the title or game-over screen |
@@ -26,6 +27,8 @@ It needs a UTF-8 terminal whose font has braille. 80 by 24 is enough, and it loo
 - **Crosses ✕** are sparks as a copy will meet them. If one touches you, nothing happens yet, but the copy of that color is burned when it gets there. Within ten steps of you, a cross grows arms that show how near your middle it has to come: two and a half steps for the first copy, and three and a half for the sixth, whose cross also moves fastest. A dim cross on the border is still outside the field, and could reach you within a second.
 
 Each pair of targets in a group is worth 100, times a multiplier that rises with each catch and goes back to 1 at a burn. A deeper frame opens every 35 seconds, groups grow, and sparks come faster.
+
+If you're stuck on a group, N **swaps** it for another with as many targets, in a run or in practice. That gives no points, and puts your multiplier back to 1. The sparks stay, apart from any that the new group's route couldn't get past, such as one that's just about to meet you.
 
 ## Tapes
 A run that scores becomes a tape when it ends, even if you quit in the middle of it. The ten best are kept in `~/.local/share/me-and-my-feedback`, or in the folder that `--tapes` names, and "Best" counts them. Several games can share one folder. In the list, up and down choose a tape, and Enter watches it.
@@ -40,21 +43,27 @@ A run that scores becomes a tape when it ends, even if you quit in the middle of
 
 Taking over is **practice**. The three seconds before play as a run-up, and then you steer, setting off by the last key that you pressed in it, or else as the tape was heading. Practice is never kept and never counts as your best. When it ends, Enter tries again, and R goes back to the tape at any time.
 
-If tapes can't be read or saved, the game plays on, and a line under the list and on standard error says why. Each tape is one `.tape` file. A damaged one is left alone, so remove it yourself to stop hearing about it.
+If tapes can't be read or saved, the game plays on, and a line under the list and on standard error says why. Each tape is one `.tape` file. A damaged one is left alone, so remove it yourself to stop hearing about it. Tapes from before there were swaps still open, but a version that old reports newer tapes as damaged.
 
 ## What's proved
-These hold for every seed and every way of steering. A second here is 20 ticks of the game's clock.
+These hold for every seed and every way of steering and swapping. A second here is 20 ticks of the game's clock.
 
 **Copies and frames**
 - A copy stands exactly where you stood, a second earlier for each frame of its depth. A tick adds the one step that you steered, and nothing moves during a pause.
 - A run begins with two inner frames. None closes, and another opens every 35 seconds until there are six.
 
 **Groups**
-- Every group comes with a route that starts where you stood when the group appeared, and whose first second needs no key. The route isn't shown. The rings mark its stops, but any other way or pace between them may meet a spark.
-- If you steer along it from that moment, you score by its last step, and neither you nor a copy is burned at any of its steps. That holds even for sparks that appear later, because each is checked against the route as the game runs, and is left out if it's in the way.
+- Every group, even one from a swap, comes with a route that starts where you stood when the group appeared, and whose first second needs no key. The route isn't shown. The rings mark its stops, but any other way or pace between them may meet a spark.
+- If you steer along it from that moment, and don't swap, you score by its last step, and neither you nor a copy is burned at any of its steps. That holds even for sparks that appear later, because each is checked against the route as the game runs, and is left out if it's in the way.
 - That holds whatever you did before the group appeared. A copy that's still replaying earlier steps can be burned, but that never takes your last life. A player who follows every route from the start scores every group and never loses a life.
 - The score rises when every target is touched at the same moment, from at most four steps away, and at no other time. No group appears with all of its targets already touched. Every group needs at least two copies, and standing still can't score once they've caught up with you.
 - A catch is worth the points given above. Groups gain a target with every third catch, up to five, as far as there are figures.
+
+**Swaps**
+- A swap can be asked for once a group has been up for ten seconds, and no sooner. Asking during a pause or a run-up, on the title screen or after the last life changes nothing.
+- It happens at the next tick, unless you catch the group then, and either way it's forgotten. The new group has as many targets as the old one.
+- A swap never gives points or counts as a catch, and always puts the multiplier back to 1. A group never changes but by a catch or a swap that you asked for.
+- It changes nothing else, such as your heading, path, lives or shield, apart from putting out any spark that blocks the new route. That the route avoids every spark that it can is only tested.
 
 **Sparks**
 - A spark can't burn anyone until even the deepest copy is replaying steps that you took a second or more after it appeared. That allows for frames that open meanwhile. It falls in the column where it hung.
@@ -68,7 +77,7 @@ These hold for every seed and every way of steering. A second here is 20 ticks o
 - If a step of yours burns a copy, every picture in the second before that step asked for its cross, however you ran: bright in the field, or else dimmed at the nearest point of the border.
 
 **Tapes**
-- Every tick that you play is added to the run's tape. However you get to a tick of a tape, by playing or jumping, the game stands in every detail as it did when that tick was recorded. The proof stops short of the screen and of the tape's file.
+- Every tick that you play is added to the run's tape, with any swap. However you get to a tick of a tape, by playing or jumping, the game stands in every detail as it did when that tick was recorded. The proof stops short of the screen and of the tape's file.
 - A tape plays a tick at a time, a jump is five seconds unless it meets an end, and a tape is always paused on its last picture.
 - A run-up lasts 60 ticks and follows the tape. You then take over with everything as it stood, apart from your heading if you chose one.
 - No key in the list, a tape or practice changes the tapes, Best, the last run or the next seed, apart from T, which takes in other games' tapes.
@@ -79,13 +88,14 @@ These hold for every seed and every way of steering. A second here is 20 ticks o
 - That those requests reach the screen. Tests look among the cells for the figures, borders and targets of all the frames, and for every spark at each tick of a run that opens them all. Where two things share a cell, only one shows, and of two sparks it's the first to fall.
 - How frames are shrunk and turned, and that a spark falls steadily from top to bottom. The proofs about touching take their places on the display as given.
 - That a single spark can be dodged by every figure after its warning. Nothing promises a way out of several sparks once you've left a group's route.
+- That a swap puts out a spark only if no walk that begins with the route's first second could get past it and the others that stay. The search is compared with a slow one that follows every spot.
 - That the random search for a group ends quickly. The proofs about groups suppose that it ends.
 - That a burn uses up its spark and no other, and that sparks are spread across the display.
 - That a cross is on the screen for the second before it counts, which harmless ones are shown, and that its arms are as long as its reach and hide no figure, spark or ring's label.
 - That a run is offered to the list and saved however it ends, and that a tape is read back as it was saved. A damaged one is refused by its checksum, and by playing it through to its score.
 - That none of the ten best is lost when two games save at once, or when a game is killed, the disk fails or the power is cut during a save.
 - That the clock's ticks in a tape or practice change nothing else, where B goes, which key you set off by, and that practice goes on as the run would have.
-- That only a run that beats every kept tape is called your best, and that a seed's run stays the same from one version to the next.
+- That only a run that beats every kept tape is called your best, and that a seed's run without N, and an older tape, stay the same from one version to the next.
 - The rings, the text around the field, what each key does, that none is lost when keys come quickly, that the clock ticks 20 times a second, and playing again.
 - That the keyboard, the screen and the cursor are put back after Q, Ctrl-C, the end of input, SIGTERM, SIGINT, SIGHUP or SIGQUIT.
 
@@ -95,7 +105,7 @@ Indexes and arithmetic that the compiler can't prove safe are checked as the gam
 | In src/ | What it has |
 |-|-|
 | floor, tunnel, trail | Walking, the nested frames, and the path that the copies replay |
-| spark, route, group | Hazards, walks that the player could take, and the targets placed from them |
+| spark, route, dodge, group | Hazards, walks that the player could take, ways past the hazards, and the targets placed from walks |
 | game, app | One run, a tick at a time, and the screens around it |
 | tape, playback, practice, review | A run's record, watching it, taking it over, and the stack of those screens |
 | shelf, library, folder, tape_file | The ten best, keeping them up to date with the folder, its files and their format |

@@ -1,4 +1,5 @@
 // Gives the built program, PROGRAM, ten tapes of an hour each, and goes to the end of one and back.
+// Before that, it does the same with an hour in which N is pressed at every tick.
 import exec
 import tasks
 import extra/tui
@@ -7,32 +8,23 @@ import /src/library { Library }
 import /src/tape { Tape }
 import ./terminal_driver { start_game, wait_for }
 
-fn an_hour(seed: Int) -> Tape {
+fn an_hour(seed: Int, is_swapping: Bool = false) -> Tape {
   var run = Game.new(seed), tape = Tape.new(seed)
   while tape.seconds() < 3600 {
     run.steer_along_route()
+    if is_swapping { run.ask_for_swap() }
     tape.record_tick(edit run)
   }
 
   tape
 }
 
-fn main() {
-  var library = Library.new("home/.local/share/me-and-my-feedback")
-  for seed in 0..10 { _ = library.keep(an_hour(seed)) }
-  if library.trouble() is some(line) { panic("{line}") }
-
+// Starts the program, and waits for each text after typing its keys.
+fn sit_through(steps: [(Text, Text)]) {
   child = start_game()
   terminal = Exec.stream(child, :input) else panic("it has no terminal")
   var screen = tui.Pane.new(80, 24, 0)
-  for (keys, text) in [
-    ("", "enter play"),
-    ("t", "10      97,407,000      441      3600"),
-    ("\rp", "/ 60:00   Paused"),
-    ("d".repeat(720), "Score 101,429,000  ×451   Tape 60:00 / 60:00"),
-    ("a", "Tape 59:55 / 60:00"),
-    ("\r", "Best 101,429,000   Frames ■ ■ ■ ■ ■ ■"),
-  ] {
+  for (keys, text) in steps {
     terminal.add(keys.bytes)
     wait_for(terminal, edit screen, text)
   }
@@ -40,4 +32,27 @@ fn main() {
   terminal.add("q".bytes)
   while tasks.limit_waits(10s, () => terminal.next()) is not none {}
   if not exec.wait_for_end(child) is :exited(0) { panic("it didn't end cleanly") }
+}
+
+fn main() {
+  var library = Library.new("home/.local/share/me-and-my-feedback")
+  _ = library.keep(an_hour(0, is_swapping: true))
+  sit_through([
+    ("", "enter play"),
+    ("t", "1       2,857,000      265      3600"),
+    ("\rp", "/ 60:00   Paused"),
+    ("d".repeat(720), "Score 2,857,000"),
+    ("a", "Tape 59:55 / 60:00"),
+  ])
+
+  for seed in 0..10 { _ = library.keep(an_hour(seed)) }
+  if library.trouble() is some(line) { panic("{line}") }
+  sit_through([
+    ("", "enter play"),
+    ("t", "10      97,407,000      441      3600"),
+    ("\rp", "/ 60:00   Paused"),
+    ("d".repeat(720), "Score 101,429,000  ×451   Tape 60:00 / 60:00"),
+    ("a", "Tape 59:55 / 60:00"),
+    ("\r", "Best 101,429,000   Frames ■ ■ ■ ■ ■ ■"),
+  ])
 }
