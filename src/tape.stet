@@ -75,6 +75,7 @@ pub fn Tape.wind(self, edit run: Game, tick: Size) {
 
   if tick < run.now { run = Game.new(@seed) }
   while run.now < tick {
+    // Each picture on the way is the tape's too.
     invariant run.now <= tick and @shows(run)
 
     run.choose(@moves[run.now])
