@@ -46,7 +46,7 @@ Taking over is **practice**. The three seconds before play as a run-up, and then
 If tapes can't be read or saved, the game plays on, and a line under the list and on standard error says why. Each tape is one `.tape` file. A damaged one is left alone, so remove it yourself to stop hearing about it. Tapes from before there were swaps still open, but a version that old reports newer tapes as damaged.
 
 ## What's proved
-These hold for every seed and every way of steering and swapping. A second here is 20 ticks of the game's clock.
+These hold for every seed and every way of steering and swapping. A second here is 20 ticks of the game's clock. Practice has the same rules, but that it pauses and plays on as a run does, once you've taken over, is only tested.
 
 **Copies and frames**
 - A copy stands exactly where you stood, a second earlier for each frame of its depth. A tick adds the one step that you steered, and nothing moves during a pause.
@@ -62,8 +62,9 @@ These hold for every seed and every way of steering and swapping. A second here 
 **Swaps**
 - A swap can be asked for once a group has been up for ten seconds, and no sooner. Asking during a pause or a run-up, on the title screen or after the last life changes nothing.
 - It happens at the next tick, unless you catch the group then, and either way it's forgotten. The new group has as many targets as the old one.
-- A swap never gives points or counts as a catch, and always puts the multiplier back to 1. A group never changes but by a catch or a swap that you asked for.
-- It changes nothing else, such as your heading, path, lives or shield, apart from putting out any spark that blocks the new route. That the route avoids every spark that it can is only tested.
+- The swap itself gives no points, isn't a catch, and always puts the multiplier back to 1. Your earlier steps count toward the new group, though, so with luck it's caught a moment later, and scores as usual.
+- A swap leaves your heading, path, lives and shield as they are. But it can spare you a life, since it puts out any spark that blocks the new route, and steps from before it can't take your last life. That it puts out no more sparks than it has to is only tested.
+- A group changes only by a catch, or by a swap that you asked for.
 
 **Sparks**
 - A spark can't burn anyone until even the deepest copy is replaying steps that you took a second or more after it appeared. That allows for frames that open meanwhile. It falls in the column where it hung.
@@ -79,10 +80,10 @@ These hold for every seed and every way of steering and swapping. A second here 
 **Tapes**
 - Every tick that you play is added to the run's tape, with any swap. However you get to a tick of a tape, by playing or jumping, the game stands in every detail as it did when that tick was recorded. The proof stops short of the screen and of the tape's file.
 - A tape plays a tick at a time, a jump is five seconds unless it meets an end, and a tape is always paused on its last picture.
-- A run-up lasts 60 ticks and follows the tape. You then take over with everything as it stood, apart from your heading if you chose one.
+- A run-up lasts three seconds and follows the tape. You then take over with everything as it stood, apart from your heading if you chose one.
 - No key in the list, a tape or practice changes the tapes, Best, the last run or the next seed, apart from T, which takes in other games' tapes.
-- The list has at most ten tapes, by score and then by when they ended. One that's offered to it is only turned away, or pushed out later, for ten better ones. Best is never below its top score.
-- No file is overwritten. A tape's file is only removed once the new tape has been saved, and only if ten better ones are among that and those that were just read from the folder.
+- The list has at most ten tapes, in order of score and then of when they ended. A tape is turned away or pushed out only if the list has ten better ones. Best is never below the list's top score.
+- No file is overwritten. A tape's file is removed only after a new tape is saved, and only if the game has found ten better ones in the folder, counting the new one. Reading the folder is only tested.
 
 ## What's only tested
 - That those requests reach the screen. Tests look among the cells for the figures, borders and targets of all the frames, and for every spark at each tick of a run that opens them all. Where two things share a cell, only one shows, and of two sparks it's the first to fall.
