@@ -107,45 +107,36 @@ test "a run with swaps is kept as it was played, for a later sitting" with scena
   })
 }
 
-type Exit = q | ctrl_c | end_of_input | sigterm | sigint | sighup | sigquit
+table Exit     | code: Int {
+  q            | 0
+  ctrl_c       | 130
+  end_of_input | 130
+  sigterm      | 143
+  sigint       | 130
+  sighup       | 129
+  sigquit      | 131
+}
+
+fn leave_by(exit: Exit, game: HostProcess) {
+  match exit {
+    :q => game.type_text("q")
+    :ctrl_c => game.type_text("\x03")
+    :end_of_input => game.close_input()
+    :sigterm => game.signal(:term)
+    :sigint => game.signal(:int)
+    :sighup => game.signal(:hup)
+    :sigquit => game.signal(:quit)
+  }
+}
 
 test "a run is kept however it's left, playing or paused" with scenarios {
   on_a_machine(() => {
     game = open_game()
     play(game, tape.with_catches(1))
     if each(false, true) { expect press(game, "p").contains("Paused") }
-    exit_code = match each(Exit.all) {
-      :q => {
-        game.type_text("q")
-        0
-      }
-      :ctrl_c => {
-        game.type_text("\x03")
-        130
-      }
-      :end_of_input => {
-        game.close_input()
-        130
-      }
-      :sighup => {
-        game.signal(:hup)
-        129
-      }
-      :sigint => {
-        game.signal(:int)
-        130
-      }
-      :sigquit => {
-        game.signal(:quit)
-        131
-      }
-      :sigterm => {
-        game.signal(:term)
-        143
-      }
-    }
-
-    expect last_words(game, exit_code) == "" and tapes_in("tapes") == [tape.with_catches(1)]
+    exit = each(Exit.all)
+    leave_by(exit, game)
+    expect last_words(game, exit.code) == "" and tapes_in("tapes") == [tape.with_catches(1)]
   })
 }
 
@@ -162,6 +153,30 @@ test "a signal during the save at the end of a run neither loses it nor keeps it
     expect not screen(game).contains("Game over")
     game.signal(:hup)
     expect last_words(game, 129) == "" and tapes_in("tapes") == [lost]
+  })
+}
+
+// The next read of the folder takes this long to answer, and each save after it takes `save`.
+fn slow_down_disk(read: Duration, save: Duration, meanwhile: fn()) {
+  scenarios.set_disk_fault(:stalled("tapes"))
+  meanwhile()
+  scenarios.wait(read)
+
+  // A save syncs its file and then the folder.
+  scenarios.set_disk_fault(:slow(save / 2))
+}
+
+test "on a slow disk, a signal saves the run as Q does" with scenarios {
+  on_a_machine(() => {
+    game = open_game()
+    play(game, tape.with_catches(1))
+    expect press(game, "p").contains("Paused")
+    (read, save) = each((3s, 3s), (4.5s, 4.5s), (6s, 2ms))
+    exit = each(Exit.q, Exit.sigterm, Exit.sighup)
+    slow_down_disk(read, save, () => leave_by(exit, game))
+    words = last_words(game, exit.code)
+    expect words == if read > 5s { "feedback: Tapes can't be read: it's busy (tapes)" } else { "" }
+    expect tapes_in("tapes") == [tape.with_catches(1)]
   })
 }
 

@@ -35,7 +35,7 @@ fn sit_through(steps: [(Text, Text)]) {
 }
 
 fn main() {
-  var library = Library.new("home/.local/share/me-and-my-feedback")
+  var library = Library.new("tapes")
   _ = library.keep(an_hour(0, is_swapping: true))
   sit_through([
     ("", "enter play"),

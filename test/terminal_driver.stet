@@ -1,22 +1,23 @@
 // Runs the built program, PROGRAM, on a terminal of its own, for the scripts in this folder.
 import exec
 import net
-import settings
 import tasks
 import extra/tui
 
-pub fn start_game() -> exec.Child {
-  program = settings.program("PROGRAM") else panic("PROGRAM isn't set")
+// It's given a folder, so that it leaves the user's own tapes alone.
+pub fn start_game(tapes: Path = "tapes") -> exec.Child {
+  program = Env.get("PROGRAM") else panic("PROGRAM isn't set")
   options = exec.Start {
     input: :terminal,
     output: :terminal,
+    error: :pipe,
     rows: 24,
     columns: 80,
-    settings: [exec.EnvVar { name: "HOME", value: "home" }],  // to leave the user's own tapes alone
     input_permit: exec.any_input(),
   }
 
-  :started(child) = exec.start(program, options) else panic("it didn't start")
+  command: exec.Command = "{program} --seed 1 --tapes {exec.any_argument(tapes)}"
+  :started(child) = exec.start(command, options) else panic("it didn't start")
   child
 }
 
