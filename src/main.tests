@@ -1,6 +1,8 @@
 // These tests run the real main on a fake terminal. Time is simulated, so waiting takes no time.
+import sim
 import sockets { FakeSignals }
 import system { FakeDisk, FakeEnv, FakeLog, FakeStdin, FakeStdout }
+import tasks
 import unix { FakeTerminal, SignalKind }
 import extra/tui
 import ./app { Mode }
@@ -95,6 +97,64 @@ test "so does the end of the keyboard's input" {
   _ = lead_to(:playing)
   Stdin.stays_open = false
   expect main() == 130
+  expect_terminal_is_back()
+}
+
+// A terminal that takes only `room` bytes of each write between two times.
+type Stalling { from: MonotonicTime, until: MonotonicTime, room: Size }
+
+fn Stalling.is_stalled(self) -> Bool { @from <= Clock.monotonic() < @until }
+
+Stalling is Stdout {
+  forward flush
+
+  // A real one would hold up every task here, and no signal could cut that short.
+  fn write(self, data: [u8]) {
+    expect not @is_stalled() or has_tape()
+    Stdout.write(data)
+  }
+
+  fn write_unbuffered(self, data: [u8], more_ms: Int) -> Stdout.write_unbuffered {
+    if not @is_stalled() or data.is_empty() { return Stdout.write_unbuffered(data, more_ms) }
+    taken = min(@room, data.size - 1)
+    Stdout.write(data[..taken])
+    if tasks.sleep(@until - Clock.monotonic()) is not :woke {
+      if taken == 0 { return :canceled }
+      _ = tasks.uncanceled(Duration.from_ms(more_ms), () => tasks.sleep(@until - Clock.monotonic()))
+      if @is_stalled() { return :torn(taken) }
+    }
+
+    Stdout.write(data[taken..])
+    :done
+  }
+}
+
+fn has_tape() -> Bool { Fs.files.keys().any(path => path.ends_with(".tape")) }
+
+type StallInMs = Int where 200 <= it <= 10_000
+
+test "a signal saves at once whatever a stalled terminal was sent, and it's put back later" (
+  comes_back_after: StallInMs,
+  room: u8,
+  is_paused: Bool,
+) {
+  set_time_limit(120s)
+  run_as_written()
+  sim.set_max_delay(0ms)
+  Env.arguments = ["--seed", "1", "--tapes", "tapes"]
+  Stdin.after(10ms, "\ra")
+  if is_paused { Stdin.after(1800ms, "p") }
+  Stdin.after(2100ms, sim.one_of(["x", "p", "q", "\x03", "\x1a"]))
+  signal: SignalKind = sim.one_of([SignalKind.term, :int, :hup, :quit])
+  Signals.after(2200ms, signal)
+
+  now = Clock.monotonic()
+  until = now + 2200ms + Duration.from_ms(comes_back_after)
+  (_, was_saved_at_once) = with Stdout = Stalling { from: now + 2s, until, room } {
+    tasks.all(main, () => tasks.sleep(2300ms) is :woke and has_tape())
+  }
+
+  expect was_saved_at_once and Signals.exit_signal == signal and Log.lines.is_empty()
   expect_terminal_is_back()
 }
 

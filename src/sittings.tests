@@ -162,8 +162,8 @@ fn slow_down_disk(read: Duration, save: Duration, meanwhile: fn()) {
   meanwhile()
   scenarios.wait(read)
 
-  // A save syncs its file and then the folder.
-  scenarios.set_disk_fault(:slow(save / 2))
+  // A save syncs the folder above, its file and then its own folder.
+  scenarios.set_disk_fault(:slow(save / 3))
 }
 
 test "on a slow disk, a signal saves the run as Q does" with scenarios {
@@ -171,13 +171,53 @@ test "on a slow disk, a signal saves the run as Q does" with scenarios {
     game = open_game()
     play(game, tape.with_catches(1))
     expect press(game, "p").contains("Paused")
-    (read, save) = each((3s, 3s), (4.5s, 4.5s), (6s, 2ms))
+    (read, save) = each((3s, 3s), (4.5s, 4.5s), (6s, 3ms))
     exit = each(Exit.q, Exit.sigterm, Exit.sighup)
     slow_down_disk(read, save, () => leave_by(exit, game))
     words = last_words(game, exit.code)
     expect words == if read > 5s { "feedback: Tapes can't be read: it's busy (tapes)" } else { "" }
     expect tapes_in("tapes") == [tape.with_catches(1)]
   })
+}
+
+type ReadInMs = Int where 2 <= it <= 8000
+type SaveInMs = Int where 3 <= it <= 4900
+type Stage = paused | waiting_to_save | retrying
+
+test "whatever the way out, and however often it's tried, each read and save has five seconds" (
+  exit: Exit,
+  again: Exit?,
+  read: ReadInMs,
+  save: SaveInMs,
+  stage: Stage,
+) with scenarios {
+  set_time_limit(120s)
+  on_a_machine(() => {
+    game = open_game()
+    play(game, tape.with_catches(1))
+    if stage is :paused { game.type_text("p") } else { fail_to_save(game) }
+
+    // What's left of a stall after the read has given up counts toward the save's time.
+    syncing = max(save - max(read - 5000, 0), 3)
+    slow_down_disk(Duration.from_ms(read), Duration.from_ms(syncing), () => {
+      if stage is :retrying { _ = press(game, "\x1bt") }
+      leave_by(exit, game)
+    })
+
+    if again is some(second) and game.exit_code() is none { leave_by(second, game) }
+    expect game.wait_for_exit(10s) is not none and not screen(game).contains("can't be saved")
+    expect tapes_in("tapes").map(kept => kept.score) == [100]
+  })
+}
+
+// Lets the run end on a full disk.
+fn fail_to_save(game: HostProcess) {
+  scenarios.set_disk_fault(:full)
+  game.resize(1, 1)
+  game.type_text(" ")
+  scenarios.wait(3m)
+  game.resize(80, 24)
+  expect press(game, "t").contains("can't be saved")
 }
 
 test "two games on one folder each keep their run, up to where it was left" with scenarios {
