@@ -11,7 +11,7 @@
 4. I score when, and only when, every target of a group is touched at the same moment, and that always takes at least two copies, not counting me.
 5. I lose a life only when a falling spark touches me or a copy, and only one at a time.
 6. Deeper frames keep opening as I play, up to six, and none ever closes.
-7. However I leave the game, I get my terminal back.
+7. However I leave the game, I get my terminal back, unless it stays stalled for over ten seconds after a signal.
 8. No copy is burned on a step unless I was shown its cross for the whole second before I took it. Where two things share a cell, one still shows.
 9. Until a last life is saved, a seed and the same moves give the run that they always have.
 10. At every tick, a tape shows exactly the run that I played, however I got to that tick.
@@ -20,6 +20,7 @@
 13. Nothing damaged is played or overwritten.
 14. A swap never gives me points, and always costs me my multiplier.
 15. A run in which I never press N plays as it did before there were swaps.
+16. If Q would save my run, so does closing the terminal or a signal that the game handles, whatever state the terminal is in.
 
 ## Other rules that a player would notice
 - The game moves 20 times a second, and the figure takes one step each time. If the terminal can't keep up, the game slows down and skips nothing.
@@ -51,7 +52,7 @@
 - A run that scores becomes a tape however it ends. The ten highest are kept, and of equal scores the one that ended first ranks first.
 - Another game's tapes are taken in when this one starts, when a run starts or ends, and when the list opens. A box keeps the rank that its run had when it ended.
 - A tape that couldn't be saved is tried again at each of those times, and on leaving. If tapes can neither be read nor saved, the line tells of the saving.
-- A disk that doesn't answer holds the game up for five seconds at each read or save, which then counts as failed.
+- A disk that doesn't answer holds the game up for five seconds at each read or save, which then counts as failed. A signal takes none of that time away, and nor does a second one.
 - A damaged tape doesn't stop the others from being read or saved. It stays in the folder, and is reported, until the player removes it.
 - A tape and a run-up show the run's swaps. One that the run asked for at the tick where practice takes over isn't made.
 - A tape is always paused on its last picture, even if a jump took it there, and P does nothing there.

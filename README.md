@@ -45,6 +45,8 @@ Taking over is **practice**. The three seconds before play as a run-up, and then
 
 If tapes can't be read or saved, the game plays on, and a line under the list and on standard error says why. Each tape is one `.tape` file. A damaged one is left alone, so remove it yourself to stop hearing about it. Tapes from before there were swaps still open, but a version that old reports newer tapes as damaged.
 
+Closing the terminal, SIGTERM, SIGINT, SIGHUP and SIGQUIT save whatever Q would, even if the terminal has stopped taking output. The disk has five seconds for each read or save. After the save, a stalled terminal is waited for, and put back if it returns within ten seconds. If it never does, the game ends 12 seconds after the save, and only the keyboard is put back. The longest wait is under three minutes, on a hung disk with ten runs still to save. If anything else is stuck, such as a terminal that stalls just as it's being put back, any of those signals but SIGINT ends the game after three minutes.
+
 ## What's proved
 These hold for every seed and every way of steering and swapping. A second here is 20 ticks of the game's clock. Practice has the same rules, but that it pauses and plays on as a run does, once you've taken over, is only tested.
 
@@ -99,6 +101,7 @@ These hold for every seed and every way of steering and swapping. A second here 
 - That only a run that beats every kept tape is called your best, and that a seed's run without N, and an older tape, stay the same from one version to the next.
 - The rings, the text around the field, what each key does, that none is lost when keys come quickly, that the clock ticks 20 times a second, and playing again.
 - That the keyboard, the screen and the cursor are put back after Q, Ctrl-C, the end of input, SIGTERM, SIGINT, SIGHUP or SIGQUIT.
+- That those save as Q does on a slow disk or a stalled terminal, and how long that terminal is waited for.
 
 Indexes and arithmetic that the compiler can't prove safe are checked as the game runs, and the proofs say nothing about a tick in which such a check fails.
 
@@ -112,4 +115,4 @@ Indexes and arithmetic that the compiler can't prove safe are checked as the gam
 | shelf, library, folder, tape_file | The ten best, keeping them up to date with the folder, its files and their format |
 | winning, warning | The proofs that following routes wins and that crosses come in time, which the program doesn't run |
 | hints, scene, dots, palette | The rings and crosses, and drawing in braille |
-| view, main | Keys, text and the terminal |
+| view, main, output | Keys and text, the terminal and signals, and writing to a terminal that may stall |

@@ -14,9 +14,7 @@ const patience = 5s
 // Works on the folder without letting a signal interrupt that, or a mount that has hung freeze the
 // game for good.
 fn patiently<R: Owned>(folder: Path, work: concurrent fn() -> R fails io.Error) -> R {
-  as_cleanup(
-    () => tasks.limit_waits(patience, () => cores.without_blocking(work))
-  ) catch cores.Interrupted(_) {
+  tasks.uncanceled(patience, () => cores.without_blocking(work)) catch cores.Interrupted(_) {
     fail io.error(folder, :busy)
   }
 }

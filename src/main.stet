@@ -5,10 +5,14 @@ import cli
 import io
 import screen_io { ScreenIo }
 import settings
+import sockets
 import system
+import tasks
 import terminal
+import unix { SignalKind }
 import extra/term_ui as ui
 import ./app { App }
+import ./output
 import ./view
 
 // Steer a figure whose delayed copies repeat every move inside nested screens.
@@ -19,8 +23,12 @@ data Options {
 
 Options is cli.Cli { seed as "--seed N", tapes as "--tapes DIR" }
 
-// How long the program has to finish after a signal such as SIGTERM. Saving may take 5s of it.
-const time_to_stop = 7s
+// After a signal and its save, a stalled terminal has ten seconds to come back and one to catch up.
+const terminal_patience = 11s
+
+// Any signal but SIGINT ends the program this long after it came, whatever is stuck. That's time
+// for the slowest way out: three rounds of a read and ten saves, at 5s each, and then the terminal.
+const time_to_stop = 3m
 
 // Returns none if no folder was named and there's no home to look in.
 fn tape_folder(options: Options) -> Path? {
@@ -28,26 +36,65 @@ fn tape_folder(options: Options) -> Path? {
   settings.path("HOME/.local/share/me-and-my-feedback") catch _ { none }
 }
 
-// Takes over the terminal, runs the view until it ends, and then puts the terminal back.
-fn run_on_screen(edit app: App) -> ui.Ending {
-  (ending, received) = terminal.full_screen(time_to_stop, screen => with ScreenIo = screen.io() {
-    app.refresh_tapes()
+// Runs the view until it ends, and saves what there is to save.
+fn play(edit app: App) -> ui.Ending {
+  app.refresh_tapes()
 
-    // Esc pauses, so it has to count as a key even if another comes just after it.
-    options = ui.Options { uses_mouse: false, uses_alt: false }
-    ending = ui.run(edit app, options, (edit draft, edit provider) => with ui.View = edit provider {
+  // Esc pauses, so it has to count as a key even if another comes just after it.
+  options = ui.Options { uses_mouse: false, uses_alt: false }
+  ending = with ScreenIo = output.Interruptible {} {
+    ui.run(edit app, options, (edit draft, edit provider) => with ui.View = edit provider {
       view.show(edit draft)
     })
+  }
 
-    // Until the screen is left, a second Ctrl-C or hangup can't interrupt this.
-    app.leave()
-    ending
+  // The save comes first, since the terminal may never take the rest.
+  app.leave()
+  _ = output.flush()
+  ending
+}
+
+// The signals that ask the program to stop, less any that were being ignored when it started.
+fn stop_signals() -> List<SignalKind> {
+  kinds: List<SignalKind> = [:term, :int, :hup, :quit]
+  :held(level, caught) = Signals.catch(kinds, mutes: false, time_to_stop.ms()) else return []
+  _ = Signals.release(level, failed: false)
+  caught
+}
+
+// Like `sockets.until_signal`, but a second SIGINT doesn't end the program in the middle of a save.
+fn until_signal(work: fn() -> ui.Ending) -> (ui.Ending, SignalKind?) {
+  sockets.ignore_signals([:int], () => sockets.receive_signals(stop_signals(), signals => {
+    (ending, signal) = tasks.race(work, () => signals.next())
+
+    // The screen's own cancel may have ended that wait before it saw the signal.
+    (ending, signal else tasks.uncanceled(1s, () => signals.next(wait: 0s)))
+  }))
+}
+
+// Reports any trouble with the tapes. If a signal stopped the program, it will exit by that signal.
+fn prepare_to_exit(app: App, signal: SignalKind?) {
+  if app.library.trouble() is some(line) { Log.line("feedback: {system.unquoted_line(line)}") }
+  if signal is some(kind) { Signals.exit_with_signal(kind) }
+}
+
+// Takes over the terminal, plays, and then puts the terminal back.
+fn run_on_screen(edit app: App) -> ui.Ending {
+  ((ending, signal), strongest) = terminal.full_screen(time_to_stop, screen => {
+    with ScreenIo = screen.io(), output.Unsent = output.Backlog.new() {
+      (ending, signal) = until_signal(() => play(edit app))
+
+      // Leaving the screen would wait for a terminal that isn't coming back.
+      if signal is some(kind) and not tasks.uncanceled(terminal_patience, output.flush) {
+        prepare_to_exit(app, signal)
+        tasks.quit(kind.exit_code())
+      }
+
+      (ending, signal)
+    }
   })
 
-  if app.library.trouble() is some(line) { Log.line("feedback: {system.unquoted_line(line)}") }
-
-  // If a signal stopped the program, it exits by that signal once main has returned.
-  if received is some(signal) { Signals.exit_with_signal(signal) }
+  prepare_to_exit(app, strongest else signal)
   ending
 }
 
