@@ -1,10 +1,12 @@
 // These tests start the real program, once or several times, on a simulated machine.
+import io
 import sim
 import extra/tui
 import server/scenarios { HostProcess, becomes_true, main_host, start_command }
 import ./library { Library }
 import ./main
 import ./tape { Tape }
+import ./tape_file
 import ./view
 
 // The machine's calls take no time, so that keys can be typed between two given ticks.
@@ -210,13 +212,19 @@ test "whatever the way out, and however often it's tried, each read and save has
   })
 }
 
-// Lets the run end on a full disk.
-fn fail_to_save(game: HostProcess) {
-  scenarios.set_disk_fault(:full)
+fn stand_until_over(game: HostProcess) {
   game.resize(1, 1)
   game.type_text(" ")
   scenarios.wait(3m)
   game.resize(80, 24)
+  scenarios.wait(1ms)
+  expect screen(game).contains("Game over")
+}
+
+// Lets the run end on a full disk.
+fn fail_to_save(game: HostProcess) {
+  scenarios.set_disk_fault(:full)
+  stand_until_over(game)
   expect press(game, "t").contains("can't be saved")
 }
 
@@ -243,6 +251,79 @@ test "another game's tape counts in the next list, and in the next run's Best" w
     keep_in("tapes", [tape.with_catches(2)])
     (keys, words) = each(("t", " 300 "), ("\r", "Best 300"))
     expect press(game, keys).contains(words)
+  })
+}
+
+fn move(from: Path, to: Path) { main_host().run_function(() => io.rename(from, to)) }
+
+fn best_file_in(folder: Path) -> Text { tape_file.name_for(kept_in(folder).shelf.entries[0]) }
+
+test "tapes that were moved away don't keep a run out, and aren't written back" with scenarios {
+  on_a_machine(() => {
+    ten = List.filled(10, tape.with_catches(2))
+    keep_in("tapes", ten)
+    game = open_game()
+    move("tapes", "moved")
+    expect press(game, "t").contains("No tapes yet")
+    game.type_text("\x1b")
+    scenarios.wait(125ms)
+    play(game, tape.with_catches(1))
+    expect screen(game).contains("Best 100 ")
+    expect quit(game) == "" and tapes_in("tapes") == [tape.with_catches(1)]
+    expect tapes_in("moved") == ten
+  })
+}
+
+test "one tape that's removed makes room for one run" with scenarios {
+  on_a_machine(() => {
+    nine = List.filled(9, tape.with_catches(2))
+    keep_in("tapes", nine + [tape.with_catches(3)])
+    game = open_game()
+    move("tapes/{best_file_in("tapes")}", "best")
+    expect view.list_rows(press(game, "t")).size == 9
+    game.type_text("\x1b")
+    scenarios.wait(125ms)
+    play(game, tape.with_catches(1))
+    expect quit(game) == "" and tapes_in("tapes") == nine + [tape.with_catches(1)]
+  })
+}
+
+test "the list and Best follow a tape out of the folder and back" with scenarios {
+  set_time_limit(120s)
+  on_a_machine(() => {
+    keep_in("tapes", [tape.ring_walk(2), tape.ring_walk(0), tape.ring_walk(65)])
+    best = best_file_in("tapes")
+    game = open_game()
+    move("tapes/{best}", "best")
+    expect view.list_rows(press(game, "t")) == ["▸ 1 25,800 19 82 0", "2 12,600 16 60 65"]
+    expect press(game, "\x1b\r").contains("Best 25,800")
+
+    move("best", "tapes/{best}")
+    stand_until_over(game)
+    expect screen(game).contains("Best 27,000")
+    rows = view.list_rows(press(game, "t"))
+    expect rows == ["▸ 1 27,000 18 78 2", "2 25,800 19 82 0", "3 12,600 16 60 65"]
+
+    main_host().edit_disk(disk => disk.denied.push("tapes"))
+    list = press(game, "\x1bt")
+    expect view.list_rows(list) == rows and list.contains("Tapes can't be read: access is denied")
+  })
+}
+
+test "a tape stays open when its file is removed, and its list keeps a chosen row" with scenarios {
+  on_a_machine(() => {
+    keep_in("tapes", [tape.with_catches(2), tape.with_catches(1)])
+    best = best_file_in("tapes")
+    game = open_game()
+    expect press(game, "ts\r\r").contains("Practice")
+    move("tapes", "moved")
+    main_host().run_function(() => io.make_folders("tapes"))
+    move("moved/{best}", "tapes/{best}")
+    stand_until_over(game)
+    rows = view.list_rows(press(game, "t"))
+    expect rows.size == 1 and rows[0].starts_with("▸ 1 300 ")
+    expect press(game, "\x1br").contains("Tape 0:00 / 0:01")
+    expect view.list_rows(press(game, "\x1bx")) == rows
   })
 }
 
