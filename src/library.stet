@@ -44,6 +44,17 @@ pub fn Library.keep(edit self, tape: Tape) -> Size? {
 }
 
 fn Library.read(edit self) -> List<Found> {
+  // **The list is the folder's,** with this game's runs that wait to be saved, and no others.
+  claim if folder.read returned _ {
+    (every file in result { @shelf.accounts_for(file.entry) })
+      and (every entry in @unsaved { @shelf.accounts_for(entry) })
+      and every kept in @shelf.entries {
+        @unsaved.has(kept) or any file in result { file.entry == kept }
+      }
+  } else {
+    identical(@shelf, old @shelf)
+  }
+
   path = @path else return []
   contents = folder.read(path, @shelf) catch e { folder.Contents { problem: folder.describe(e) } }
 
