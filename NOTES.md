@@ -16,11 +16,12 @@
 9. Until a last life is saved, a seed and the same moves give the run that they always have.
 10. At every tick, a tape shows exactly the run that I played, however I got to that tick.
 11. No tape among the ten best is lost, even with two games open on one folder. Killing the game loses at most the run that it was playing or saving.
-12. Watching and practice never change a tape, the list or Best.
+12. Watching and practice never change a tape, the list or Best, though T reads the folder again.
 13. Nothing damaged is played or overwritten.
 14. A swap never gives me points, and always costs me my multiplier.
 15. A run in which I never press N plays as it did before there were swaps.
 16. If Q would save my run, so does closing the terminal or a signal that the game handles, whatever state the terminal is in.
+17. Only better tapes that are really kept can keep my run out of the folder.
 
 ## Other rules that a player would notice
 - The game moves 20 times a second, and the figure takes one step each time. If the terminal can't keep up, the game slows down and skips nothing.
@@ -50,8 +51,10 @@
 - Each new run uses the next seed. Watching and practice use none.
 - The exit code is 0 after Q, 130 after Ctrl-C or the end of input, and 1 if there's no terminal.
 - A run that scores becomes a tape however it ends. The ten highest are kept, and of equal scores the one that ended first ranks first.
-- Another game's tapes are taken in when this one starts, when a run starts or ends, and when the list opens. A box keeps the rank that its run had when it ended.
+- The folder is read when the game starts, when a run starts or ends, and when the list opens. A box keeps the rank that its run had when it ended.
+- A list that has lost its chosen row chooses its last one.
 - A tape that couldn't be saved is tried again at each of those times, and on leaving. If tapes can neither be read nor saved, the line tells of the saving.
+- A run that's kept off the list by runs that wait to be saved, or by tapes in a folder that can't be read, waits too. It's given up once the folder is seen to have ten better tapes, and otherwise it's saved on leaving, even as an eleventh file.
 - A disk that doesn't answer holds the game up for five seconds at each read or save, which then counts as failed. A signal takes none of that time away, and nor does a second one.
 - A damaged tape doesn't stop the others from being read or saved. It stays in the folder, and is reported, until the player removes it.
 - A tape and a run-up show the run's swaps. One that the run asked for at the tick where practice takes over isn't made.

@@ -31,7 +31,7 @@ Each pair of targets in a group is worth 100, times a multiplier that rises with
 If you're stuck on a group, N **swaps** it for another with as many targets, in a run or in practice. That gives no points, and puts your multiplier back to 1. The sparks stay, apart from any that the new group's route couldn't get past, such as one that's just about to meet you.
 
 ## Tapes
-A run that scores becomes a tape when it ends, even if you quit in the middle of it. The ten best are kept in `~/.local/share/me-and-my-feedback`, or in the folder that `--tapes` names, and "Best" counts them. Several games can share one folder. In the list, up and down choose a tape, and Enter watches it.
+A run that scores becomes a tape when it ends, even if you quit in the middle of it. The ten best are kept in `~/.local/share/me-and-my-feedback`, or in the folder that `--tapes` names, and "Best" is the top one's score, or your latest run's if that's higher. Several games can share one folder, and you can move tapes in or out while they're open. Each time the game reads the folder, the list becomes what's there, with any runs that still wait to be saved. If the folder can't be read, the list stays as it was. In the list, up and down choose a tape, and Enter watches it.
 
 | Key | While you watch |
 |-|-|
@@ -45,7 +45,7 @@ Taking over is **practice**. The three seconds before play as a run-up, and then
 
 If tapes can't be read or saved, the game plays on, and a line under the list and on standard error says why. Each tape is one `.tape` file. A damaged one is left alone, so remove it yourself to stop hearing about it. Tapes from before there were swaps still open, but a version that old reports newer tapes as damaged.
 
-Closing the terminal, SIGTERM, SIGINT, SIGHUP and SIGQUIT save whatever Q would, even if the terminal has stopped taking output. The disk has five seconds for each read or save. After the save, a stalled terminal is waited for, and put back if it returns within ten seconds. If it never does, the game ends 12 seconds after the save, and only the keyboard is put back. The longest wait is under three minutes, on a hung disk with ten runs still to save. If anything else is stuck, such as a terminal that stalls just as it's being put back, any of those signals but SIGINT ends the game after three minutes.
+Closing the terminal, SIGTERM, SIGINT, SIGHUP and SIGQUIT save whatever Q would, even if the terminal has stopped taking output. The disk has five seconds for each read or save. After the save, a stalled terminal is waited for, and put back if it returns within ten seconds. If it never does, the game ends 12 seconds after the save, and only the keyboard is put back. The longest wait is three minutes, when any of those signals but SIGINT ends the game whatever is stuck. It takes a hung disk with over ten runs still to save, or a terminal that stalls just as it's being put back.
 
 ## What's proved
 These hold for every seed and every way of steering and swapping. A second here is 20 ticks of the game's clock. Practice has the same rules, but that it pauses and plays on as a run does, once you've taken over, is only tested.
@@ -83,8 +83,8 @@ These hold for every seed and every way of steering and swapping. A second here 
 - Every tick that you play is added to the run's tape, with any swap. However you get to a tick of a tape, by playing or jumping, the game stands in every detail as it did when that tick was recorded. The proof stops short of the screen and of the tape's file.
 - A tape plays a tick at a time, a jump is five seconds unless it meets an end, and a tape is always paused on its last picture.
 - A run-up lasts three seconds and follows the tape. You then take over with everything as it stood, apart from your heading if you chose one.
-- No key in the list, a tape or practice changes the tapes, Best, the last run or the next seed, apart from T, which takes in other games' tapes.
-- The list has at most ten tapes, in order of score and then of when they ended. A tape is turned away or pushed out only if the list has ten better ones. Best is never below the list's top score.
+- No key in the list, a tape or practice changes the tapes, Best, the last run or the next seed, apart from T, which reads the folder again.
+- The list has at most ten tapes, in order of score and then of when they ended. After a read it has the best of the tapes that were found and the runs that wait to be saved, and nothing else, and a read that fails leaves it as it was. A tape is turned away or pushed out only if the list has ten better ones. Best is never below a listed score or the latest run's.
 - No file is overwritten. A tape's file is removed only after a new tape is saved, and only if the game has found ten better ones in the folder, counting the new one. Reading the folder is only tested.
 
 ## What's only tested
@@ -96,6 +96,7 @@ These hold for every seed and every way of steering and swapping. A second here 
 - That a burn uses up its spark and no other, and that sparks are spread across the display.
 - That a cross is on the screen for the second before it counts, which harmless ones are shown, and that its arms are as long as its reach and hide no figure, spark or ring's label.
 - That a run is offered to the list and saved however it ends, and that a tape is read back as it was saved. A damaged one is refused by its checksum, and by playing it through to its score.
+- That only ten better tapes in the folder keep a run out of it, that a removed tape isn't written back, that Best falls with the list, and that a list which has shrunk still has a chosen row.
 - That none of the ten best is lost when two games save at once, or when a game is killed, the disk fails or the power is cut during a save.
 - That the clock's ticks in a tape or practice change nothing else, where B goes, which key you set off by, and that practice goes on as the run would have.
 - That only a run that beats every kept tape is called your best, and that a seed's run without N, and an older tape, stay the same from one version to the next.

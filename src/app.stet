@@ -13,7 +13,6 @@ pub type App {
   pub readonly mode: Mode = :title,
   pub readonly run: Game = Game.new(demo_seed),
   pub readonly tape: Tape = Tape.new(demo_seed),
-  pub readonly best_score: Size = 0,
   // Where the run stood among the tapes when it ended, if it was kept.
   pub readonly rank: Size? = none,
   pub readonly library: Library,
@@ -21,11 +20,8 @@ pub type App {
   next_seed: Int,
 }
   claim (@mode is :over) == (@run.lives == 0)
-  claim if @mode is not :title { @best_score >= @run.score }
-  claim @best_score >= @library.shelf.best_score()
   // **The tape is the run,** up to the present tick.
   claim if @mode is not :title { @run.now == @tape.moves.size and @tape.leads_to(@run) }
-  claim every method { @best_score >= old @best_score }
 
 const demo_seed = 4
 
@@ -36,26 +32,28 @@ pub fn App.new(seed: Int, take folder: Path? = none) -> App {
   App { next_seed: seed, library: Library.new(folder) }
 }
 
-// Takes in the tapes that are in the folder now, which another game may have added to.
-pub fn App.refresh_tapes(edit self) {
-  @library.refresh()
-  @best_score = max(@best_score, @library.shelf.best_score())
+// The list's top score, or the latest run's if that's higher.
+pub fn App.best_score(self) -> Size {
+  claim every kept in @library.shelf.entries { result >= kept.tape.score }
+  claim if @mode is not :title { result >= @run.score }
+
+  max(@library.shelf.best_score(), if @mode is :title { 0 } else { @run.score })
 }
 
-fn App.keep_run(edit self) {
-  @rank = @library.keep(@tape)
-  @best_score = max(@best_score, @library.shelf.best_score())
-}
+// Lists the tapes that are in the folder now, which the player or another game may have changed.
+pub fn App.refresh_tapes(edit self) { @library.refresh() }
+
+fn App.keep_run(edit self) { @rank = @library.keep(@tape) }
 
 pub fn App.open_list(edit self) {
   @refresh_tapes()
-  @review.open_list()
+  @review.open_list(@library.shelf.entries.size)
 }
 
 // Saves what there is to save, as the program ends. A run that's under way ends here.
 pub fn App.leave(edit self) {
   if @mode is :playing | :paused { @keep_run() }
-  if @library.has_unsaved() { @refresh_tapes() }
+  @library.close()
 }
 
 pub fn App.start_run(edit self) {
@@ -131,7 +129,6 @@ pub fn App.tick(edit self) {
     }
     :playing => {
       @tape.record_tick(edit @run)
-      @best_score = max(@best_score, @run.score)
       if @run.is_over() {
         @mode = :over
         @keep_run()

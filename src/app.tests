@@ -14,7 +14,7 @@ test "the demonstration scores and repeats, and doesn't count as the best score"
   app.wait(demo_length - 1)
   expect app.run.score > 0 and app.run.lives == 5
   app.wait(1)
-  expect app.mode is :title and app.run.now == 0 and app.best_score == 0
+  expect app.mode is :title and app.run.now == 0 and app.best_score() == 0
 }
 
 test "nothing moves or turns during a pause" {
@@ -43,7 +43,7 @@ test "the best score outlasts its run, and the next run is a new one" {
   app.wait(6000)
   expect app.mode is :over
   app.start_run()
-  expect app.best_score == 100 and app.run.score == 0 and app.run.lives == 5
+  expect app.best_score() == 100 and app.run.score == 0 and app.run.lives == 5
   expect app.run.group.targets != first_targets
 }
 

@@ -95,18 +95,19 @@ fn add_tape(folder: Path, entry: Entry, found: [Found]) {
     io.save_new("{folder}/{tape_file.name_for(entry)}", tape_file.encode(entry))
   }
 
-  best = best_of(found, entry)
+  best = best_of(found, [entry])
   for file in found { remove_if_beaten(folder, file, best) }
 }
 
-fn best_of(found: [Found], saved: Entry) -> Shelf {
+pub fn best_of(found: [Found], others: [Entry]) -> Shelf {
   claim every file in found { result.accounts_for(file.entry) }
+  claim every other in others { result.accounts_for(other) }
   claim every kept in result.entries {
-    kept == saved or any file in found { file.entry == kept }
+    others.has(kept) or any file in found { file.entry == kept }
   }
 
   var best = Shelf.new()
-  best.add(saved)
+  for other in others { best.add(other) }
   for file in found { best.add(file.entry) }
 
   best

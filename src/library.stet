@@ -1,4 +1,5 @@
-// The tapes that this game knows of: its own, and those that it has found in the folder.
+// The tapes that this game knows of: those that were in the folder when it last looked, and its own
+// runs that wait to be saved.
 import ./folder { Found }
 import ./shelf { Entry, Shelf }
 import ./tape { Tape }
@@ -22,10 +23,17 @@ pub fn Library.trouble(self) -> Text? {
 
 pub fn Library.has_unsaved(self) -> Bool { not @unsaved.is_empty() }
 
-// Takes in the folder's tapes, and tries again to save any of this game's that aren't there.
+// Lists the folder's tapes afresh, and tries again to save this game's runs that are waiting.
 pub fn Library.refresh(edit self) {
   found = @read()
   @save(found)
+}
+
+// The last try for the runs that are waiting, as the program ends.
+pub fn Library.close(edit self) {
+  if not @has_unsaved() { return }
+  found = @read()
+  @save(found, is_last_try: true)
 }
 
 // Keeps the tape of a run that has just ended, if it scored and is among the best. Returns its
@@ -56,25 +64,39 @@ fn Library.read(edit self) -> List<Found> {
   }
 
   path = @path else return []
-  contents = folder.read(path, @shelf) catch e { folder.Contents { problem: folder.describe(e) } }
+  contents = folder.read(path, @shelf) catch e {
+    @read_problem = folder.describe(e)
+    return []
+  }
 
-  for file in contents.tapes { @shelf.add(file.entry) }
+  @shelf = folder.best_of(contents.tapes, @unsaved)
   @read_problem = contents.problem
   contents.tapes
 }
 
-fn Library.save(edit self, found: [Found]) {
+// A run is only given up for ten better tapes in the folder. The list may have others, which have
+// yet to be saved or couldn't be looked for, so a run that's not on it waits until the last try.
+fn Library.save(edit self, found: [Found], is_last_try: Bool = false) {
   @save_problem = none
   path = @path else {
     @save_problem = "HOME isn't set, so name a folder with --tapes"
     return
   }
 
-  for entry in replace(edit @unsaved, []) {
-    if @shelf.rank_of(entry) is none { continue }
+  var in_folder = folder.best_of(found, [])
+  for entry in replace(edit @unsaved, []).sorted_by(entry => -entry.tape.score) {
+    if in_folder.turns_away(entry) { continue }
+    if @shelf.rank_of(entry) is none and not is_last_try {
+      @unsaved.push(entry)
+      continue
+    }
+
     folder.save(path, entry, found) catch e {
       @save_problem = folder.describe(e)
       @unsaved.push(entry)
+      continue
     }
+
+    in_folder.add(entry)
   }
 }

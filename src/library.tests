@@ -63,8 +63,10 @@ test "a damaged tape is reported and left as it is, while the others come and go
   later.keep_runs(List.filled(9, 2) + [3])
   expect opened().scores() == [600] + List.filled(9, 300) and io.read("home/tapes/{name}") == cut
 
-  // The game that played it still has it.
+  // The game that played it still has it, until it next reads the folder.
   expect library.scores() == [300, 100]
+  library.refresh()
+  expect library.shelf == opened().shelf
 }
 
 test "a tape that can't be saved is listed, and is saved once it can be" {
@@ -79,6 +81,29 @@ test "a tape that can't be saved is listed, and is saved once it can be" {
   Fs.free_bytes = 1_000_000
   library.refresh()
   expect library.trouble() is none and opened().shelf == library.shelf
+}
+
+test "of the runs that wait to be saved, only the ten best are, once they can be" {
+  run_as_written()
+  var library = opened()
+  Fs.free_bytes = 0
+  library.keep_runs(List.filled(10, 1) + [2, 2])
+  Fs.free_bytes = 1_000_000
+  library.close()
+  expect Fs.files.size == 10 and opened().scores() == [300, 300] + List.filled(8, 100)
+}
+
+test "a run that only unread tapes beat waits for a read, and is saved if the last one fails" {
+  run_as_written()
+  var library = opened()
+  library.keep_runs([2; 10])
+  Fs.list.answer_next(:failed(:denied))
+  expect library.keep(tape.with_catches(1)) is none and Fs.files.size == 10
+
+  is_readable = each(true, false)
+  if not is_readable { Fs.list.answer_next(:failed(:denied)) }
+  library.close()
+  expect not library.has_unsaved() and Fs.files.size == if is_readable { 10 } else { 11 }
 }
 
 test "a save that fails at any point is made good by the next attempt, and only once" {

@@ -15,7 +15,14 @@ pub fn Review.is_open(self) -> Bool { not @screens.is_empty() }
 // The screen that's shown, if any is open.
 pub fn Review.top(self) -> edit Screen? { @screens.last() }
 
-pub fn Review.open_list(edit self) { @screens.push(:list(0)) }
+// Every open list now has this many rows, so one below may have lost the row that was chosen.
+pub fn Review.open_list(edit self, rows: Size) {
+  for edit screen in @screens {
+    if edit screen is :list(chosen) and chosen >= rows { chosen = max(rows - 1, 0) }
+  }
+
+  @screens.push(:list(0))
+}
 
 pub fn Review.watch(edit self, take tape: Frozen<Tape>) { @screens.push(:watching(Playback(tape))) }
 

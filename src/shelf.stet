@@ -46,6 +46,12 @@ pub fn Shelf.rank_of(self, entry: Entry) -> Size? {
   1 + try @entries.find_where(kept => kept.is_same_run(entry))
 }
 
+pub fn Shelf.turns_away(self, entry: Entry) -> Bool {
+  claim result == @has_ten_better_than(entry)
+
+  @entries.get(capacity - 1) is some(last) and last.outranks(entry)
+}
+
 // Puts an entry in its place, unless it's there already or isn't among the best.
 pub fn Shelf.add(edit self, take entry: Entry) {
   // **None of the ten best is lost.** A run only leaves, or is turned away, for ten better ones.

@@ -310,6 +310,18 @@ test "the list and Best follow a tape out of the folder and back" with scenarios
   })
 }
 
+test "Best is the latest run's until another starts, though its tape is gone" with scenarios {
+  on_a_machine(() => {
+    game = open_game()
+    play(game, tape.with_catches(1))
+    stand_until_over(game)
+    move("tapes", "moved")
+    expect press(game, "t").contains("No tapes yet")
+    expect press(game, "\x1bx").contains("Best 100 ") and press(game, "\r").contains("Best 0 ")
+    expect quit(game) == "" and tapes_in("tapes").is_empty()
+  })
+}
+
 test "a tape stays open when its file is removed, and its list keeps a chosen row" with scenarios {
   on_a_machine(() => {
     keep_in("tapes", [tape.with_catches(2), tape.with_catches(1)])
@@ -322,7 +334,7 @@ test "a tape stays open when its file is removed, and its list keeps a chosen ro
     stand_until_over(game)
     rows = view.list_rows(press(game, "t"))
     expect rows.size == 1 and rows[0].starts_with("▸ 1 300 ")
-    expect press(game, "\x1br").contains("Tape 0:00 / 0:01")
+    expect press(game, "\x1br").contains("Tape 0:00 / 0:03")
     expect view.list_rows(press(game, "\x1bx")) == rows
   })
 }

@@ -51,7 +51,7 @@ fn press_in_game(edit state: App, key: Key) -> Bool {
 }
 
 fn press_in_review(edit state: App, key: Key) -> Bool {
-  // **Watching and practice change nothing else.** Opening the list takes in other games' tapes.
+  // **Watching and practice change nothing else.** Opening the list reads the folder again.
   claim key is :char('t') or state.has_only_reviewed(old state)
 
   edit screen = state.review.top() else return false
@@ -105,7 +105,7 @@ pub fn show(edit state: App) {
       none => if state.mode is :title { title_screen(state.run) } else { play_screen(state) }
       some(:list(chosen)) => list_screen(state.library, chosen)
       some(:watching(playback)) => tape_screen(playback)
-      some(:practicing(practice)) => practice_screen(practice, state.best_score)
+      some(:practicing(practice)) => practice_screen(practice, state.best_score())
     }
   })
 }
@@ -145,7 +145,7 @@ const instructions: List<(Text, Color, Text)> = [
 ]
 
 fn play_screen(state: App) {
-  centered(status(state.run, state.best_score))
+  centered(status(state.run, state.best_score()))
   ui.canvas((edit frame) => scene.draw(edit frame, state.run))
   centered([news(state.run, keys: "{playing_keys(state.can_swap())}   q quit")])
   if state.mode is :paused { notice("Paused", ["p carry on   q quit"]) }

@@ -750,7 +750,7 @@ test "no keys change a tape, the list, Best or the next seed while they're being
     }
 
     expect player.app.library.shelf == shelf and player.app.tape == recorded
-    expect player.app.best_score == 100
+    expect player.app.best_score() == 100
   }
 
   while player.app.review.is_open() { player.press("r\x1b") }
