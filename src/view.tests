@@ -161,6 +161,44 @@ test "a shadow is drawn when a spark is coming for a copy" {
   expect player.screen().contains("✕")
 }
 
+// Rows and columns count from 1.
+fn Player.cell(edit self, row: Int, column: Int) -> (Char, Color) {
+  edit state = @app
+  frame = @session.render((edit provider) => with ui.View = edit provider { show(edit state) })
+  cells = frame.runs()[row - 1]
+    .flat_map(part => { part.text.char_list().map(char => (char, part.style.color)) })
+
+  cells[column - 1]
+}
+
+test "a cross is shown beside the hanging spark that has its cell" {
+  var player = playing(6)
+  player.press(key_for(:up))
+  for tick in 2355..=2373 {
+    player.run_to(tick)
+    expect player.cell(2, 41).0 is '▾' | '▼'
+    expect player.cell(2, 40)
+      == ('✕', if tick <= 2368 { palette.faint(1) } else { palette.bright(1) })
+  }
+
+  player.run_to(2374)
+  expect player.cell(3, 41) == ('✕', palette.bright(1)) and player.cell(2, 40).0 != '✕'
+  player.run_to(2395)
+  expect player.app.run.last_burn == game.Burn { depth: 1, tick: 2395 }
+  while player.app.mode is :playing { player.app.tick() }
+  expect player.app.run.now == 3615
+}
+
+test "a cross is shown beside the falling spark that has its cell" {
+  var player = playing(1114)
+  player.walk_rings(until: 577)
+  expect player.cell(6, 49).0 == '✶' and player.cell(6, 48) == ('✕', palette.bright(1))
+  player.walk_rings(until: 582)
+  expect player.cell(7, 49) == ('✕', palette.bright(1))
+  player.walk_rings()
+  expect player.app.run.now == 911 and player.app.run.score == 7000
+}
+
 test "a burn is reported, with whose it was" {
   var player = playing()
   while player.app.run.last_burn is none { player.app.tick() }
@@ -360,9 +398,9 @@ test "beating only the run before isn't the best yet" {
   expect lines == ["Score 300, your best yet", "Score 0", "Score 100"]
 }
 
-// Steers as the ring walker until the run ends.
-fn Player.walk_rings(edit self) {
-  while @app.mode is :playing {
+// Steers as the ring walker until this tick, or the end of the run.
+fn Player.walk_rings(edit self, until: Int = Int.max_value()) {
+  while @app.mode is :playing and @app.run.now < until {
     @app.steer(hints.toward_next_ring(@app.run))
     @app.tick()
   }
