@@ -65,6 +65,13 @@ fn Screen.has_glyph(self, near: Dot, glyphs: Str) -> Bool {
   around(near).any(dot => glyphs.contains("{@cell(dot).0}"))
 }
 
+// Whether there's a cross here, or one in the row of a spark that's here.
+fn Screen.has_cross_for(self, near: Dot) -> Bool {
+  @has_glyph(near, "✕") or around(near).any(dot => {
+    @cell(dot).0 is '▾' | '▼' | '✶' and @cells[dot.y / 4].any(cell => cell.0 == '✕')
+  })
+}
+
 // Crosses don't count, since they also warn of a copy whose frame is about to open.
 fn Screen.has_color(self, color: Color) -> Bool {
   @cells.any(row => row.any(((char, ink)) => ink == color and char != ' ' and char != '✕'))
@@ -246,7 +253,7 @@ test "every cross is on the screen, in the color of its copy" {
     for shadow in shadows {
       (x, y) = (shadow.point.x.clamp(-4000, 4000), shadow.point.y.clamp(-2200, 2200))
       place = screen.dot_for(0, x, y)
-      expect screen.has_glyph(place, "✕▾▼✶")
+      expect screen.has_cross_for(place)
       if around(place).any(dot => screen.cell(dot) == ('✕', palette.bright(shadow.depth))) {
         shown[shadow.depth] += 1
       }
@@ -254,6 +261,49 @@ test "every cross is on the screen, in the color of its copy" {
   }
 
   expect shown[1..].all(count => count > 0)
+}
+
+const spark_signs = "▾▼✶"
+
+fn columns_with(glyphs: Str, row: [(Char, Color)]) -> List<Int> {
+  List
+    .filled_by(row.size, column => Int(column))
+    .filter(column => glyphs.contains("{row[column].0}"))
+}
+
+type Columns = Int where 1 <= it <= 80
+type Rows = Int where 1 <= it <= 22
+
+// In a narrow terminal, rows are crowded enough to run out of cells.
+test "every spark keeps its cell, and every cross has its own or the nearest that's free" (
+  player: Spot,
+  falling: [(i8, FallTime, u8); 12],
+  columns: Columns,
+  rows: Rows,
+) {
+  sparks = falling.map(((x, fall_time, age)) => Spark.new(8 * Int(x), fall_time, 3000 - age))
+  run = game.standing_on(player, 3000, sparks)
+  screen = screen_of(run, (columns, rows))
+  crosses = crosses_of(run, (columns, rows))
+  signs = picture_of((columns, rows), (edit scene) => {
+    for spark in reverse sparks { scene.spark(spark, run.now) }
+  })
+
+  for row, cells in screen.cells {
+    (own, taken) =
+      (columns_with("✕", crosses.cells[row]), columns_with(spark_signs, signs.cells[row]))
+    var wanted = Map<Int, (Char, Color)>()
+    for column in own { wanted[column] = crosses.cells[row][column] }
+    for column in taken { wanted[column] = signs.cells[row][column] }
+    for column in own.filter(column => taken.has(column)) {
+      free = List.filled_by(columns, other => Int(other)).filter(other => not wanted.has(other))
+      nearest = free.min_by(other => ((other - column).abs(), other)) else continue
+      wanted[nearest] = crosses.cells[row][column]
+    }
+
+    expect Map.of(columns_with("✕{spark_signs}", cells), column => (column, cells[column]))
+      == wanted
+  }
 }
 
 test "a spark that begins to fall isn't hidden by a newer one that hangs in its cell" {
@@ -355,7 +405,7 @@ test "however the player runs into a cross, it was on the screen for the second 
       other != depth and (theirs.x - place.x).abs() <= 3 and (theirs.y - place.y).abs() <= 5
     })
 
-    expect is_shown or (is_shared and screen.has_glyph(place, "✕▾▼✶"))
+    expect is_shown or (is_shared and screen.has_cross_for(place))
   }
 }
 
