@@ -12,7 +12,7 @@
 5. I lose a life only when a falling spark touches me or a copy, and only one at a time.
 6. Deeper frames keep opening as I play, up to six, and none ever closes.
 7. However I leave the game, I get my terminal back, unless it stays stalled for over ten seconds after a signal.
-8. No copy is burned on a step unless I was shown its cross for the whole second before I took it. Where two things share a cell, one still shows.
+8. No copy is burned on a step unless I was shown its cross for the whole second before I took it. A spark hides a cross only if their row has no cell left for it, and where two crosses share a cell, one still shows.
 9. Until a last life is saved, a seed and the same moves give the run that they always have.
 10. At every tick, a tape shows exactly the run that I played, however I got to that tick.
 11. No tape among the ten best is lost, even with two games open on one folder. Killing the game loses at most the run that it was playing or saving.
@@ -43,6 +43,7 @@
 - Two sparks that share a cell are shown as one, which is the first of them to fall.
 - The spark that burns a figure is used up, and nobody can be burned for the next two seconds.
 - A cross is shown if it's in the field and within 22 steps of the player, or if it could reach the player within a second, by any way of running. No other is shown, even where the terminal has room beside the field.
+- A cross that a spark has moved aside covers what any cross would, and may be beside the field. If several in a row are moved, the leftmost has first choice.
 - A cross's arms cover borders and rings, and nothing else. So does the copy of a frame that's about to open, which covers arms too.
 - Only true color has to keep every frame's color apart.
 - During a run, Enter pauses and carries on, as P does.

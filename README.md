@@ -24,7 +24,7 @@ It needs a UTF-8 terminal whose font has braille. 80 by 24 is enough, and it loo
 - **Targets ◆** come in groups, with one in each of several frames. You score when they're all touched at once, each by the figure of its own color.
 - **Rings** show where to stand in your own frame so that a copy will land on its target. Run to each in order, and stay until it shows ✓. Then you have a second to reach the next. If you miss, start again from 1.
 - **Sparks ✶** hang from the top, and then fall across the whole display. One that touches you or any copy takes one of your five lives. Your last life is saved if the copy is replaying a step from before the group appeared: the spark is put out, and you keep your multiplier, but get no shield.
-- **Crosses ✕** are sparks as a copy will meet them. If one touches you, nothing happens yet, but the copy of that color is burned when it gets there. Within ten steps of you, a cross grows arms that show how near your middle it has to come: two and a half steps for the first copy, and three and a half for the sixth, whose cross also moves fastest. A dim cross on the border is still outside the field, and could reach you within a second.
+- **Crosses ✕** are sparks as a copy will meet them. If one touches you, nothing happens yet, but the copy of that color is burned when it gets there. Within ten steps of you, a cross grows arms that show how near your middle it has to come: two and a half steps for the first copy, and three and a half for the sixth, whose cross also moves fastest. A dim cross on the border is still outside the field, and could reach you within a second. If a spark has a cross's cell, the cross is shown in the nearest cell of that row with no spark or other cross, the left one if two are as near, and its arms stay where they were. If the row has no such cell, only the spark shows.
 
 Each pair of targets in a group is worth 100, times a multiplier that rises with each catch and goes back to 1 at a burn. A deeper frame opens every 35 seconds, groups grow, and sparks come faster.
 
@@ -88,7 +88,7 @@ These hold for every seed and every way of steering and swapping. A second here 
 - No file is overwritten. A tape's file is removed only after a new tape is saved, and only if the game has found ten better ones in the folder, counting the new one. Reading the folder is only tested.
 
 ## What's only tested
-- That those requests reach the screen. Tests look among the cells for the figures, borders and targets of all the frames, and for every spark at each tick of a run that opens them all. Where two things share a cell, only one shows, and of two sparks it's the first to fall.
+- That those requests reach the screen. Tests look among the cells for the figures, borders and targets of all the frames, and for every spark at each tick of a run that opens them all. A cross moves aside for a spark. Where two other things share a cell, only one shows, and of two sparks it's the first to fall.
 - How frames are shrunk and turned, and that a spark falls steadily from top to bottom. The proofs about touching take their places on the display as given.
 - That a single spark can be dodged by every figure after its warning. Nothing promises a way out of several sparks once you've left a group's route.
 - That a swap puts out a spark only if no walk that begins with the route's first second could get past it and the others that stay. The search is compared with a slow one that follows every spot.

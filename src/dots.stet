@@ -59,6 +59,35 @@ pub fn Picture.line(edit self, from: Dot, to: Dot, ink: Ink) {
   }
 }
 
+// What a cell showed at some time.
+pub type Mark { index: Size, cell: Cell }
+
+// The cells that this layer has now, from left to right in each row.
+pub fn Picture.marks(self, layer: Int) -> List<Mark> {
+  var found = List<Mark>()
+  for index, cell in @cells {
+    if cell.ink.layer == layer { found.push(Mark { index, cell }) }
+  }
+
+  found
+}
+
+// If a higher layer has since covered this mark, shows it in the nearest cell of its row that only
+// a lower one has, if there is one. Of two that are as near, it takes the left.
+pub fn Picture.uncover(edit self, mark: Mark) {
+  layer = mark.cell.ink.layer
+  if @cells[mark.index].ink.layer == layer { return }
+  column = mark.index % @columns
+  for distance in 1..@columns {
+    for step in [-distance, distance] {
+      if 0 <= column + step < @columns and @cells[mark.index + step].ink.layer < layer {
+        @cells[mark.index + step] = mark.cell
+        return
+      }
+    }
+  }
+}
+
 // Halves round away from zero, so that a shape and its mirror image get the same dots.
 pub fn rounded_div(amount: Int, divisor: Int) -> Int {
   require divisor > 0

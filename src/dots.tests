@@ -37,4 +37,14 @@ test "a glyph covers the dots below it, and not those above" {
   expect picture.text() == "*⠁"
 }
 
+test "a covered mark moves to the nearest free cell of its own row, or else stays hidden" {
+  (first, last, shown) = each((1, 1, "x*"), (0, 1, "**x"), (0, 2, "***"))
+  var picture = Picture.new(3, 3)
+  picture.stamp(Dot { x: 2, y: 4 }, 'x', low)
+  marks = picture.marks(low.layer)
+  for column in first..=last { picture.stamp(Dot { x: 2 * column, y: 4 }, '*', high) }
+  for mark in marks { picture.uncover(mark) }
+  expect picture.text().trim() == shown
+}
+
 expect rounded_div(5, 2) == 3 and rounded_div(-5, 2) == -3 and rounded_div(4, 3) == 1

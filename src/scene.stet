@@ -307,8 +307,10 @@ pub fn draw(edit frame: Frame, run: Game) {
   scene.rings(run)
   scene.shadows(run)
   scene.figures(run)
+  crosses = scene.picture.marks(Int(Layer.shadows))
 
   // Sparks fall in the order that they came, so the oldest is the one to show in a shared cell.
   for spark in reverse run.sparks { scene.spark(spark, run.now) }
+  for cross in crosses { scene.picture.uncover(cross) }
   scene.picture.paint(edit frame)
 }
