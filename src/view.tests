@@ -1004,3 +1004,17 @@ test "a catch takes over from a swap" {
   run = game.with_swap_at(2990, game.standing_on(floor.middle, 3000, []))
   expect news(game.with_catch_at(3000, run)).text == "2 together!  +100"
 }
+
+const saved_by_swap = "Your swap saved your copy!"
+
+test "a copy that's saved after a swap is said to be saved by the swap, for two seconds" {
+  var player = playing(2)
+  player.press(right)
+  player.run_to(1917)
+  player.press("n")
+  for tick in 1926..=1967 {
+    player.run_to(tick)
+    expect (player.line(23).trim() == saved_by_swap) == (1927 <= tick <= 1966)
+    expect player.line(0).contains("♥····   Score 0 ")
+  }
+}
