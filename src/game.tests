@@ -351,6 +351,18 @@ test "a step from before a swap can't take the last life, but one at its tick is
   expect run.lives == 1 and run.saved_at == 3002
 }
 
+// The run a tick later, when its last life has been saved from a spark on its second copy. That's
+// none if the spark touched a later step too.
+pub fn with_save(take run: Game) -> Game? {
+  spot = run.trail.ago(2 * 20 - 1)
+  falling = List.filled_by(400, age => Spark.new(tunnel.point_of(2, spot).x, 200, run.now - age))
+  run.sparks = [try falling.first_where(spark => spark.burns(2, spot, run.now + 1))]
+  run.lives = 1
+  run.last_burn = none
+  run.tick()
+  if run.is_over() { none } else { run }
+}
+
 // The same run, with the news of a catch at this tick.
 pub fn with_catch_at(tick: Size, take run: Game) -> Game {
   Game { ..run, last_catch: Catch { targets: run.group.targets, points: 100, doused: [], tick } }

@@ -1018,3 +1018,36 @@ test "a copy that's saved after a swap is said to be saved by the swap, for two 
     expect player.line(0).contains("♥····   Score 0 ")
   }
 }
+
+test "a save is put down to whatever brought the group that was up just before it" (
+  seed: Int,
+  swaps: [Bool; 3],
+  wait: u8,
+) {
+  var run = game.after_n(game.stuck_at(600, seed)), is_from_swap = true
+  for wants_swap in swaps {
+    (group, score) = (run.group, run.score)
+    while run.group == group {
+      if wants_swap {
+        run.choose(game.Move { heading: :up, wants_swap })
+      } else {
+        run.steer_along_route()
+      }
+
+      run.tick()
+    }
+
+    is_from_swap = run.score == score
+  }
+
+  // From here on, a lucky catch would take over the news.
+  score = run.score
+  for _ in 0..wait % 30 { run.tick() }
+  run = game.with_save(run) else return
+  for _ in 0..40 {
+    if run.score > score or run.is_over() { return }
+    expect news(run).text == if is_from_swap { saved_by_swap } else { saved }
+    run.choose(game.Move { heading: :still, wants_swap: true })
+    run.tick()
+  }
+}
