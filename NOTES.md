@@ -1,8 +1,7 @@
 # Notes
 
 ## Open questions
-- A swap should leave the sparks as they are, but its group needs a clear route (rule 2). Where no route can get past a spark, usually because the player or a copy is about to meet it, the swap puts that spark out. So a well-timed N can spare a life. Should N be refused or wait there instead?
-- A swap's group protects the last life as any new group does. The line then still says "Your catch saved your copy!", though nothing was caught. Should it have other words?
+None.
 
 ## Rules that must always hold
 1. Each copy walks exactly where I walked, late by its depth times the frame delay.
@@ -34,9 +33,9 @@
 - A group never appears with all of its targets touched, but steps that were taken before it appeared count, so a lucky one can score by itself. That's a catch, even if the group came from a swap.
 - A last life is saved only from a spark that would have burned, so none is put out during the shield. If several sparks touch earlier steps at one tick, all of them are put out.
 - If a spark also touches the player or a later step at that tick, the run ends, and the bottom line may name any figure that was touched.
-- "Your catch saved your copy!" stays for two seconds, or until a catch or a burn. A catch at the same tick counts as the newer.
+- A saved life says "Your catch saved your copy!", or "Your swap saved your copy!" if the group that was up just before came from a swap. That stays for two seconds, or until a catch or a burn. A catch at the same tick counts as the newer.
 - A catch puts out any spark that would block the next group's route, and no other.
-- A swap's route goes around the sparks, for as long as that takes. Only where there's no way past them all is one put out, and older ones are kept first. A swap doesn't change which sparks are due next, unless one would block its route.
+- A swap's route goes around the sparks, for as long as that takes. Only where there's no way past them all is one put out, and older ones are kept first. N is neither refused nor delayed near a spark, even where that spares a life. A swap doesn't change which sparks are due next, unless one would block its route.
 - A swap that was asked for just before a pause happens at the first tick after it. A burn at the swap's tick doesn't stop it, even if that ends the run.
 - "New group" takes over from older news, but not from a burn or a saved life at the same tick. "n new group" is one of the keys, so news hides it as it does the others.
 - The first spark is due after a second. One that would block the group's route is put off, a tick at a time.

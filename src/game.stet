@@ -95,6 +95,8 @@ pub fn Game.can_swap(self) -> Bool {
   not @is_over() and @now - @group.route.starts_at >= swap_wait
 }
 
+pub fn Game.is_group_from_swap(self) -> Bool { @last_swap?.tick == @group.route.starts_at }
+
 // Asks for a swap at the next tick. One that isn't allowed now isn't remembered.
 pub fn Game.ask_for_swap(edit self) {
   claim identical(self, Game { ..old self, wants_swap: old @wants_swap or (old self).can_swap() })

@@ -285,7 +285,10 @@ fn news(run: Game, keys: Str = "") -> Run {
   if run.saved_at is some(saved_at) and run.now - saved_at < news_time {
     has_caught_since = run.last_catch is some(caught) and caught.tick >= saved_at
     if not has_caught_since {
-      return colored("Your catch saved your copy!", palette.bright(0))
+      // The group is still the one that saved it. A save comes in a group's first six seconds, so
+      // this news is over before that can be swapped.
+      cause = if run.is_group_from_swap() { "swap" } else { "catch" }
+      return colored("Your {cause} saved your copy!", palette.bright(0))
     }
   }
 
