@@ -1,4 +1,5 @@
 // These tests start the real program, once or several times, on a simulated machine.
+import file_details
 import io
 import sim
 import extra/tui
@@ -374,6 +375,25 @@ test "tapes that were cut in half are reported, and kept byte for byte" with sce
     expect halves.size == 3
       and halves.all(((path, half)) => scenarios.read_file_bytes(path) == half)
     expect tapes_in("tapes").map(kept => kept.score) == [100]
+  })
+}
+
+test "a link to a tape outside the folder is refused with one line, and left alone" with scenarios {
+  on_a_machine(() => {
+    keep_in("tapes", [tape.with_catches(1)])
+    keep_in("other", [tape.with_catches(2)])
+    move("other/{best_file_in("other")}", "other/good.tape")
+    main_host().run_function(() => {
+      file_details.make_symlink("../other/good.tape", "tapes/kept.tape")
+    })
+
+    game = open_game()
+    problem = "Tapes can't be read: access is denied (tapes/kept.tape)"
+    list = press(game, "t")
+    expect view.list_rows(list) == ["▸ 1 100 1 3 1"] and list.contains(problem)
+    expect quit(game) == "feedback: {problem}"
+    target = main_host().run_function(() => file_details.link_target("tapes/kept.tape"))
+    expect target == "../other/good.tape".bytes and tapes_in("other") == [tape.with_catches(2)]
   })
 }
 

@@ -1,0 +1,53 @@
+// Gives the built program, PROGRAM, a tape that's a link. Only there can the runtime add lines of
+// its own to standard error.
+import exec
+import tasks
+import extra/tui
+import /src/game { Game }
+import /src/library { Library }
+import /src/tape { Tape }
+import /src/tape_file
+import ./terminal_driver { start_game, wait_for }
+
+// Saves a tape of this many catches, and returns its file's name.
+fn keep_in(folder: Path, catches: Int) -> Text {
+  var run = Game.new(1), tape = Tape.new(1), library = Library.new(folder)
+  while run.catches < catches {
+    run.steer_along_route()
+    tape.record_tick(edit run)
+  }
+
+  _ = library.keep(tape)
+  tape_file.name_for(library.shelf.entries[0])
+}
+
+// Links kept.tape to `target`, and checks that the list shows `text` and all that's said on
+// leaving.
+fn sit_through(target: Str, text: Str, last_words: Str) {
+  _ = exec.output("ln -sfn -- {exec.any_argument(target)} tapes/kept.tape", timeout: 10s)
+  child = start_game()
+  terminal = Exec.stream(child, :input) else panic("it has no terminal")
+  errors = Exec.stream(child, :error) else panic("it has no standard error")
+  var screen = tui.Pane.new(80, 24, 0), said = List<u8>()
+  wait_for(terminal, edit screen, "enter play")
+  terminal.add("t".bytes)
+  wait_for(terminal, edit screen, text)
+  terminal.add("q".bytes)
+  while tasks.limit_waits(10s, () => terminal.next()) is not none {}
+  while tasks.limit_waits(10s, () => errors.next()) is some(words) { said.extend(words) }
+  if not exec.wait_for_end(child) is :exited(0) { panic("it didn't end cleanly") }
+  if said != last_words.bytes { panic("for a link to {target}, it said {said.utf8_lossy()}") }
+}
+
+fn main() {
+  _ = keep_in("tapes", 1)
+  outside = keep_in("other", 2)
+  refusal = "Tapes can't be read: access is denied (tapes/kept.tape)"
+  _ = exec.output("ln -s .. tapes/up", timeout: 10s)
+  for target in ["../other/{outside}", "up/other/{outside}", "../missing", "/dev/null"] {
+    sit_through(target, refusal, "feedback: {refusal}\n")
+  }
+
+  inside = keep_in("tapes/below", 3)
+  sit_through("below/{inside}", " 600 ", "")
+}
