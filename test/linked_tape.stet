@@ -21,10 +21,14 @@ fn keep_in(folder: Path, catches: Int) -> Text {
   tape_file.name_for(library.shelf.entries[0])
 }
 
+fn link(target: Str, at: Str) {
+  _ = exec.output("ln -sfn -- {exec.any_argument(target)} {exec.any_argument(at)}", timeout: 10s)
+}
+
 // Links kept.tape to `target`, and checks that the list shows `text` and all that's said on
 // leaving.
 fn sit_through(target: Str, text: Str, last_words: Str) {
-  _ = exec.output("ln -sfn -- {exec.any_argument(target)} tapes/kept.tape", timeout: 10s)
+  link(target, "tapes/kept.tape")
   child = start_game()
   terminal = Exec.stream(child, :input) else panic("it has no terminal")
   errors = Exec.stream(child, :error) else panic("it has no standard error")
@@ -41,13 +45,22 @@ fn sit_through(target: Str, text: Str, last_words: Str) {
 
 fn main() {
   _ = keep_in("tapes", 1)
-  outside = keep_in("other", 2)
-  refusal = "Tapes can't be read: access is denied (tapes/kept.tape)"
-  _ = exec.output("ln -s .. tapes/up", timeout: 10s)
-  for target in ["../other/{outside}", "up/other/{outside}", "../missing", "/dev/null"] {
-    sit_through(target, refusal, "feedback: {refusal}\n")
+  (outside, inside) = (keep_in("other", 2), keep_in("tapes/below", 3))
+  for (target, name) in [("..", "up"), (".", "same"), ("../..", "below/top")] {
+    link(target, "tapes/{name}")
   }
 
-  inside = keep_in("tapes/below", 3)
-  sit_through("below/{inside}", " 600 ", "")
+  // Each way to spell the folder is tried with each way on from there.
+  refusal = "Tapes can't be read: access is denied (tapes/kept.tape)"
+  here = exec.output("pwd -P", timeout: 10s).trim()
+  for start in ["", "./", "same/", "below/../", "{here}/tapes/"] {
+    sit_through("{start}below/{inside}", " 600 ", "")
+    for way_out in ["../", "up/", "below/top/", "same/../"] {
+      for end in ["other/{outside}", "tapes/below/{inside}", "missing"] {
+        sit_through("{start}{way_out}{end}", refusal, "feedback: {refusal}\n")
+      }
+    }
+  }
+
+  sit_through("/dev/null", refusal, "feedback: {refusal}\n")
 }
