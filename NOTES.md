@@ -57,6 +57,7 @@ None.
 - A run that's kept off the list by runs that wait to be saved, or by tapes in a folder that can't be read, waits too. It's given up once the folder is seen to have ten better tapes, and otherwise it's saved on leaving, even as an eleventh file.
 - A disk that doesn't answer holds the game up for five seconds at each read or save, which then counts as failed. A signal takes none of that time away, and nor does a second one.
 - A damaged tape doesn't stop the others from being read or saved. It stays in the folder, and is reported, until the player removes it.
+- A tape may be a link to a file inside the folder. One that leads out of it at any point is refused, and reported as denied.
 - A tape and a run-up show the run's swaps. One that the run asked for at the tick where practice takes over isn't made.
 - A tape is always paused on its last picture, even if a jump took it there, and P does nothing there.
 - The keys that steer also choose in the list and jump in a tape.

@@ -95,7 +95,7 @@ These hold for every seed and every way of steering and swapping. A second here 
 - That the random search for a group ends quickly. The proofs about groups suppose that it ends.
 - That a burn uses up its spark and no other, and that sparks are spread across the display.
 - That a cross is on the screen for the second before it counts, which harmless ones are shown, and that its arms are as long as its reach and hide no figure, spark or ring's label.
-- That a run is offered to the list and saved however it ends, and that a tape is read back as it was saved. A damaged one is refused by its checksum, and by playing it through to its score.
+- That a run is offered to the list and saved however it ends, and that a tape is read back as it was saved. A damaged one is refused by its checksum, and by playing it through to its score. One that links out of the folder is refused with a single line.
 - That only ten better tapes in the folder keep a run out of it, that a removed tape isn't written back, that Best falls with the list, and that a list which has shrunk still has a chosen row.
 - That none of the ten best is lost when two games save at once, or when a game is killed, the disk fails or the power is cut during a save.
 - That the clock's ticks in a tape or practice change nothing else, where B goes, which key you set off by, and that practice goes on as the run would have.

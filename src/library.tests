@@ -1,3 +1,4 @@
+import file_details
 import io
 import system { FakeDisk }
 import ./tape_file
@@ -67,6 +68,29 @@ test "a damaged tape is reported and left as it is, while the others come and go
   expect library.scores() == [300, 100]
   library.refresh()
   expect library.shelf == opened().shelf
+}
+
+test "a link that stays in the folder is followed, however it's spelled" {
+  run_as_written()
+  var library = opened()
+  library.keep_runs([1])
+  io.make_folders("home/tapes/old")
+  io.rename("home/tapes/{tape_file.name_for(library.shelf.entries[0])}", "home/tapes/old/one")
+  target: Path = match each(0..3) {
+    0 => "old/one"
+    1 => "./old/../old//one"
+    else => "/here//home/tapes/old/one"
+  }
+
+  file_details.make_symlink(target, "home/tapes/kept.tape")
+  expect opened().scores() == [100] and opened().trouble() is none
+}
+
+test "a link to itself is reported" {
+  run_as_written()
+  io.make_folders("home/tapes")
+  file_details.make_symlink("kept.tape", "home/tapes/kept.tape")
+  expect opened().trouble() is some(line) and line.ends_with("invalid (home/tapes/kept.tape)")
 }
 
 test "a tape that can't be saved is listed, and is saved once it can be" {
