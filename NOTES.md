@@ -1,7 +1,7 @@
 # Notes
 
 ## Open questions
-None.
+- What's saved should go by the list, but only tapes that are really kept may keep a run out (rule 17). The two clash if the list is full and the folder still can't be read on leaving. The run is then saved, which may leave an eleventh file until the next save. Should it be given up instead?
 
 ## Rules that must always hold
 1. Each copy walks exactly where I walked, late by its depth times the frame delay.
@@ -52,7 +52,6 @@ None.
 - The exit code is 0 after Q, 130 after Ctrl-C or the end of input, and 1 if there's no terminal.
 - A run that scores becomes a tape however it ends. The ten highest are kept, and of equal scores the one that ended first ranks first.
 - The folder is read when the game starts, when a run starts or ends, and when the list opens. A box keeps the rank that its run had when it ended.
-- A list that has lost its chosen row chooses its last one.
 - A tape that couldn't be saved is tried again at each of those times, and on leaving. If tapes can neither be read nor saved, the line tells of the saving.
 - A run that's kept off the list by runs that wait to be saved, or by tapes in a folder that can't be read, waits too. It's given up once the folder is seen to have ten better tapes, and otherwise it's saved on leaving, even as an eleventh file.
 - A disk that doesn't answer holds the game up for five seconds at each read or save, which then counts as failed. A signal takes none of that time away, and nor does a second one.
@@ -60,6 +59,7 @@ None.
 - A tape may be a link to a file inside the folder. One that leads out of it at any point is refused, and reported as denied.
 - A tape and a run-up show the run's swaps. One that the run asked for at the tick where practice takes over isn't made.
 - A tape is always paused on its last picture, even if a jump took it there, and P does nothing there.
+- A list that has lost its chosen row chooses its last one.
 - The keys that steer also choose in the list and jump in a tape.
 - "As the tape was heading" is the way that it took its last step, so at tick 0 it's standing still.
 - The run-up can be paused like the practice itself, and Space counts as a steering key in it. Each try forgets the key from the one before.

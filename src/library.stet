@@ -63,6 +63,9 @@ fn Library.read(edit self) -> List<Found> {
     identical(@shelf, old @shelf)
   }
 
+  claim every folder.read returned contents { identical(result, contents.tapes) }
+  claim identical(@unsaved, old @unsaved)
+
   path = @path else return []
   contents = folder.read(path, @shelf) catch e {
     @read_problem = folder.describe(e)
