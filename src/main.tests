@@ -137,6 +137,7 @@ test "a signal saves at once whatever a stalled terminal was sent, and it's put 
   comes_back_after: StallInMs,
   room: u8,
   is_paused: Bool,
+  is_resumed: Bool,
 ) {
   set_time_limit(120s)
   run_as_written()
@@ -144,6 +145,7 @@ test "a signal saves at once whatever a stalled terminal was sent, and it's put 
   Env.arguments = ["--seed", "1", "--tapes", "tapes"]
   Stdin.after(10ms, "\ra")
   if is_paused { Stdin.after(1800ms, "p") }
+  if is_resumed { Signals.after(2050ms, :cont) }
   Stdin.after(2100ms, sim.one_of(["x", "p", "q", "\x03", "\x1a"]))
   signal: SignalKind = sim.one_of([SignalKind.term, :int, :hup, :quit])
   Signals.after(2200ms, signal)
