@@ -45,7 +45,7 @@ Taking over is **practice**. The three seconds before play as a run-up, and then
 
 If tapes can't be read or saved, the game plays on, and a line under the list and on standard error says why. Each tape is one `.tape` file. A damaged one is left alone, so remove it yourself to stop hearing about it. Tapes from before there were swaps still open, but a version that old reports newer tapes as damaged.
 
-Closing the terminal, SIGTERM, SIGINT, SIGHUP and SIGQUIT save whatever Q would, even if the terminal has stopped taking output. The disk has five seconds for each read or save. After the save, a stalled terminal is waited for, and put back if it returns within ten seconds. If it never does, the game ends 12 seconds after the save, and only the keyboard is put back. The longest wait is three minutes, when any of those signals but SIGINT ends the game whatever is stuck. It takes a hung disk with over ten runs still to save, or a terminal that stalls just as it's being put back.
+Closing the terminal, SIGTERM, SIGINT, SIGHUP and SIGQUIT save whatever Q would, even if the terminal has stopped taking output. The disk has five seconds for each read or save. After the save, a stalled terminal is waited for, and put back if it returns within ten seconds. If it never does, the game ends about 12 seconds after the save, or up to 17 if it has a line for standard error, and only the keyboard is put back. The longest wait is three minutes, when any of those signals but SIGINT ends the game whatever is stuck. It takes a hung disk with over ten runs still to save, or a terminal that stalls just as it's being put back.
 
 ## What's proved
 These hold for every seed and every way of steering and swapping. A second here is 20 ticks of the game's clock. Practice has the same rules, but that it pauses and plays on as a run does, once you've taken over, is only tested.

@@ -37,12 +37,12 @@ fn tape_folder(options: Options) -> Path? {
 }
 
 // Runs the view until it ends, and saves what there is to save.
-fn play(edit app: App) -> ui.Ending {
+fn play(edit app: App, screen: terminal.Screen) -> ui.Ending {
   app.refresh_tapes()
 
   // Esc pauses, so it has to count as a key even if another comes just after it.
   options = ui.Options { uses_mouse: false, uses_alt: false }
-  ending = with ScreenIo = output.Interruptible {} {
+  ending = with ScreenIo = output.Interruptible { screen } {
     ui.run(edit app, options, (edit draft, edit provider) => with ui.View = edit provider {
       view.show(edit draft)
     })
@@ -82,7 +82,7 @@ fn prepare_to_exit(app: App, signal: SignalKind?) {
 fn run_on_screen(edit app: App) -> ui.Ending {
   ((ending, signal), strongest) = terminal.full_screen(time_to_stop, screen => {
     with ScreenIo = screen.io(), output.Unsent = output.Backlog.new() {
-      (ending, signal) = until_signal(() => play(edit app))
+      (ending, signal) = until_signal(() => play(edit app, screen))
 
       // Leaving the screen would wait for a terminal that isn't coming back.
       if signal is some(kind) and not tasks.uncanceled(terminal_patience, output.flush) {

@@ -4,6 +4,7 @@
 // The screen's own `draw` finishes a frame even after a signal, and its `write` blocks every task.
 // Here, whatever the terminal hasn't taken is set aside for later.
 import screen_io { ScreenIo }
+import terminal { Screen }
 
 pub shared port Unsent = Backlog { add, take_all }
 
@@ -30,10 +31,10 @@ pub fn flush() -> Bool {
 }
 
 // Provide this inside the screen's own provider.
-pub data Interruptible {}
+pub data Interruptible { screen: read Screen }
 
 pub Interruptible is ScreenIo {
-  forward size, palette, is_full_screen, hold, release, read, wait_for_resize
+  forward size, palette, is_full_screen, hold, release, read
 
   fn draw(self, text: Str) -> ScreenIo.draw {
     Unsent.add(text.bytes)
@@ -43,8 +44,23 @@ pub Interruptible is ScreenIo {
 
   fn write(self, text: Str) { Unsent.add(text.bytes) }
 
+  // When the program is resumed, the screen sets itself up again by a write that would block.
+  fn wait_for_resize(self) -> ScreenIo.wait_for_resize {
+    with Stdout = SetAside {} {
+      if @screen.wait_for_resize() { :resized } else { :canceled }
+    }
+  }
+
   // The screen blocks as it suspends, so this first waits until the terminal is taking output.
   fn suspend(self) -> ScreenIo.suspend {
     if flush() { ScreenIo.suspend() } else { :canceled }
   }
+}
+
+data SetAside {}
+
+SetAside is Stdout {
+  forward flush, write_unbuffered
+
+  fn write(self, bytes: [u8]) { Unsent.add(bytes) }
 }
