@@ -1,7 +1,7 @@
 # Notes
 
 ## Open questions
-- What's saved should go by the list, but only tapes that are really kept may keep a run out (rule 17). The two clash if the list is full and the folder still can't be read on leaving. The run is then saved, which may leave an eleventh file until the next save. Should it be given up instead?
+None.
 
 ## Rules that must always hold
 1. Each copy walks exactly where I walked, late by its depth times the frame delay.
