@@ -7,6 +7,7 @@ import unix { FakeTerminal, SignalKind }
 import extra/tui
 import ./app { Mode }
 import ./floor { Heading }
+import ./tape { Tape }
 
 with Env = FakeEnv.new(),
   Fs, Disk, FileInfo, FileControl = FakeDisk.new(),
@@ -200,4 +201,180 @@ test "every key counts, however soon it comes after another" (presses: List<(Pre
   app.start_run()
   expect run_on_screen(edit app) is :quit
   expect (app.mode is :paused) == is_paused and app.run.heading == heading
+}
+
+// A terminal that keeps the game waiting for what it writes.
+type Lagging =
+  | stall(from: MonotonicTime, until: MonotonicTime)
+  | trickle(from: MonotonicTime, bytes_per_second: Int)
+
+Lagging is Stdout {
+  forward flush, write
+
+  fn write_unbuffered(self, data: [u8], more_ms: Int) -> Stdout.write_unbuffered {
+    now = Clock.monotonic()
+    match self {
+      :stall(from, until) => if from <= now < until { wait(until - now) }
+      // It takes each second's bytes at once, since a real one empties its buffer in large pieces.
+      :trickle(from, bytes_per_second) => if from <= now {
+        wait(1s * ((Stdout.out.size % bytes_per_second + data.size) / bytes_per_second))
+      }
+    }
+
+    Stdout.write_unbuffered(data, more_ms)
+  }
+}
+
+// The fake's own read doesn't notice keys that are pressed while it waits.
+data Keyboard {}
+
+Keyboard is Stdin {
+  forward read_into, open_file, stat_file
+
+  fn read(self, max_bytes: Int) -> Stdin.read {
+    while Stdin.input.is_empty() and tasks.sleep(5ms) is :woke {}
+    Stdin.read(max_bytes)
+  }
+}
+
+// Runs the game on this terminal while `player` presses keys and looks at it, and then presses Q.
+fn sit_at(edit app: App, terminal: Lagging, player: concurrent fn()) {
+  run_as_written()
+  sim.set_max_delay(0ms)
+  _ = tasks.all(
+    () => with Stdin = Keyboard {}, Stdout = terminal { run_on_screen(edit app) },
+    () => {
+      // From here, a wait of whole ticks ends between two of them.
+      wait(25ms)
+      player()
+      press("q")
+    },
+  )
+}
+
+fn wait(time: Duration) { _ = tasks.sleep(time) }
+
+fn press(keys: Str) { Stdin.input.extend(keys) }
+
+fn screen() -> Text {
+  var pane = tui.Pane.new(80, 24, 0)
+  _ = pane.push(Stdout.out)
+  pane.frame(0).text()
+}
+
+fn stalling(after: Duration, lasting: Duration) -> Lagging {
+  from = Clock.monotonic() + after
+  :stall(from, from + lasting)
+}
+
+// Starts seed 1's run, and returns at tick 40.
+fn score_100() {
+  press("\ra")
+  wait(550ms)
+  press(" ")
+  wait(1450ms)
+  expect screen().contains("Score 100")
+}
+
+// That run, if nothing more is pressed.
+fn tape_of_100() -> Tape {
+  tape.played(1, 1000, run => if run.now < 11 { :left } else { :still }).0
+}
+
+test "a run waits for a stalled terminal, and then goes on at its usual pace" {
+  var app = App.new(1)
+  sit_at(edit app, stalling(after: 2025ms, lasting: 60s), () => {
+    score_100()
+    wait(60s + 25ms)
+    expect screen().contains("♥♥♥♥♥") and not screen().contains("Paused")
+
+    // The picture that had to wait was tick 41's.
+    wait(50ms * (749 - 41))
+    expect not screen().contains("Game over")
+    wait(50ms)
+    expect screen().contains("Game over")
+  })
+
+  expect app.tape == tape_of_100() and app.tape.seconds() == 37
+  expect app.tape.burns.map(burn => Int(burn.tick)) == [169, 390, 464, 609, 750]
+}
+
+// All that the terminal is sent before the first burn, if it's this slow from tick 40.
+fn sent_at(bytes_per_second: Int) -> List<u8> {
+  var app = App.new(1)
+  sit_at(edit app, :trickle(Clock.monotonic() + 2025ms, bytes_per_second), () => {
+    score_100()
+    while not Stdout.out.contains("♥♥♥♥·") { wait(1s) }
+  })
+
+  sent = replace(edit Stdout.out, [])
+  copy sent.cut_bytes("♥♥♥♥·").0
+}
+
+test "a slow terminal is given the same pictures as a quick one" {
+  (slow, quick) = (sent_at(each(4000, 20_000)), sent_at(Int.max_value()))
+  expect slow.size == quick.size and slow == quick
+}
+
+test "on a stalled terminal P pauses, and a key that steers holds for the next tick" {
+  key = each("p", "\x1b[A")
+  var app = App.new(1)
+  sit_at(edit app, stalling(after: 2025ms, lasting: 10s), () => {
+    score_100()
+    wait(5s)
+    press(key)
+    wait(5s + 75ms)
+    expect screen().contains("♥♥♥♥♥") and screen().contains("Paused") == (key == "p")
+  })
+
+  headings = app.tape.moves[40..].map(move => move.heading)
+  expect headings == if key == "p" { [Heading.still] } else { [Heading.still, :up] }
+}
+
+fn watching(take tape: Tape) -> App {
+  var app = App.new(1)
+  app.review.watch(Frozen.of(tape))
+  app
+}
+
+test "a tape waits for a stalled terminal" {
+  var app = watching(tape_of_100())
+  sit_at(edit app, stalling(after: 2025ms, lasting: 20s), () => {
+    wait(22s + 25ms)
+    expect screen().contains("Tape 0:02 / 0:37") and not screen().contains("Paused")
+    wait(1s)
+    expect screen().contains("Tape 0:03 / 0:37")
+  })
+}
+
+test "a run-up waits for a stalled terminal" {
+  var app = watching(tape_of_100())
+  sit_at(edit app, stalling(after: 5030ms, lasting: 20s), () => {
+    wait(5s)
+    press("\r")
+    wait(20s + 25ms)
+    expect screen().contains("Your turn in 3")
+    wait(50ms * 58)
+    expect screen().contains("Your turn in 1")
+    wait(50ms)
+    expect not screen().contains("Your turn")
+  })
+
+  expect app.review.top() is some(:practicing(practice))
+    and practice.run.now == 100
+    and practice.run.lives == 5
+}
+
+test "practice waits for a stalled terminal" {
+  var app = watching(tape_of_100())
+  sit_at(edit app, stalling(after: 8025ms, lasting: 20s), () => {
+    wait(5s)
+    press("\r")
+    wait(23s + 25ms)
+  })
+
+  // The two ticks before this one look as tick 100 does, so they needed no sending.
+  expect app.review.top() is some(:practicing(practice))
+    and practice.run.now == 103
+    and practice.run.lives == 5
 }
