@@ -378,3 +378,66 @@ test "practice waits for a stalled terminal" {
     and practice.run.now == 103
     and practice.run.lives == 5
 }
+
+type LagInMs = Int where 0 <= it <= 2000
+
+const end_of_picture = "\x1b[?2026l"
+
+// A terminal that takes each of these times over a picture. Q is pressed as the last one begins.
+type Uneven { lags: List<LagInMs> }
+
+Uneven is Stdout {
+  forward flush, write
+
+  fn write_unbuffered(self, data: [u8], more_ms: Int) -> Stdout.write_unbuffered {
+    taken = Stdout.out.utf8_lossy().count(end_of_picture)
+    if taken == @lags.size - 1 { press("q") }
+    if @lags.get(taken) is some(lag) { wait(Duration.from_ms(lag)) }
+    Stdout.write_unbuffered(data, more_ms)
+  }
+}
+
+type Moving = run | tape | run_up | practice
+
+// Returns what the terminal was sent, the tick that was reached, and how long that took.
+fn play_on(terminal: Uneven, moving: Moving) -> (List<u8>, Int, Duration) {
+  var app = if moving is :run { App.new(1) } else { watching(tape_of_100()) }
+  if moving is :run { app.start_run() }
+
+  // A new run's picture seldom changes. Five seconds in, a spark is falling.
+  if edit app.review.top() is some(:watching(playback)) { playback.jump_ahead() }
+  if moving is :run_up | :practice { app.review.take_over() }
+  if moving is :practice {
+    for _ in 0..60 { app.review.tick() }
+  }
+
+  start = Clock.monotonic()
+  _ = with Stdout = terminal { run_on_screen(edit app) }
+  tick = match app.review.top() {
+    some(:watching(playback)) => playback.run.now
+    some(:practicing(practice)) => practice.run.now - practice.run_up
+    else => app.run.now
+  }
+
+  (replace(edit Stdout.out, []), tick, Clock.monotonic() - start)
+}
+
+test "however the terminal lags, the game only waits for it, and skips and hurries nothing" (
+  moving: Moving,
+  lags: [LagInMs; 8],
+  last_lag: LagInMs,
+) {
+  set_time_limit(120s)
+  run_as_written()
+  sim.set_max_delay(0ms)
+  (pictures, tick, time) = play_on(Uneven { lags: List.filled(9, 0) }, moving)
+  (late_pictures, late_tick, late_time) = play_on(Uneven { lags: lags + [last_lag] }, moving)
+  expect late_tick == tick and late_pictures == pictures
+
+  // A picture that's taken within its tick costs no time. No other's delay is ever made up, and the
+  // screen takes a millisecond more to notice that it's over.
+  delay = (late_time - time).ms() - last_lag
+  expect lags.sum(lag => max(lag - 50, 0))
+    <= delay
+    <= lags.sum(lag => if lag < 50 { 0 } else { lag + 1 })
+}
