@@ -21,9 +21,11 @@ None.
 15. A run in which I never press N plays as it did before there were swaps.
 16. If Q would save my run, so does closing the terminal or a signal that the game handles, whatever state the terminal is in.
 17. Only better tapes that are really kept can keep my run out of the folder.
+18. I never lose a life at a tick unless my terminal has taken the pictures of all the ticks before it.
 
 ## Other rules that a player would notice
-- The game moves 20 times a second, and the figure takes one step each time. If the terminal can't keep up, the game slows down and skips nothing.
+- The game moves 20 times a second, and the figure takes one step each time. If the terminal can't keep up, the game slows down and skips nothing. So does the title screen's demonstration.
+- After a picture that the terminal took a whole tick or more over, keys that were pressed meanwhile count first, and the next tick comes a tick's time later.
 - The field is the same at any terminal size, and is only drawn larger or smaller.
 - A run begins with two inner frames. A new frame blinks for seven seconds before it opens, and its copy can't be burned until then.
 - A target belongs to one frame, and only that frame's figure can touch it.

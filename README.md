@@ -9,6 +9,8 @@ A game for the terminal. You steer one figure in the outermost of several nested
 
 It needs a UTF-8 terminal whose font has braille. 80 by 24 is enough, and it looks better larger. With only 16 colors, two of the deeper copies share the sparks' colors. With 256, four of the inner frames' borders are gray, as are their dimmed crosses.
 
+If the terminal is slow or stalls, a run, a tape and practice wait for it to take each picture, and then go on at their usual pace. Keys that you press meanwhile count when it comes back. The game can't know what becomes of output once it's taken, so pictures that wait in the system's or a connection's own buffers count as shown, and it plays on until those are full.
+
 ## How to play
 | Key | What it does |
 |-|-|
@@ -101,6 +103,7 @@ These hold for every seed and every way of steering and swapping. A second here 
 - That the clock's ticks in a tape or practice change nothing else, where B goes, which key you set off by, and that practice goes on as the run would have.
 - That only a run that beats every kept tape is called your best, and that a seed's run without N, and an older tape, stay the same from one version to the next.
 - The rings, the text around the field, what each key does, that none is lost when keys come quickly, that the clock ticks 20 times a second, and playing again.
+- That each tick waits until the terminal has taken the picture before it, and that no lost time is made up.
 - That the keyboard, the screen and the cursor are put back after Q, Ctrl-C, the end of input, SIGTERM, SIGINT, SIGHUP or SIGQUIT.
 - That those save as Q does on a slow disk or a stalled terminal, and how long that terminal is waited for.
 

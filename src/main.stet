@@ -44,7 +44,7 @@ fn play(edit app: App, screen: terminal.Screen) -> ui.Ending {
   options = ui.Options { uses_mouse: false, uses_alt: false }
   ending = with ScreenIo = output.Interruptible { screen } {
     ui.run(edit app, options, (edit draft, edit provider) => with ui.View = edit provider {
-      view.show(edit draft)
+      view.show(edit draft, output.Unsent.pace())
     })
   }
 

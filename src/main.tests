@@ -379,6 +379,25 @@ test "practice waits for a stalled terminal" {
     and practice.run.lives == 5
 }
 
+data Broken {}
+
+Broken is Stdout {
+  forward flush, write
+
+  fn write_unbuffered(self, _data: [u8], _more_ms: Int) -> Stdout.write_unbuffered {
+    :failed(:other)
+  }
+}
+
+test "a picture that couldn't be written to the terminal doesn't count as taken" {
+  run_as_written()
+  var app = App.new(1)
+  app.start_run()
+  Stdin.after(1s, "q")
+  ending = with Stdout = Broken {} { run_on_screen(edit app) }
+  expect ending is :quit and app.run.now == 0
+}
+
 type LagInMs = Int where 0 <= it <= 2000
 
 const end_of_picture = "\x1b[?2026l"

@@ -1,33 +1,48 @@
 // What the view writes to the terminal, sent so that a terminal which has stopped taking output
-// can't keep the game from saving.
+// can't keep the game from saving, and so that the game knows when to wait for it.
 //
 // The screen's own `draw` finishes a frame even after a signal, and its `write` blocks every task.
 // Here, whatever the terminal hasn't taken is set aside for later.
 import screen_io { ScreenIo }
 import terminal { Screen }
+import ./tunnel
 
-pub shared port Unsent = Backlog { add, take_all }
+// How the terminal is keeping up. A picture is late if it took a tick or more to go.
+pub data Pace { has_taken_all: Bool = true, late_pictures: Size = 0 }
 
-pub type Backlog { bytes: List<u8> = [] }
+pub shared port Unsent = Backlog { add, bytes, remove_first, count_late_picture, pace }
+
+pub type Backlog { unsent: List<u8> = [], late_pictures: Size = 0 }
 
 pub fn Backlog.new() -> Backlog { Backlog {} }
 
-fn Backlog.add(edit self, bytes: [u8]) { @bytes.extend(bytes) }
+fn Backlog.add(edit self, bytes: [u8]) { @unsent.extend(bytes) }
 
-fn Backlog.take_all(edit self) -> List<u8> { replace(edit @bytes, []) }
+fn Backlog.bytes(self) -> List<u8> { @unsent }
+
+fn Backlog.remove_first(edit self, count: Size) { @unsent.remove_range(0, count) }
+
+fn Backlog.count_late_picture(edit self) { @late_pictures += 1 }
+
+fn Backlog.pace(self) -> Pace {
+  Pace { has_taken_all: @unsent.is_empty(), late_pictures: @late_pictures }
+}
 
 // Waits for the terminal to take all that's unsent. Returns false if the wait was cut short.
 pub fn flush() -> Bool {
-  bytes = Unsent.take_all()
-  sent = match Stdout.write_unbuffered(bytes, more_ms: 0) {
+  bytes = Unsent.bytes()
+  match Stdout.write_unbuffered(bytes, more_ms: 0) {
+    :done => Unsent.remove_first(bytes.size)
     // A terminal that has been closed will never take it.
-    :done | :failed(_) | :malformed => return true
-    :torn(count) => count
-    :canceled | :timed_out => 0
+    :failed(_) | :malformed => {}
+    :torn(count) => {
+      Unsent.remove_first(count)
+      return false
+    }
+    :canceled | :timed_out => return false
   }
 
-  Unsent.add(bytes[sent..])
-  false
+  true
 }
 
 // Provide this inside the screen's own provider.
@@ -37,8 +52,10 @@ pub Interruptible is ScreenIo {
   forward size, palette, is_full_screen, hold, release, read
 
   fn draw(self, text: Str) -> ScreenIo.draw {
+    start = Clock.monotonic()
     Unsent.add(text.bytes)
     _ = flush()
+    if Clock.monotonic() - start >= tunnel.tick_time { Unsent.count_late_picture() }
     :done
   }
 

@@ -7,6 +7,7 @@ import ./floor { Heading }
 import ./game { Game }
 import ./hints
 import ./library { Library }
+import ./output { Pace }
 import ./palette
 import ./playback { Playback }
 import ./practice { Practice }
@@ -87,7 +88,7 @@ fn press_in_review(edit state: App, key: Key) -> Bool {
 }
 
 // This runs again after every key or timer, so the state changes only inside a handler.
-pub fn show(edit state: App) {
+pub fn show(edit state: App, pace: Pace = Pace {}) {
   ui.intercept_keys(event => match event {
     :key(:char(letter), :plain) => press(edit state, :char(letter.lower_ascii()))
     :key(key, :plain) => press(edit state, key)
@@ -95,8 +96,8 @@ pub fn show(edit state: App) {
   })
 
   if state.review.is_open() {
-    if state.review.is_moving() and is_tick_due() { state.review.tick() }
-  } else if state.is_moving() and is_tick_due() {
+    if state.review.is_moving() and is_tick_due(pace) { state.review.tick() }
+  } else if state.is_moving() and is_tick_due(pace) {
     state.tick()
   }
 
@@ -110,7 +111,11 @@ pub fn show(edit state: App) {
   })
 }
 
-fn is_tick_due() -> Bool { ui.every("tick", tunnel.tick_time) }
+// The screen's timers go on while a picture waits for the terminal, so those beats are dropped.
+// After a late picture the beat starts afresh, so that keys pressed meanwhile come before the tick.
+fn is_tick_due(pace: Pace) -> Bool {
+  ui.every("tick {pace.late_pictures}", tunnel.tick_time) and pace.has_taken_all
+}
 
 fn title_screen(demo: Game) {
   var title = List<Run>()
