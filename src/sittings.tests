@@ -2,6 +2,7 @@
 import file_details
 import io
 import sim
+import tasks
 import extra/tui
 import server/scenarios { HostProcess, becomes_true, main_host, start_command }
 import ./library { Library }
@@ -180,6 +181,47 @@ test "on a slow disk, a signal saves the run as Q does" with scenarios {
     words = last_words(game, exit.code)
     expect words == if read > 5s { "feedback: Tapes can't be read: it's busy (tapes)" } else { "" }
     expect tapes_in("tapes") == [tape.with_catches(1)]
+  })
+}
+
+// A terminal that takes nothing between two times.
+data Stalled { from: Moment, until: Moment }
+
+Stalled is Stdout {
+  forward flush
+
+  // A real one would hold up every task here.
+  fn write(self, data: [u8]) {
+    expect not (@from <= Clock.now() < @until)
+    Stdout.write(data)
+  }
+
+  fn write_unbuffered(self, data: [u8], more_ms: Int) -> Stdout.write_unbuffered {
+    is_stalled = @from <= Clock.now() < @until
+    if is_stalled and tasks.sleep(@until - Clock.now()) is not :woke { return :canceled }
+    Stdout.write_unbuffered(data, more_ms)
+  }
+}
+
+test "after a slow save, a stalled terminal still has ten seconds to come back" with scenarios {
+  run_as_written()
+  sim.set_max_delay(0ms)
+  signaled_at = Clock.now() + 10s
+  terminal = Stalled { from: signaled_at - 1s, until: signaled_at + 18s }
+  scenarios.run(() => with Stdout = terminal { main.main() }, autostart: false, () => {
+    game = open_game()
+    play(game, tape.with_catches(1))
+    expect press(game, "p").contains("Paused")
+    scenarios.wait(signaled_at - Clock.now())
+    exit = each(Exit.sigterm, Exit.sigint)
+    slow_down_disk(2.5s, 4.5s, () => {
+      leave_by(exit, game)
+      scenarios.wait(2s)
+      if exit is :sigint { leave_by(exit, game) }
+    })
+
+    expect game.wait_for_exit(13s) is none
+    expect last_words(game, exit.code) == "" and tapes_in("tapes") == [tape.with_catches(1)]
   })
 }
 
@@ -405,6 +447,21 @@ test "a disk that doesn't answer holds up neither a run nor a signal for long" w
     expect becomes_true(6s, () => screen(game).contains("Score 0"))
     game.signal(:term)
     expect last_words(game, 143).starts_with("feedback: Tapes can't be ")
+  })
+}
+
+test "every signal ends the game within three minutes, however long a hung disk would hold it"
+    with scenarios {
+  on_a_machine(() => {
+    game = open_game()
+    scenarios.set_disk_fault(:stalled("tapes"))
+
+    // Each time that the list opens takes five seconds.
+    game.type_text("t\x1b".repeat(50))
+    scenarios.wait(1s)
+    exit = each(Exit.sigterm, Exit.sigint, Exit.sighup, Exit.sigquit)
+    leave_by(exit, game)
+    expect game.wait_for_exit(3m - 1s) is none and game.wait_for_exit(2s) == exit.code
   })
 }
 
