@@ -3,7 +3,7 @@ import sim
 import sockets { FakeSignals }
 import system { FakeDisk, FakeEnv, FakeLog, FakeStdin, FakeStdout }
 import tasks
-import unix { FakeTerminal, SignalKind }
+import unix { FakeTerminal, InputMode, SignalKind }
 import extra/tui
 import ./app { Mode }
 import ./floor { Heading }
@@ -159,6 +159,100 @@ test "a signal saves at once whatever a stalled terminal was sent, and it's put 
 
   expect was_saved_at_once and Signals.exit_signal == signal and Log.lines.is_empty()
   expect_terminal_is_back()
+}
+
+// How much more a stalled terminal's buffer can hold.
+shared port Room = Buffer { fill }
+
+type Buffer { room: Size }
+
+fn Buffer.fill(edit self, bytes: Size) -> Size {
+  taken = min(@room, bytes)
+  @room -= taken
+  taken
+}
+
+// A terminal that stalls between two times, and takes output meanwhile until its buffer is full.
+type Filling { from: MonotonicTime, until: MonotonicTime }
+
+fn Filling.takes(self, data: [u8]) -> Size {
+  if @from <= Clock.monotonic() < @until { Room.fill(data.size) } else { data.size }
+}
+
+Filling is Stdout {
+  forward flush
+
+  // The rest would hold up every task, and with them the save and SIGINT's time limit.
+  fn write(self, data: [u8]) {
+    expect @takes(data) == data.size
+    Stdout.write(data)
+  }
+
+  fn write_unbuffered(self, data: [u8], _more_ms: Int) -> Stdout.write_unbuffered {
+    taken = @takes(data)
+    Stdout.write(data[..taken])
+    if taken < data.size and tasks.sleep(@until - Clock.monotonic()) is not :woke {
+      return if taken == 0 { :canceled } else { :torn(taken) }
+    }
+
+    Stdout.write(data[taken..])
+    :done
+  }
+}
+
+test "wherever a stalled terminal's buffer fills, a signal saves at once and ends the game" (
+  room: u8,
+  is_suspended: Bool,
+  comes_back: Bool,
+) {
+  set_time_limit(120s)
+  run_as_written()
+  sim.set_max_delay(0ms)
+  Env.arguments = ["--seed", "1", "--tapes", "tapes"]
+  Stdin.after(10ms, "\ra")
+  Stdin.after(1800ms, "p")
+  if is_suspended { Stdin.after(2100ms, "\x1a") }
+  signal: SignalKind = sim.one_of([SignalKind.int, :term, :hup, :quit])
+  Signals.after(2200ms, signal)
+
+  now = Clock.monotonic()
+  terminal = Filling { from: now + 2s, until: now + 2200ms + if comes_back { 10s } else { 1h } }
+  (_, was_saved_at_once) = with Room = Buffer { room }, Stdout = terminal {
+    tasks.all(main, () => tasks.sleep(2300ms) is :woke and has_tape())
+  }
+
+  expect was_saved_at_once and Signals.exit_signal == signal and Log.lines.is_empty()
+  expect Clock.monotonic() - now <= 2200ms + 11s and Terminal.mode is :normal
+  if comes_back { expect_terminal_is_back() }
+}
+
+// Notes on the screen where the program is stopped.
+data NotingStops {}
+
+NotingStops is Terminal {
+  forward is_terminal, size, set_exit_sequence, redirect_output, restore_output
+
+  fn set_input_mode(self, mode: InputMode) -> Terminal.set_input_mode {
+    if mode is :stopped { Stdout.write("Stopped\r\n") }
+    Terminal.set_input_mode(mode)
+  }
+}
+
+test "Ctrl-Z gives the screen back before the game stops, and the game then takes it again" {
+  run_as_written()
+  Stdin.after(100ms, "\rp")
+  Stdin.after(1s, "\x1a")
+  Signals.after(1200ms, :cont)
+  Stdin.after(2s, "q")
+  (exit_code, _) = tasks.all(
+    () => with Terminal = NotingStops {} { main() },
+    () => {
+      wait(1500ms)
+      expect screen().contains("Paused")
+    },
+  )
+
+  expect exit_code == 0 and shown_afterward().text().trim_end() == "$ feedback\nStopped\n$"
 }
 
 test "Esc pauses even if another key comes just after it" {

@@ -7,7 +7,14 @@ import extra/tui
 import /src/library { Library }
 import ./terminal_driver { wait_for }
 
-data Case { signal: SignalKind = :int, command: Text }
+// A game that's continued in the background with no signal stops again, at another place.
+data Case {
+  signal: SignalKind = :int,
+  command: Text,
+  is_paused: Bool = true,
+  is_stopped_by_key: Bool = true,
+  stops_again: Bool = false,
+}
 
 // Types the keys, and waits for the text in what's written from then on.
 fn type_until(terminal: net.Conn, keys: Str, text: Str) {
@@ -31,10 +38,12 @@ fn sit_through(folder: Str, case: Case) {
   terminal = Exec.stream(shell, :input) else panic("it has no terminal")
   type_until(terminal, "\"$PROGRAM\" --seed 1 --tapes {folder}\r", "enter play")
   type_until(terminal, "\ra", "Score 100")
-  type_until(terminal, "p", "Paused")
+  if case.is_paused { type_until(terminal, "p", "Paused") }
 
   :ok(game) = Exec.foreground(terminal) else panic("{case}: it isn't in the foreground")
-  type_until(terminal, "\x1a", "Stopped")
+  if not case.is_stopped_by_key { _ = ProcessControl.signal(game, :stop) }
+  type_until(terminal, if case.is_stopped_by_key { "\x1a" } else { "" }, "Stopped")
+  if case.stops_again { type_until(terminal, "bg\r", "Stopped") }
 
   _ = ProcessControl.signal(game, case.signal)
   if case.command == "bg" {
@@ -60,5 +69,20 @@ fn drain(terminal: net.Conn) {
 }
 
 fn main() {
-  for command in ["fg", "bg"] { sit_through("case-{command}", Case { command }) }
+  var cases = List<Case>()
+  for signal in [SignalKind.int, :term] {
+    for command in ["bg", "fg"] {
+      for way in 0..8 {
+        cases.push(Case {
+          signal,
+          command,
+          is_paused: way & 1 == 0,
+          is_stopped_by_key: way & 2 == 0,
+          stops_again: way & 4 != 0,
+        })
+      }
+    }
+  }
+
+  tasks.each_index(cases.size, max_tasks: 8, index => sit_through("case-{index}", cases[index]))
 }
