@@ -52,7 +52,6 @@ None.
 - A run is called "your best yet" only if its score is above zero and beats every kept tape's. Any other shows the score alone.
 - Each new run uses the next seed. Watching and practice use none.
 - The exit code is 0 after Q, 130 after Ctrl-C or the end of input, and 1 if there's no terminal.
-- A game that's suspended by Ctrl-Z acts on SIGINT only once it's in the foreground again.
 - A run that scores becomes a tape however it ends. The ten highest are kept, and of equal scores the one that ended first ranks first.
 - The folder is read when the game starts, when a run starts or ends, and when the list opens. A box keeps the rank that its run had when it ended.
 - A tape that couldn't be saved is tried again at each of those times, and on leaving. If tapes can neither be read nor saved, the line tells of the saving.

@@ -47,7 +47,9 @@ Taking over is **practice**. The three seconds before play as a run-up, and then
 
 If tapes can't be read or saved, the game plays on, and a line under the list and on standard error says why. Each tape is one `.tape` file. A damaged one is left alone, so remove it yourself to stop hearing about it. Tapes from before there were swaps still open, but a version that old reports newer tapes as damaged.
 
-Closing the terminal, SIGTERM, SIGINT, SIGHUP and SIGQUIT save whatever Q would, even if the terminal has stopped taking output. The disk has five seconds for each read or save. After the save, a stalled terminal is waited for, and put back if it returns within ten seconds. If it never does, the game ends about 12 seconds after the save, or up to 17 if it has a line for standard error, and only the keyboard is put back. The longest wait is three minutes, when any of those signals but SIGINT ends the game whatever is stuck. It takes a hung disk with over ten runs still to save, or a terminal that stalls just as it's being put back.
+Closing the terminal, SIGTERM, SIGINT, SIGHUP and SIGQUIT save whatever Q would, even if the terminal has stopped taking output. The disk has five seconds for each read or save. After the save, a stalled terminal is waited for, and put back if it returns within ten seconds. If it never does, the game ends about 11 seconds after the save, or up to 16 if it has a line for standard error, and only the keyboard is put back. The longest wait is three minutes, when any of those signals ends the game whatever is stuck. It takes a hung disk with some three dozen reads and saves still to try, or a terminal that stalls just as Q is putting it back. A suspended game acts on a signal once it's continued, by `bg` or `fg`.
+
+A second SIGINT never cuts a save short, which leaves SIGINT two limits that the other signals don't have. Its three minutes begin only once the game has finished computing, as after many jumps back in a very long tape. And a game that was stopped from outside, not by Ctrl-Z, waits for `fg` if there's input that the shell hasn't read when `bg` continues it.
 
 ## What's proved
 These hold for every seed and every way of steering and swapping. A second here is 20 ticks of the game's clock. Practice has the same rules, but that it pauses and plays on as a run does, once you've taken over, is only tested.
@@ -105,7 +107,8 @@ These hold for every seed and every way of steering and swapping. A second here 
 - The rings, the text around the field, what each key does, that none is lost when keys come quickly, that the clock ticks 20 times a second, and playing again.
 - That each tick waits until the terminal has taken the picture before it, and that no lost time is made up.
 - That the keyboard, the screen and the cursor are put back after Q, Ctrl-C, the end of input, SIGTERM, SIGINT, SIGHUP or SIGQUIT.
-- That those save as Q does on a slow disk or a stalled terminal, and how long that terminal is waited for.
+- That those save as Q does on a slow disk or a stalled terminal, how long that terminal is waited for, and that they end the game within three minutes.
+- That SIGINT and SIGTERM save and end a suspended game once a shell continues it.
 
 Indexes and arithmetic that the compiler can't prove safe are checked as the game runs, and the proofs say nothing about a tick in which such a check fails.
 
@@ -119,4 +122,4 @@ Indexes and arithmetic that the compiler can't prove safe are checked as the gam
 | shelf, library, folder, tape_file | The ten best, keeping them up to date with the folder, its files and their format |
 | winning, warning | The proofs that following routes wins and that crosses come in time, which the program doesn't run |
 | hints, scene, dots, palette | The rings and crosses, and drawing in braille |
-| view, main, output | Keys and text, the terminal and signals, and writing to a terminal that may stall |
+| view, main, output, stop | Keys and text, starting and leaving, writing to a terminal that may stall, and the signals that stop the game |

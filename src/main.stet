@@ -5,14 +5,14 @@ import cli
 import io
 import screen_io { ScreenIo }
 import settings
-import sockets
 import system
 import tasks
 import terminal
-import unix { SignalKind }
+import unix { SignalKind, Terminal }
 import extra/term_ui as ui
 import ./app { App }
 import ./output
+import ./stop { Stop }
 import ./view
 
 // Steer a figure whose delayed copies repeat every move inside nested screens.
@@ -26,10 +26,6 @@ Options is cli.Cli { seed as "--seed N", tapes as "--tapes DIR" }
 // After a signal and its save, a stalled terminal has ten seconds to come back and one to catch up.
 const terminal_patience = 11s
 
-// Any signal but SIGINT ends the program this long after it came, whatever is stuck. That's time
-// for the slowest way out: three rounds of a read and ten saves, at 5s each, and then the terminal.
-const time_to_stop = 3m
-
 // Returns none if no folder was named and there's no home to look in.
 fn tape_folder(options: Options) -> Path? {
   if options.tapes is some(folder) { return folder.path() }
@@ -37,12 +33,12 @@ fn tape_folder(options: Options) -> Path? {
 }
 
 // Runs the view until it ends, and saves what there is to save.
-fn play(edit app: App, screen: terminal.Screen) -> ui.Ending {
+fn play(edit app: App, display: output.Interruptible) -> ui.Ending {
   app.refresh_tapes()
 
   // Esc pauses, so it has to count as a key even if another comes just after it.
   options = ui.Options { uses_mouse: false, uses_alt: false }
-  ending = with ScreenIo = output.Interruptible { screen } {
+  ending = with ScreenIo = display {
     ui.run(edit app, options, (edit draft, edit provider) => with ui.View = edit provider {
       view.show(edit draft, output.Unsent.pace())
     })
@@ -54,48 +50,36 @@ fn play(edit app: App, screen: terminal.Screen) -> ui.Ending {
   ending
 }
 
-// The signals that ask the program to stop, less any that were being ignored when it started.
-fn stop_signals() -> List<SignalKind> {
-  kinds: List<SignalKind> = [:term, :int, :hup, :quit]
-  :held(level, caught) = Signals.catch(kinds, mutes: false, time_to_stop.ms()) else return []
-  _ = Signals.release(level, failed: false)
-  caught
+// Takes over the terminal and plays. After a signal, putting the terminal back is left to do.
+fn play_on_screen(edit app: App) -> (ui.Ending, SignalKind?) {
+  with Stdout = output.SetAside {} {
+    terminal.full_screen(stop.time_limit, screen => with ScreenIo = screen.io() {
+      var ending = ui.Ending.interrupted
+      stop.until_signal(stop_signals => {
+        ending = play(edit app, output.Interruptible { screen, stop_signals })
+      })
+
+      ending
+    })
+  }
 }
 
-// Like `sockets.until_signal`, but a second SIGINT doesn't end the program in the middle of a save.
-fn until_signal(work: fn() -> ui.Ending) -> (ui.Ending, SignalKind?) {
-  sockets.ignore_signals([:int], () => sockets.receive_signals(stop_signals(), signals => {
-    (ending, signal) = tasks.race(work, () => signals.next())
-
-    // The screen's own cancel may have ended that wait before it saw the signal.
-    (ending, signal else tasks.uncanceled(1s, () => signals.next(wait: 0s)))
-  }))
-}
-
-// Reports any trouble with the tapes. If a signal stopped the program, it will exit by that signal.
-fn prepare_to_exit(app: App, signal: SignalKind?) {
-  if app.library.trouble() is some(line) { Log.line("feedback: {system.unquoted_line(line)}") }
-  if signal is some(kind) { Signals.exit_with_signal(kind) }
-}
-
-// Takes over the terminal, plays, and then puts the terminal back.
+// Plays, puts the terminal back, and reports any trouble with the tapes. If a signal stopped the
+// program, it will exit by that signal.
 fn run_on_screen(edit app: App) -> ui.Ending {
-  ((ending, signal), strongest) = terminal.full_screen(time_to_stop, screen => {
-    with ScreenIo = screen.io(), output.Unsent = output.Backlog.new() {
-      (ending, signal) = until_signal(() => play(edit app, screen))
-
-      // Leaving the screen would wait for a terminal that isn't coming back.
-      if signal is some(kind) and not tasks.uncanceled(terminal_patience, output.flush) {
-        prepare_to_exit(app, signal)
-        tasks.quit(kind.exit_code())
+  with output.Unsent = output.Backlog.new(), Stop = stop.Request.new() {
+    stop.within_time_limit(() => {
+      (ending, strongest) = with Terminal = output.Modes.new() { play_on_screen(edit app) }
+      if (strongest else Stop.signal()) is some(kind) {
+        stop.ignoring_signals(() => { _ = tasks.uncanceled(terminal_patience, output.flush) })
+        Signals.exit_with_signal(kind)
+        _ = Terminal.set_input_mode(:normal)
       }
 
-      (ending, signal)
-    }
-  })
-
-  prepare_to_exit(app, strongest else signal)
-  ending
+      if app.library.trouble() is some(line) { Log.line("feedback: {system.unquoted_line(line)}") }
+      ending
+    })
+  }
 }
 
 pub fn main() -> u8 {

@@ -1,10 +1,14 @@
 // What the view writes to the terminal, sent so that a terminal which has stopped taking output
 // can't keep the game from saving, and so that the game knows when to wait for it.
 //
-// The screen's own `draw` finishes a frame even after a signal, and its `write` blocks every task.
+// The screen's own `draw` finishes a frame even after a signal, and its writes block every task.
 // Here, whatever the terminal hasn't taken is set aside for later.
 import screen_io { ScreenIo }
+import sockets { SignalQueue }
+import tasks
 import terminal { Screen }
+import unix { InputMode, Terminal }
+import ./stop { Stop }
 import ./tunnel
 
 // How the terminal is keeping up. A picture is late if it took a tick or more to go.
@@ -45,11 +49,17 @@ pub fn flush() -> Bool {
   true
 }
 
+fn take_unsent() -> List<u8> {
+  bytes = Unsent.bytes()
+  Unsent.remove_first(bytes.size)
+  bytes
+}
+
 // Provide this inside the screen's own provider.
-pub data Interruptible { screen: read Screen }
+pub data Interruptible { screen: read Screen, stop_signals: read SignalQueue }
 
 pub Interruptible is ScreenIo {
-  forward size, palette, is_full_screen, hold, release, read
+  forward size, palette, is_full_screen, hold, release, read, write
 
   fn draw(self, text: Str) -> ScreenIo.draw {
     start = Clock.monotonic()
@@ -59,25 +69,64 @@ pub Interruptible is ScreenIo {
     :done
   }
 
-  fn write(self, text: Str) { Unsent.add(text.bytes) }
-
-  // When the program is resumed, the screen sets itself up again by a write that would block.
+  // When the program is resumed, the screen sets its mode again, so `Modes` has to know by then.
   fn wait_for_resize(self) -> ScreenIo.wait_for_resize {
-    with Stdout = SetAside {} {
+    with Signals = stop.InOrder { stop_signals: @stop_signals } {
       if @screen.wait_for_resize() { :resized } else { :canceled }
     }
   }
 
-  // The screen blocks as it suspends, so this first waits until the terminal is taking output.
+  // The screen can't wait between leaving and stopping, so a dry run first gets its bytes sent.
   fn suspend(self) -> ScreenIo.suspend {
+    with Terminal = DryRun {} {
+      tasks.limit_waits(0s, () => @screen.suspend()) catch _ {}
+    }
+
     if flush() { ScreenIo.suspend() } else { :canceled }
   }
 }
 
-data SetAside {}
+data DryRun {}
 
-SetAside is Stdout {
+DryRun is Terminal {
+  forward is_terminal, size, set_exit_sequence, redirect_output, restore_output
+
+  fn set_input_mode(self, _mode: InputMode) -> Terminal.set_input_mode { :failed(:busy) }
+}
+
+// Provide this around the screen, and `Modes` around that.
+pub data SetAside {}
+
+pub SetAside is Stdout {
   forward flush, write_unbuffered
 
   fn write(self, bytes: [u8]) { Unsent.add(bytes) }
+}
+
+// Setting a mode from the background stops the program, unless the runtime has seen a signal. So
+// after one, the mode is left for the program to put back as it exits.
+pub shared type Modes { current: InputMode = :normal }
+
+pub fn Modes.new() -> Modes { Modes {} }
+
+pub Modes is Terminal {
+  forward is_terminal, size, set_exit_sequence, redirect_output, restore_output
+
+  fn set_input_mode(edit self, mode: InputMode) -> Terminal.set_input_mode {
+    if Stop.signal() is not none {
+      return if mode is :normal { :done(@current) } else { :failed(:busy) }
+    }
+
+    // The screen is left before its mode is. This blocks, but only after the save. For a stop, the
+    // dry run has sent the same bytes.
+    if mode is :normal { Stdout.write(take_unsent()) }
+    if mode is :stopped { _ = take_unsent() }
+
+    outcome = stop.showing_sigint(() => Terminal.set_input_mode(mode))
+    if outcome is :done(_) {
+      @current = if mode is :stopped { :normal } else { mode }
+    }
+
+    outcome
+  }
 }
