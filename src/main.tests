@@ -1,21 +1,13 @@
-// These tests run the real main on a fake terminal. Time is simulated, so waiting takes no time.
+// These tests run the real main on a fake terminal.
 import sim
-import sockets { FakeSignals }
-import system { FakeDisk, FakeEnv, FakeLog, FakeStdin, FakeStdout }
 import tasks
-import unix { FakeTerminal, InputMode, SignalKind }
-import extra/tui
+import unix { InputMode, SignalKind }
 import ./app { Mode }
 import ./floor { Heading }
+import ./stall { Buffer, Room, Stalled }
 import ./tape { Tape }
 
-with Env = FakeEnv.new(),
-  Fs, Disk, FileInfo, FileControl = FakeDisk.new(),
-  Log = FakeLog.new(),
-  Signals = FakeSignals.new(),
-  Stdin = FakeStdin { input: [], stays_open: true },
-  Stdout, Console = FakeStdout.new(),
-  Terminal = FakeTerminal.new()
+with main
 
 test "q quits, and the terminal is put back" {
   // If the q were lost, the program would rightly keep running.
@@ -42,23 +34,6 @@ test "the terminal is put back after SIGTERM" {
 test "it says so if there's no terminal" {
   Terminal.attached = false
   expect main() == 1 and Log.lines.any(line => line.contains("can't use the terminal"))
-}
-
-// What a terminal shows after the program's output, if it showed a shell's prompt before.
-fn shown_afterward() -> tui.Frame {
-  var pane = tui.Pane.new(80, 24, 0)
-  _ = pane.push("$ feedback\r\n".bytes)
-  _ = pane.push(Stdout.out)
-  _ = pane.push("$".bytes)
-  pane.frame(0)
-}
-
-// The shell has its keyboard, its screen, its cursor and its colors again.
-fn expect_terminal_is_back() {
-  shown = shown_afterward()
-  expect Terminal.mode is :normal
-  expect shown.text().trim_end() == "$ feedback\n$" and shown.cursor == (1, 1)
-  expect shown.runs()[1] == [tui.Run { text: "$" }]
 }
 
 // Types what leads to this screen. Returns when it will be there, and a word that it shows.
@@ -101,37 +76,6 @@ test "so does the end of the keyboard's input" {
   expect_terminal_is_back()
 }
 
-// A terminal that takes only `room` bytes of each write between two times.
-type Stalling { from: MonotonicTime, until: MonotonicTime, room: Size }
-
-fn Stalling.is_stalled(self) -> Bool { @from <= Clock.monotonic() < @until }
-
-Stalling is Stdout {
-  forward flush
-
-  // A real one would hold up every task here, and no signal could cut that short.
-  fn write(self, data: [u8]) {
-    expect not @is_stalled() or has_tape()
-    Stdout.write(data)
-  }
-
-  fn write_unbuffered(self, data: [u8], more_ms: Int) -> Stdout.write_unbuffered {
-    if not @is_stalled() or data.is_empty() { return Stdout.write_unbuffered(data, more_ms) }
-    taken = min(@room, data.size - 1)
-    Stdout.write(data[..taken])
-    if tasks.sleep(@until - Clock.monotonic()) is not :woke {
-      if taken == 0 { return :canceled }
-      _ = tasks.uncanceled(Duration.from_ms(more_ms), () => tasks.sleep(@until - Clock.monotonic()))
-      if @is_stalled() { return :torn(taken) }
-    }
-
-    Stdout.write(data[taken..])
-    :done
-  }
-}
-
-fn has_tape() -> Bool { Fs.files.keys().any(path => path.ends_with(".tape")) }
-
 type StallInMs = Int where 200 <= it <= 10_000
 
 test "a signal saves at once whatever a stalled terminal was sent, and it's put back later" (
@@ -151,53 +95,19 @@ test "a signal saves at once whatever a stalled terminal was sent, and it's put 
   signal: SignalKind = sim.one_of([SignalKind.term, :int, :hup, :quit])
   Signals.after(2200ms, signal)
 
-  now = Clock.monotonic()
-  until = now + 2200ms + Duration.from_ms(comes_back_after)
-  (_, was_saved_at_once) = with Stdout = Stalling { from: now + 2s, until, room } {
+  now = Clock.now()
+  terminal = Stalled {
+    from: now + 2s,
+    until: now + 2200ms + Duration.from_ms(comes_back_after),
+    intake: :start_of_each_write(room),
+  }
+
+  (_, was_saved_at_once) = with Stdout = terminal {
     tasks.all(main, () => tasks.sleep(2300ms) is :woke and has_tape())
   }
 
   expect was_saved_at_once and Signals.exit_signal == signal and Log.lines.is_empty()
   expect_terminal_is_back()
-}
-
-// How much more a stalled terminal's buffer can hold.
-shared port Room = Buffer { fill }
-
-type Buffer { room: Size }
-
-fn Buffer.fill(edit self, bytes: Size) -> Size {
-  taken = min(@room, bytes)
-  @room -= taken
-  taken
-}
-
-// A terminal that stalls between two times, and takes output meanwhile until its buffer is full.
-type Filling { from: MonotonicTime, until: MonotonicTime }
-
-fn Filling.takes(self, data: [u8]) -> Size {
-  if @from <= Clock.monotonic() < @until { Room.fill(data.size) } else { data.size }
-}
-
-Filling is Stdout {
-  forward flush
-
-  // The rest would hold up every task, and with them the save and SIGINT's time limit.
-  fn write(self, data: [u8]) {
-    expect @takes(data) == data.size
-    Stdout.write(data)
-  }
-
-  fn write_unbuffered(self, data: [u8], _more_ms: Int) -> Stdout.write_unbuffered {
-    taken = @takes(data)
-    Stdout.write(data[..taken])
-    if taken < data.size and tasks.sleep(@until - Clock.monotonic()) is not :woke {
-      return if taken == 0 { :canceled } else { :torn(taken) }
-    }
-
-    Stdout.write(data[taken..])
-    :done
-  }
 }
 
 test "wherever a stalled terminal's buffer fills, a signal saves at once and ends the game" (
@@ -215,14 +125,19 @@ test "wherever a stalled terminal's buffer fills, a signal saves at once and end
   signal: SignalKind = sim.one_of([SignalKind.int, :term, :hup, :quit])
   Signals.after(2200ms, signal)
 
-  now = Clock.monotonic()
-  terminal = Filling { from: now + 2s, until: now + 2200ms + if comes_back { 10s } else { 1h } }
+  now = Clock.now()
+  terminal = Stalled {
+    from: now + 2s,
+    until: now + 2200ms + if comes_back { 10s } else { 1h },
+    intake: :until_buffer_is_full,
+  }
+
   (_, was_saved_at_once) = with Room = Buffer { room }, Stdout = terminal {
     tasks.all(main, () => tasks.sleep(2300ms) is :woke and has_tape())
   }
 
   expect was_saved_at_once and Signals.exit_signal == signal and Log.lines.is_empty()
-  expect Clock.monotonic() - now <= 2200ms + 11s and Terminal.mode is :normal
+  expect Clock.now() - now <= 2200ms + 11s and Terminal.mode is :normal
   if comes_back { expect_terminal_is_back() }
 }
 
@@ -297,22 +212,16 @@ test "every key counts, however soon it comes after another" (presses: List<(Pre
   expect (app.mode is :paused) == is_paused and app.run.heading == heading
 }
 
-// A terminal that keeps the game waiting for what it writes.
-type Lagging =
-  | stall(from: MonotonicTime, until: MonotonicTime)
-  | trickle(from: MonotonicTime, bytes_per_second: Int)
+// A terminal that slows down at some time. It takes each second's bytes at once, since a real one
+// empties its buffer in large pieces.
+data Trickling { from: Moment, bytes_per_second: Int }
 
-Lagging is Stdout {
+Trickling is Stdout {
   forward flush, write
 
   fn write_unbuffered(self, data: [u8], more_ms: Int) -> Stdout.write_unbuffered {
-    now = Clock.monotonic()
-    match self {
-      :stall(from, until) => if from <= now < until { wait(until - now) }
-      // It takes each second's bytes at once, since a real one empties its buffer in large pieces.
-      :trickle(from, bytes_per_second) => if from <= now {
-        wait(1s * ((Stdout.out.size % bytes_per_second + data.size) / bytes_per_second))
-      }
+    if @from <= Clock.now() {
+      wait(1s * ((Stdout.out.size % @bytes_per_second + data.size) / @bytes_per_second))
     }
 
     Stdout.write_unbuffered(data, more_ms)
@@ -331,34 +240,28 @@ Keyboard is Stdin {
   }
 }
 
-// Runs the game on this terminal while `player` presses keys and looks at it, and then presses Q.
-fn sit_at(edit app: App, terminal: Lagging, player: concurrent fn()) {
+// Runs the game while `player` presses keys and looks at it, and then presses Q.
+fn beside_player(game: fn() -> ui.Ending, player: concurrent fn()) {
   run_as_written()
   sim.set_max_delay(0ms)
-  _ = tasks.all(
+  _ = tasks.all(game, () => {
+    // From here, a wait of whole ticks ends between two of them.
+    wait(25ms)
+    player()
+    press("q")
+  })
+}
+
+fn sit_at(edit app: App, terminal: Stalled, player: concurrent fn()) {
+  beside_player(
     () => with Stdin = Keyboard {}, Stdout = terminal { run_on_screen(edit app) },
-    () => {
-      // From here, a wait of whole ticks ends between two of them.
-      wait(25ms)
-      player()
-      press("q")
-    },
+    player,
   )
 }
 
-fn wait(time: Duration) { _ = tasks.sleep(time) }
-
-fn press(keys: Str) { Stdin.input.extend(keys) }
-
-fn screen() -> Text {
-  var pane = tui.Pane.new(80, 24, 0)
-  _ = pane.push(Stdout.out)
-  pane.frame(0).text()
-}
-
-fn stalling(after: Duration, lasting: Duration) -> Lagging {
-  from = Clock.monotonic() + after
-  :stall(from, from + lasting)
+fn stalling(after: Duration, lasting: Duration) -> Stalled {
+  from = Clock.now() + after
+  Stalled { from, until: from + lasting }
 }
 
 // Starts seed 1's run, and returns at tick 40.
@@ -396,10 +299,14 @@ test "a run waits for a stalled terminal, and then goes on at its usual pace" {
 // All that the terminal is sent before the first burn, if it's this slow from tick 40.
 fn sent_at(bytes_per_second: Int) -> List<u8> {
   var app = App.new(1)
-  sit_at(edit app, :trickle(Clock.monotonic() + 2025ms, bytes_per_second), () => {
-    score_100()
-    while not Stdout.out.contains("♥♥♥♥·") { wait(1s) }
-  })
+  terminal = Trickling { from: Clock.now() + 2025ms, bytes_per_second }
+  beside_player(
+    () => with Stdin = Keyboard {}, Stdout = terminal { run_on_screen(edit app) },
+    () => {
+      score_100()
+      while not Stdout.out.contains("♥♥♥♥·") { wait(1s) }
+    },
+  )
 
   sent = replace(edit Stdout.out, [])
   copy sent.cut_bytes("♥♥♥♥·").0

@@ -2,11 +2,11 @@
 import file_details
 import io
 import sim
-import tasks
 import extra/tui
 import server/scenarios { HostProcess, becomes_true, main_host, start_command }
 import ./library { Library }
 import ./main
+import ./stall { Stalled }
 import ./tape { Tape }
 import ./tape_file
 import ./view
@@ -182,25 +182,6 @@ test "on a slow disk, a signal saves the run as Q does" with scenarios {
     expect words == if read > 5s { "feedback: Tapes can't be read: it's busy (tapes)" } else { "" }
     expect tapes_in("tapes") == [tape.with_catches(1)]
   })
-}
-
-// A terminal that takes nothing between two times.
-data Stalled { from: Moment, until: Moment }
-
-Stalled is Stdout {
-  forward flush
-
-  // A real one would hold up every task here.
-  fn write(self, data: [u8]) {
-    expect not (@from <= Clock.now() < @until)
-    Stdout.write(data)
-  }
-
-  fn write_unbuffered(self, data: [u8], more_ms: Int) -> Stdout.write_unbuffered {
-    is_stalled = @from <= Clock.now() < @until
-    if is_stalled and tasks.sleep(@until - Clock.now()) is not :woke { return :canceled }
-    Stdout.write_unbuffered(data, more_ms)
-  }
 }
 
 test "after a slow save, a stalled terminal still has ten seconds to come back" with scenarios {
