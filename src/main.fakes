@@ -5,6 +5,7 @@ import system { FakeDisk, FakeEnv, FakeLog, FakeStdin, FakeStdout }
 import tasks
 import unix { FakeTerminal }
 import extra/tui
+import ./app { Mode }
 
 with Env = FakeEnv.new(),
   Fs, Disk, FileInfo, FileControl = FakeDisk.new(),
@@ -41,4 +42,16 @@ pub fn expect_terminal_is_back() {
   expect Terminal.mode is :normal
   expect shown.text().trim_end() == "$ feedback\n$" and shown.cursor == (1, 1)
   expect shown.runs()[1] == [tui.Run { text: "$" }]
+}
+
+// Types what leads to this screen. Returns when it will be there, and a word that it shows.
+pub fn lead_to(mode: Mode) -> (Duration, Str) {
+  if mode is not :title { Stdin.after(100ms, "\r") }
+  if mode is :paused { Stdin.after(200ms, "p") }
+  match mode {
+    :title => (1s, "enter play")
+    :playing => (1s, "Score")
+    :paused => (1s, "Paused")
+    :over => (80s, "Game over")
+  }
 }

@@ -66,7 +66,7 @@ fn play_on_screen(edit app: App) -> (ui.Ending, SignalKind?) {
 
 // Plays, puts the terminal back, and reports any trouble with the tapes. If a signal stopped the
 // program, it will exit by that signal.
-fn run_on_screen(edit app: App) -> ui.Ending {
+pub fn run_on_screen(edit app: App) -> ui.Ending {
   with output.Unsent = output.Backlog.new(), Stop = stop.Request.new() {
     stop.within_time_limit(() => {
       (ending, strongest) = with Terminal = output.Modes.new() { play_on_screen(edit app) }

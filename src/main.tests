@@ -1,173 +1,11 @@
-// These tests run the real main on a fake terminal.
-import sim
-import tasks
-import unix { InputMode, SignalKind }
-import ./app { Mode }
+// Starting the program, and its reading of keys.
 import ./floor { Heading }
-import ./stall { Buffer, Room, Stalled }
-import ./tape { Tape }
 
 with main
-
-test "q quits, and the terminal is put back" {
-  // If the q were lost, the program would rightly keep running.
-  run_as_written()
-  Stdin.after(1s, "\r")
-  Stdin.after(2s, "q")
-  expect main() == 0 and Terminal.mode is :normal
-  expect Stdout.out.contains("Score")
-}
-
-test "Ctrl-C isn't a success, and the terminal is put back" {
-  run_as_written()
-  Stdin.after(1s, "\x03")
-  expect main() == 130 and Terminal.mode is :normal
-}
-
-test "the terminal is put back after SIGTERM" {
-  run_as_written()  // If the signal were lost, the program would rightly keep running.
-  Signals.after(1s, :term)
-  _ = main()
-  expect Terminal.mode is :normal and Signals.exit_signal == :term
-}
 
 test "it says so if there's no terminal" {
   Terminal.attached = false
   expect main() == 1 and Log.lines.any(line => line.contains("can't use the terminal"))
-}
-
-// Types what leads to this screen. Returns when it will be there, and a word that it shows.
-fn lead_to(mode: Mode) -> (Duration, Str) {
-  if mode is not :title { Stdin.after(100ms, "\r") }
-  if mode is :paused { Stdin.after(200ms, "p") }
-  match mode {
-    :title => (1s, "enter play")
-    :playing => (1s, "Score")
-    :paused => (1s, "Paused")
-    :over => (80s, "Game over")
-  }
-}
-
-test "Q and Ctrl-C give the terminal back from every screen" {
-  run_as_written()
-  Env.arguments = ["--seed", "16"]  // Standing still loses this run within 80 seconds.
-  (time, word) = lead_to(each(Mode.all))
-  (key, exit_code) = each(("q", 0), ("Q", 0), ("\x03", 130))
-  Stdin.after(time, key)
-  expect main() == exit_code and Stdout.out.contains(word)
-  expect_terminal_is_back()
-}
-
-test "so does every signal that asks the program to stop" {
-  run_as_written()
-  (time, word) = lead_to(each(Mode.title, Mode.playing, Mode.paused))
-  signal: SignalKind = each(:term, :int, :hup, :quit)
-  Signals.after(time, signal)
-  _ = main()
-  expect Signals.exit_signal == signal and Stdout.out.contains(word)
-  expect_terminal_is_back()
-}
-
-test "so does the end of the keyboard's input" {
-  run_as_written()
-  _ = lead_to(:playing)
-  Stdin.stays_open = false
-  expect main() == 130
-  expect_terminal_is_back()
-}
-
-type StallInMs = Int where 200 <= it <= 10_000
-
-test "a signal saves at once whatever a stalled terminal was sent, and it's put back later" (
-  comes_back_after: StallInMs,
-  room: u8,
-  is_paused: Bool,
-  is_resumed: Bool,
-) {
-  set_time_limit(120s)
-  run_as_written()
-  sim.set_max_delay(0ms)
-  Env.arguments = ["--seed", "1", "--tapes", "tapes"]
-  Stdin.after(10ms, "\ra")
-  if is_paused { Stdin.after(1800ms, "p") }
-  if is_resumed { Signals.after(2050ms, :cont) }
-  Stdin.after(2100ms, sim.one_of(["x", "p", "q", "\x03", "\x1a"]))
-  signal: SignalKind = sim.one_of([SignalKind.term, :int, :hup, :quit])
-  Signals.after(2200ms, signal)
-
-  now = Clock.now()
-  terminal = Stalled {
-    from: now + 2s,
-    until: now + 2200ms + Duration.from_ms(comes_back_after),
-    intake: :start_of_each_write(room),
-  }
-
-  (_, was_saved_at_once) = with Stdout = terminal {
-    tasks.all(main, () => tasks.sleep(2300ms) is :woke and has_tape())
-  }
-
-  expect was_saved_at_once and Signals.exit_signal == signal and Log.lines.is_empty()
-  expect_terminal_is_back()
-}
-
-test "wherever a stalled terminal's buffer fills, a signal saves at once and ends the game" (
-  room: u8,
-  is_suspended: Bool,
-  comes_back: Bool,
-) {
-  set_time_limit(120s)
-  run_as_written()
-  sim.set_max_delay(0ms)
-  Env.arguments = ["--seed", "1", "--tapes", "tapes"]
-  Stdin.after(10ms, "\ra")
-  Stdin.after(1800ms, "p")
-  if is_suspended { Stdin.after(2100ms, "\x1a") }
-  signal: SignalKind = sim.one_of([SignalKind.int, :term, :hup, :quit])
-  Signals.after(2200ms, signal)
-
-  now = Clock.now()
-  terminal = Stalled {
-    from: now + 2s,
-    until: now + 2200ms + if comes_back { 10s } else { 1h },
-    intake: :until_buffer_is_full,
-  }
-
-  (_, was_saved_at_once) = with Room = Buffer { room }, Stdout = terminal {
-    tasks.all(main, () => tasks.sleep(2300ms) is :woke and has_tape())
-  }
-
-  expect was_saved_at_once and Signals.exit_signal == signal and Log.lines.is_empty()
-  expect Clock.now() - now <= 2200ms + 11s and Terminal.mode is :normal
-  if comes_back { expect_terminal_is_back() }
-}
-
-// Notes on the screen where the program is stopped.
-data NotingStops {}
-
-NotingStops is Terminal {
-  forward is_terminal, size, set_exit_sequence, redirect_output, restore_output
-
-  fn set_input_mode(self, mode: InputMode) -> Terminal.set_input_mode {
-    if mode is :stopped { Stdout.write("Stopped\r\n") }
-    Terminal.set_input_mode(mode)
-  }
-}
-
-test "Ctrl-Z gives the screen back before the game stops, and the game then takes it again" {
-  run_as_written()
-  Stdin.after(100ms, "\rp")
-  Stdin.after(1s, "\x1a")
-  Signals.after(1200ms, :cont)
-  Stdin.after(2s, "q")
-  (exit_code, _) = tasks.all(
-    () => with Terminal = NotingStops {} { main() },
-    () => {
-      wait(1500ms)
-      expect screen().contains("Paused")
-    },
-  )
-
-  expect exit_code == 0 and shown_afterward().text().trim_end() == "$ feedback\nStopped\n$"
 }
 
 test "Esc pauses even if another key comes just after it" {
@@ -210,254 +48,4 @@ test "every key counts, however soon it comes after another" (presses: List<(Pre
   app.start_run()
   expect run_on_screen(edit app) is :quit
   expect (app.mode is :paused) == is_paused and app.run.heading == heading
-}
-
-// A terminal that slows down at some time. It takes each second's bytes at once, since a real one
-// empties its buffer in large pieces.
-data Trickling { from: Moment, bytes_per_second: Int }
-
-Trickling is Stdout {
-  forward flush, write
-
-  fn write_unbuffered(self, data: [u8], more_ms: Int) -> Stdout.write_unbuffered {
-    if @from <= Clock.now() {
-      wait(1s * ((Stdout.out.size % @bytes_per_second + data.size) / @bytes_per_second))
-    }
-
-    Stdout.write_unbuffered(data, more_ms)
-  }
-}
-
-// The fake's own read doesn't notice keys that are pressed while it waits.
-data Keyboard {}
-
-Keyboard is Stdin {
-  forward read_into, open_file, stat_file
-
-  fn read(self, max_bytes: Int) -> Stdin.read {
-    while Stdin.input.is_empty() and tasks.sleep(5ms) is :woke {}
-    Stdin.read(max_bytes)
-  }
-}
-
-// Runs the game while `player` presses keys and looks at it, and then presses Q.
-fn beside_player(game: fn() -> ui.Ending, player: concurrent fn()) {
-  run_as_written()
-  sim.set_max_delay(0ms)
-  _ = tasks.all(game, () => {
-    // From here, a wait of whole ticks ends between two of them.
-    wait(25ms)
-    player()
-    press("q")
-  })
-}
-
-fn sit_at(edit app: App, terminal: Stalled, player: concurrent fn()) {
-  beside_player(
-    () => with Stdin = Keyboard {}, Stdout = terminal { run_on_screen(edit app) },
-    player,
-  )
-}
-
-fn stalling(after: Duration, lasting: Duration) -> Stalled {
-  from = Clock.now() + after
-  Stalled { from, until: from + lasting }
-}
-
-// Starts seed 1's run, and returns at tick 40.
-fn score_100() {
-  press("\ra")
-  wait(550ms)
-  press(" ")
-  wait(1450ms)
-  expect screen().contains("Score 100")
-}
-
-// That run, if nothing more is pressed.
-fn tape_of_100() -> Tape {
-  tape.played(1, 1000, run => if run.now < 11 { :left } else { :still }).0
-}
-
-test "a run waits for a stalled terminal, and then goes on at its usual pace" {
-  var app = App.new(1)
-  sit_at(edit app, stalling(after: 2025ms, lasting: 60s), () => {
-    score_100()
-    wait(60s + 25ms)
-    expect screen().contains("♥♥♥♥♥") and not screen().contains("Paused")
-
-    // The picture that had to wait was tick 41's.
-    wait(50ms * (749 - 41))
-    expect not screen().contains("Game over")
-    wait(50ms)
-    expect screen().contains("Game over")
-  })
-
-  expect app.tape == tape_of_100() and app.tape.seconds() == 37
-  expect app.tape.burns.map(burn => Int(burn.tick)) == [169, 390, 464, 609, 750]
-}
-
-// All that the terminal is sent before the first burn, if it's this slow from tick 40.
-fn sent_at(bytes_per_second: Int) -> List<u8> {
-  var app = App.new(1)
-  terminal = Trickling { from: Clock.now() + 2025ms, bytes_per_second }
-  beside_player(
-    () => with Stdin = Keyboard {}, Stdout = terminal { run_on_screen(edit app) },
-    () => {
-      score_100()
-      while not Stdout.out.contains("♥♥♥♥·") { wait(1s) }
-    },
-  )
-
-  sent = replace(edit Stdout.out, [])
-  copy sent.cut_bytes("♥♥♥♥·").0
-}
-
-test "a slow terminal is given the same pictures as a quick one" {
-  (slow, quick) = (sent_at(each(4000, 20_000)), sent_at(Int.max_value()))
-  expect slow.size == quick.size and slow == quick
-}
-
-test "on a stalled terminal P pauses, and a key that steers holds for the next tick" {
-  key = each("p", "\x1b[A")
-  var app = App.new(1)
-  sit_at(edit app, stalling(after: 2025ms, lasting: 10s), () => {
-    score_100()
-    wait(5s)
-    press(key)
-    wait(5s + 75ms)
-    expect screen().contains("♥♥♥♥♥") and screen().contains("Paused") == (key == "p")
-  })
-
-  headings = app.tape.moves[40..].map(move => move.heading)
-  expect headings == if key == "p" { [Heading.still] } else { [Heading.still, :up] }
-}
-
-fn watching(take tape: Tape) -> App {
-  var app = App.new(1)
-  app.review.watch(Frozen.of(tape))
-  app
-}
-
-test "a tape waits for a stalled terminal" {
-  var app = watching(tape_of_100())
-  sit_at(edit app, stalling(after: 2025ms, lasting: 20s), () => {
-    wait(22s + 25ms)
-    expect screen().contains("Tape 0:02 / 0:37") and not screen().contains("Paused")
-    wait(1s)
-    expect screen().contains("Tape 0:03 / 0:37")
-  })
-}
-
-test "a run-up waits for a stalled terminal" {
-  var app = watching(tape_of_100())
-  sit_at(edit app, stalling(after: 5030ms, lasting: 20s), () => {
-    wait(5s)
-    press("\r")
-    wait(20s + 25ms)
-    expect screen().contains("Your turn in 3")
-    wait(50ms * 58)
-    expect screen().contains("Your turn in 1")
-    wait(50ms)
-    expect not screen().contains("Your turn")
-  })
-
-  expect app.review.top() is some(:practicing(practice))
-    and practice.run.now == 100
-    and practice.run.lives == 5
-}
-
-test "practice waits for a stalled terminal" {
-  var app = watching(tape_of_100())
-  sit_at(edit app, stalling(after: 8025ms, lasting: 20s), () => {
-    wait(5s)
-    press("\r")
-    wait(23s + 25ms)
-  })
-
-  // The two ticks before this one look as tick 100 does, so they needed no sending.
-  expect app.review.top() is some(:practicing(practice))
-    and practice.run.now == 103
-    and practice.run.lives == 5
-}
-
-data Broken {}
-
-Broken is Stdout {
-  forward flush, write
-
-  fn write_unbuffered(self, _data: [u8], _more_ms: Int) -> Stdout.write_unbuffered {
-    :failed(:other)
-  }
-}
-
-test "a picture that couldn't be written to the terminal doesn't count as taken" {
-  run_as_written()
-  var app = App.new(1)
-  app.start_run()
-  Stdin.after(1s, "q")
-  ending = with Stdout = Broken {} { run_on_screen(edit app) }
-  expect ending is :quit and app.run.now == 0
-}
-
-type LagInMs = Int where 0 <= it <= 2000
-
-const end_of_picture = "\x1b[?2026l"
-
-// A terminal that takes each of these times over a picture. Q is pressed as the last one begins.
-type Uneven { lags: List<LagInMs> }
-
-Uneven is Stdout {
-  forward flush, write
-
-  fn write_unbuffered(self, data: [u8], more_ms: Int) -> Stdout.write_unbuffered {
-    taken = Stdout.out.utf8_lossy().count(end_of_picture)
-    if taken == @lags.size - 1 { press("q") }
-    if @lags.get(taken) is some(lag) { wait(Duration.from_ms(lag)) }
-    Stdout.write_unbuffered(data, more_ms)
-  }
-}
-
-type Moving = run | tape | run_up | practice
-
-// Returns what the terminal was sent, the tick that was reached, and how long that took.
-fn play_on(terminal: Uneven, moving: Moving) -> (List<u8>, Int, Duration) {
-  var app = if moving is :run { App.new(1) } else { watching(tape_of_100()) }
-  if moving is :run { app.start_run() }
-
-  // A new run's picture seldom changes. Five seconds in, a spark is falling.
-  if edit app.review.top() is some(:watching(playback)) { playback.jump_ahead() }
-  if moving is :run_up | :practice { app.review.take_over() }
-  if moving is :practice {
-    for _ in 0..60 { app.review.tick() }
-  }
-
-  start = Clock.monotonic()
-  _ = with Stdout = terminal { run_on_screen(edit app) }
-  tick = match app.review.top() {
-    some(:watching(playback)) => playback.run.now
-    some(:practicing(practice)) => practice.run.now - practice.run_up
-    else => app.run.now
-  }
-
-  (replace(edit Stdout.out, []), tick, Clock.monotonic() - start)
-}
-
-test "however the terminal lags, the game only waits for it, and skips and hurries nothing" (
-  moving: Moving,
-  lags: [LagInMs; 8],
-  last_lag: LagInMs,
-) {
-  set_time_limit(120s)
-  run_as_written()
-  sim.set_max_delay(0ms)
-  (pictures, tick, time) = play_on(Uneven { lags: List.filled(9, 0) }, moving)
-  (late_pictures, late_tick, late_time) = play_on(Uneven { lags: lags + [last_lag] }, moving)
-  expect late_tick == tick and late_pictures == pictures
-
-  // A picture that's taken within its tick costs no time. No other's delay is ever made up, and the
-  // screen takes a millisecond more to notice that it's over.
-  delay = (late_time - time).ms() - last_lag
-  expect lags.sum(lag => max(lag - 50, 0))
-    <= delay
-    <= lags.sum(lag => if lag < 50 { 0 } else { lag + 1 })
 }
