@@ -6,6 +6,7 @@ import tasks
 import unix { FakeTerminal }
 import extra/tui
 import ./app { Mode }
+import ./library { Library }
 
 with Env = FakeEnv.new(),
   Fs, Disk, FileInfo, FileControl = FakeDisk.new(),
@@ -14,6 +15,20 @@ with Env = FakeEnv.new(),
   Stdin = FakeStdin { input: [], stays_open: true },
   Stdout, Console = FakeStdout.new(),
   Terminal = FakeTerminal.new()
+
+// The fake's own read doesn't notice keys that are pressed while it waits.
+pub data Keyboard {}
+
+pub Keyboard is Stdin {
+  forward read_into, open_file, stat_file
+
+  fn read(self, max_bytes: Int) -> Stdin.read {
+    while Stdin.input.is_empty() and tasks.sleep(5ms) is :woke {}
+    Stdin.read(max_bytes)
+  }
+}
+
+pub fn set_arguments(take arguments: List<Text>) { Env.arguments = arguments }
 
 pub fn wait(time: Duration) { _ = tasks.sleep(time) }
 
@@ -54,4 +69,20 @@ pub fn lead_to(mode: Mode) -> (Duration, Str) {
     :paused => (1s, "Paused")
     :over => (80s, "Game over")
   }
+}
+
+// Starts seed 1's run, and returns at tick 40.
+pub fn score_100() {
+  press("\ra")
+  wait(550ms)
+  press(" ")
+  wait(1450ms)
+  expect screen().contains("Score 100")
+}
+
+// The scores of the tapes in the folder "tapes".
+pub fn kept_scores() -> List<Int> {
+  var library = Library.new("tapes")
+  library.refresh()
+  library.shelf.entries.map(entry => Int(entry.tape.score))
 }

@@ -1,14 +1,32 @@
 // Starting the program, and its reading of keys.
+import server/scenarios { CommandResult, run_command }
 import ./floor { Heading }
 
-with main
+test "a wrong option is reported, with no need for a terminal" with scenarios {
+  (arguments, problem) = each(
+    ("--seed x", "--seed has to be an integer"),
+    ("--tapes", "--tapes needs a value after it: DIR"),
+  )
+  scenarios.run(main, autostart: false, () => {
+    expect run_command(arguments)
+      == CommandResult { exit_code: 2, stderr: "feedback: {problem} (see --help)\n" }
+  })
+}
 
-test "it says so if there's no terminal" {
+test "--help lists the options, with no need for a terminal" with scenarios {
+  scenarios.run(main, autostart: false, () => {
+    help = run_command("--help")
+    expect help.exit_code == 0 and help.stderr == ""
+    expect help.stdout.contains("--seed N") and help.stdout.contains("--tapes DIR")
+  })
+}
+
+test "it says so if there's no terminal" with main {
   Terminal.attached = false
   expect main() == 1 and Log.lines.any(line => line.contains("can't use the terminal"))
 }
 
-test "Esc pauses even if another key comes just after it" {
+test "Esc pauses even if another key comes just after it" with main {
   run_as_written()
   Stdin.after(100ms, "\r")
   Stdin.after(1s, "\x1b")
@@ -31,7 +49,8 @@ table Press | bytes: Str | heading: Heading? {
 
 type GapInMs = Int where 0 <= it <= 100
 
-test "every key counts, however soon it comes after another" (presses: List<(Press, GapInMs)>) {
+test "every key counts, however soon it comes after another" (presses: List<(Press, GapInMs)>)
+    with main {
   run_as_written()
   var time = 100ms, is_paused = false, heading = Heading.still
   for (press, gap) in presses.first_items(10) {

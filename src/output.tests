@@ -4,23 +4,11 @@ import tasks
 import extra/term_ui as ui
 import ./app { App }
 import ./floor { Heading }
-import ./main { press, run_on_screen, screen, wait }
+import ./main { Keyboard, press, run_on_screen, score_100, screen, wait }
 import ./stall { Stalled }
 import ./tape { Tape }
 
 with main
-
-// The fake's own read doesn't notice keys that are pressed while it waits.
-data Keyboard {}
-
-Keyboard is Stdin {
-  forward read_into, open_file, stat_file
-
-  fn read(self, max_bytes: Int) -> Stdin.read {
-    while Stdin.input.is_empty() and tasks.sleep(5ms) is :woke {}
-    Stdin.read(max_bytes)
-  }
-}
 
 // Runs the game while `player` presses keys and looks at it, and then presses Q.
 fn beside_player(game: fn() -> ui.Ending, player: concurrent fn()) {
@@ -44,15 +32,6 @@ fn sit_at(edit app: App, terminal: Stalled, player: concurrent fn()) {
 fn stalling(after: Duration, lasting: Duration) -> Stalled {
   from = Clock.now() + after
   Stalled { from, until: from + lasting }
-}
-
-// Starts seed 1's run, and returns at tick 40.
-fn score_100() {
-  press("\ra")
-  wait(550ms)
-  press(" ")
-  wait(1450ms)
-  expect screen().contains("Score 100")
 }
 
 // That run, if nothing more is pressed.

@@ -75,6 +75,29 @@ test "another game's tape counts in the next list, and in the next run's Best" w
   })
 }
 
+test "the list is whole, wherever in its read another game replaces the tenth tape" with scenarios {
+  set_time_limit(120s)
+  on_a_machine(() => {
+    keep_in("tapes", List.filled(10, tape.with_catches(1)))
+    game = open_game()
+    operation = each(1..=60)
+    (_, other_save) = sim.pause_at_file_operation(
+      operation,
+      1s,
+      () => press(game, "t"),
+      _ => keep_in("tapes", [tape.with_catches(2)]),
+    )
+
+    if operation == 60 { expect other_save is none }  // So no operation was left out.
+
+    scenarios.wait(2s)
+    rows = view.list_rows(screen(game))
+    expect rows.size == 10 and rows[0].starts_with("▸ 1 300 ") == (other_save is not none)
+    expect not screen(game).contains("Tapes can't")
+    expect quit(game) == "" and game.stderr() == ""
+  })
+}
+
 test "tapes that were moved away don't keep a run out, and aren't written back" with scenarios {
   on_a_machine(() => {
     ten = List.filled(10, tape.with_catches(2))

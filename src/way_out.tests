@@ -6,7 +6,10 @@ import unix { InputMode, SignalKind }
 import server/scenarios { HostProcess, becomes_true }
 import ./app { Mode }
 import ./machine { last_words, on_a_machine, open_game, play, press, screen, tapes_in }
-import ./main { expect_terminal_is_back, has_tape, lead_to, shown_afterward, wait }
+import ./main {
+  Keyboard, expect_terminal_is_back, has_tape, kept_scores, lead_to, score_100, shown_afterward,
+  wait,
+}
 import ./stall { Buffer, Room, Stalled }
 import ./tape
 
@@ -20,6 +23,23 @@ NotingStops is Terminal {
     if mode is :stopped { Stdout.write("Stopped\r\n") }
     Terminal.set_input_mode(mode)
   }
+}
+
+// Runs seed 1 on this terminal beside `player`, who begins halfway to the first tick. Returns the
+// exit code.
+fn sit_at(terminal: Stalled, player: concurrent fn()) -> u8 {
+  run_as_written()
+  sim.set_max_delay(0ms)
+  main.set_arguments(["--seed", "1", "--tapes", "tapes"])
+  (exit_code, _) = tasks.all(
+    () => with Stdin = Keyboard {}, Stdout = terminal, Terminal = NotingStops {} { main.main() },
+    () => {
+      wait(25ms)
+      player()
+    },
+  )
+
+  exit_code
 }
 
 table Exit     | code: Int {
@@ -161,6 +181,43 @@ test "a signal during the save at the end of a run neither loses it nor keeps it
 }
 
 // ---- A stalled terminal
+
+test "Q saves at once on a stalled terminal, and puts it back however late it returns" with main {
+  now = Clock.now()
+  exit_code = sit_at(Stalled { from: now + 3s, until: now + 34s }, () => {
+    score_100()
+    main.press("p")
+    wait(2s)
+    main.press("q")
+    wait(1s)
+    expect kept_scores() == [100] and main.screen().contains("Paused")
+  })
+
+  expect exit_code == 0 and Clock.now() - now >= 34s and kept_scores() == [100]
+  expect_terminal_is_back()
+}
+
+test "Ctrl-Z on a stalled terminal stops the game once it returns, and the run goes on" with main {
+  now = Clock.now()
+  Signals.after(6600ms, :cont)  // as `fg` does
+  exit_code = sit_at(Stalled { from: now + 2025ms, until: now + 6025ms }, () => {
+    score_100()
+    wait(2s)
+    main.press("\x1a")
+    wait(2s - 1ms)
+    expect main.screen().contains("Score 100") and Terminal.mode is :full_screen
+
+    wait(500ms)
+    shown = shown_afterward()
+    expect shown.text().trim_end() == "$ feedback\nStopped\n$" and shown.cursor == (1, 2)
+
+    wait(200ms)
+    expect main.screen().contains("♥♥♥♥♥   Score 100 ")
+    main.press("q")
+  })
+
+  expect exit_code == 0 and kept_scores() == [100]
+}
 
 type StallInMs = Int where 200 <= it <= 10_000
 
