@@ -1,13 +1,11 @@
 // Gives the built program, PROGRAM, a tape that's a link. Only there can the runtime add lines of
 // its own to standard error.
 import exec
-import tasks
-import extra/tui
 import /src/game { Game }
 import /src/library { Library }
 import /src/tape { Tape }
 import /src/tape_file
-import ./terminal_driver { start_game, wait_for }
+import ./terminal_driver { start_game }
 
 // Saves a tape of this many catches, and returns its file's name.
 fn keep_in(folder: Path, catches: Int) -> Text {
@@ -29,18 +27,12 @@ fn link(target: Str, at: Str) {
 // leaving.
 fn sit_through(target: Str, text: Str, last_words: Str) {
   link(target, "tapes/kept.tape")
-  child = start_game()
-  terminal = Exec.stream(child, :input) else panic("it has no terminal")
-  errors = Exec.stream(child, :error) else panic("it has no standard error")
-  var screen = tui.Pane.new(80, 24, 0), said = List<u8>()
-  wait_for(terminal, edit screen, "enter play")
-  terminal.add("t".bytes)
-  wait_for(terminal, edit screen, text)
-  terminal.add("q".bytes)
-  while tasks.limit_waits(10s, () => terminal.next()) is not none {}
-  while tasks.limit_waits(10s, () => errors.next()) is some(words) { said.extend(words) }
-  if not exec.wait_for_end(child) is :exited(0) { panic("it didn't end cleanly") }
-  if said != last_words.bytes { panic("for a link to {target}, it said {said.utf8_lossy()}") }
+  var game = start_game()
+  game.type_until("", "enter play")
+  game.type_until("t", text)
+  game.quit()
+  said = game.last_words()
+  if said != last_words { panic("for a link to {target}, it said {said}") }
 }
 
 fn main() {

@@ -1,12 +1,9 @@
 // Gives the built program, PROGRAM, ten tapes of an hour each, and goes to the end of one and back.
 // Before that, it does the same with an hour in which N is pressed at every tick.
-import exec
-import tasks
-import extra/tui
 import /src/game { Game }
 import /src/library { Library }
 import /src/tape { Tape }
-import ./terminal_driver { start_game, wait_for }
+import ./terminal_driver { start_game }
 
 fn an_hour(seed: Int, is_swapping: Bool = false) -> Tape {
   var run = Game.new(seed), tape = Tape.new(seed)
@@ -21,17 +18,9 @@ fn an_hour(seed: Int, is_swapping: Bool = false) -> Tape {
 
 // Starts the program, and waits for each text after typing its keys.
 fn sit_through(steps: [(Text, Text)]) {
-  child = start_game()
-  terminal = Exec.stream(child, :input) else panic("it has no terminal")
-  var screen = tui.Pane.new(80, 24, 0)
-  for (keys, text) in steps {
-    terminal.add(keys.bytes)
-    wait_for(terminal, edit screen, text)
-  }
-
-  terminal.add("q".bytes)
-  while tasks.limit_waits(10s, () => terminal.next()) is not none {}
-  if not exec.wait_for_end(child) is :exited(0) { panic("it didn't end cleanly") }
+  var game = start_game()
+  for (keys, text) in steps { game.type_until(keys, text) }
+  game.quit()
 }
 
 fn main() {
