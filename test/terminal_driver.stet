@@ -16,7 +16,12 @@ pub type Sitting {
 // It's given a folder, so that it leaves the user's own tapes alone.
 pub fn start_game(tapes: Path = "tapes") -> Sitting {
   program = Env.get("PROGRAM") else panic("PROGRAM isn't set")
-  var game = start("{program} --seed 1 --tapes {exec.any_argument(tapes)}", error: :pipe)
+  start_at_prompt("{program} --seed 1 --tapes {exec.any_argument(tapes)}")
+}
+
+// Starts a command that runs the game, on a screen that shows a shell's prompt.
+pub fn start_at_prompt(command: exec.Command) -> Sitting {
+  var game = start(command, error: :pipe)
   _ = game.screen.push("$ feedback\r\n".bytes)
   game
 }
