@@ -1,5 +1,6 @@
 import system { FakeDisk }
 import tasks
+import /test/sample_tapes { with_catches }
 import ./shelf
 import ./tape_file
 
@@ -66,16 +67,6 @@ test "the tape has the run's steps, and neither its pauses nor the demonstration
 // A run's seed tells it from the others, and a later one has a higher seed.
 data Kept { score: Int, seed: Int }
 
-fn tape_of(seed: Int, groups: Int) -> Tape {
-  var run = Game.new(seed), recorded = Tape.new(seed)
-  while run.catches < groups {
-    run.steer_along_route()
-    recorded.record_tick(edit run)
-  }
-
-  recorded
-}
-
 fn listed(library: Library) -> List<Kept> {
   library.shelf.entries.map(entry => Kept { score: entry.tape.score, seed: entry.tape.seed })
 }
@@ -112,7 +103,7 @@ test "whatever happens to the folder, only tapes that are really there keep a ru
   run_as_written()
   var other = Library.new("tapes"), app = App.new(1, "tapes")
   var seen = Map<Text, Kept>(), removed = List<Text>()
-  for seed in 0..10 { _ = other.keep(tape_of(seed, 1)) }
+  for seed in 0..10 { _ = other.keep(with_catches(1, seed)) }
   app.refresh_tapes()
 
   // `owed` has those of the unsaved runs that the folder has never had ten better tapes than.
@@ -122,7 +113,7 @@ test "whatever happens to the folder, only tapes that are really there keep a ru
     before = listed(app.library)
     match event {
       :run_ends(groups, is_readable) => {
-        recorded = tape_of(10 + number, groups)
+        recorded = with_catches(groups, seed: 10 + number)
         unsaved.push(Kept { score: recorded.score, seed: recorded.seed })
         owed.push(Kept { score: recorded.score, seed: recorded.seed })
         if not is_readable { fail_next_read() }
@@ -133,7 +124,7 @@ test "whatever happens to the folder, only tapes that are really there keep a ru
         app.open_list()
         if not is_readable { expect listed(app.library) == before }
       }
-      :other_game_saves(groups) => _ = other.keep(tape_of(10 + number, groups))
+      :other_game_saves(groups) => _ = other.keep(with_catches(groups, seed: 10 + number))
       :tape_is_removed(which) => {
         path = Fs.files.keys().get(which % 10) else continue
         _ = Fs.files.swap_remove(path)

@@ -1,6 +1,7 @@
 import file_details
 import io
 import system { FakeDisk }
+import /test/sample_tapes { with_catches }
 import ./tape_file
 
 with Fs, Disk, FileInfo, FileControl = FakeDisk.new()
@@ -16,7 +17,7 @@ fn Library.scores(self) -> List<Int> { @shelf.entries.map(entry => Int(entry.tap
 fn Library.ids(self) -> List<Int> { @shelf.entries.map(entry => entry.id) }
 
 fn Library.keep_runs(edit self, catches: [Int]) {
-  for groups in catches { _ = @keep(tape.with_catches(groups)) }
+  for groups in catches { _ = @keep(with_catches(groups)) }
 }
 
 test "a missing folder is made, and a later game finds the tapes there" {
@@ -34,10 +35,10 @@ test "a tape that's pushed out is removed, and one that doesn't rank isn't saved
   var library = opened()
   library.keep_runs([1; 10])
   ten = Fs.files.keys()
-  expect library.keep(tape.with_catches(1)) is none and Fs.files.keys() == ten
+  expect library.keep(with_catches(1)) is none and Fs.files.keys() == ten
 
   latest = tape_file.name_for(library.shelf.entries[9])
-  expect library.keep(tape.with_catches(2)) == 1 and not Fs.files.has("home/tapes/{latest}")
+  expect library.keep(with_catches(2)) == 1 and not Fs.files.has("home/tapes/{latest}")
   expect Fs.files.size == 11 and Fs.files.has("home/tapes/notes.txt")
   expect opened().shelf == library.shelf and library.trouble() is none
 }
@@ -45,8 +46,8 @@ test "a tape that's pushed out is removed, and one that doesn't rank isn't saved
 test "a run is ranked among the tapes of another game that's open" {
   run_as_written()
   var first = opened(), second = opened()
-  expect first.keep(tape.with_catches(1)) == 1 and second.keep(tape.with_catches(1)) == 2
-  expect first.keep(tape.with_catches(2)) == 1
+  expect first.keep(with_catches(1)) == 1 and second.keep(with_catches(1)) == 2
+  expect first.keep(with_catches(2)) == 1
   second.refresh()
   expect second.shelf == first.shelf and first.scores() == [300, 100, 100]
 }
@@ -122,7 +123,7 @@ test "a run that only unread tapes beat waits for a read, and is saved if the la
   var library = opened()
   library.keep_runs([2; 10])
   Fs.list.answer_next(:failed(:denied))
-  expect library.keep(tape.with_catches(1)) is none and Fs.files.size == 10
+  expect library.keep(with_catches(1)) is none and Fs.files.size == 10
 
   is_readable = each(true, false)
   if not is_readable { Fs.list.answer_next(:failed(:denied)) }

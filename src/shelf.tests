@@ -1,6 +1,6 @@
-import ./tape
+import /test/sample_tapes { with_catches }
 
-fn scoring(groups: Int) -> Frozen<Tape> { Frozen.of(tape.with_catches(groups)) }
+fn scoring(groups: Int) -> Frozen<Tape> { Frozen.of(with_catches(groups)) }
 
 type Groups = Int where 1 <= it <= 3
 

@@ -4,6 +4,7 @@ import file_details
 import io
 import sim
 import server/scenarios { main_host }
+import /test/sample_tapes { with_catches }
 import ./machine {
   keep_in, kept_in, last_words, on_a_machine, open_game, play, press, quit, screen,
   stand_until_over, tapes_in,
@@ -53,23 +54,23 @@ test "two games on one folder each keep their run, up to where it was left" with
   on_a_machine(() => {
     (first, second) = (open_game(), open_game())
     scenarios.wait(25ms)
-    play(first, tape.with_catches(1))
+    play(first, with_catches(1))
     first.type_text("p")
     scenarios.wait(25ms)
-    play(second, tape.with_catches(2))
+    play(second, with_catches(2))
     first.type_text("q")
     second.signal(:hup)
     expect last_words(first) == "" and last_words(second, 129) == ""
     expect view.list_rows(press(open_game(), "t")).map(row => row.contains(" 300 "))
       == [true, false]
-    expect tapes_in("tapes") == [tape.with_catches(2), tape.with_catches(1)]
+    expect tapes_in("tapes") == [with_catches(2), with_catches(1)]
   })
 }
 
 test "another game's tape counts in the next list, and in the next run's Best" with scenarios {
   on_a_machine(() => {
     game = open_game()
-    keep_in("tapes", [tape.with_catches(2)])
+    keep_in("tapes", [with_catches(2)])
     (keys, words) = each(("t", " 300 "), ("\r", "Best 300"))
     expect press(game, keys).contains(words)
   })
@@ -78,14 +79,14 @@ test "another game's tape counts in the next list, and in the next run's Best" w
 test "the list is whole, wherever in its read another game replaces the tenth tape" with scenarios {
   set_time_limit(120s)
   on_a_machine(() => {
-    keep_in("tapes", List.filled(10, tape.with_catches(1)))
+    keep_in("tapes", List.filled(10, with_catches(1)))
     game = open_game()
     operation = each(1..=60)
     (_, other_save) = sim.pause_at_file_operation(
       operation,
       1s,
       () => press(game, "t"),
-      _ => keep_in("tapes", [tape.with_catches(2)]),
+      _ => keep_in("tapes", [with_catches(2)]),
     )
 
     if operation == 60 { expect other_save is none }  // So no operation was left out.
@@ -100,31 +101,31 @@ test "the list is whole, wherever in its read another game replaces the tenth ta
 
 test "tapes that were moved away don't keep a run out, and aren't written back" with scenarios {
   on_a_machine(() => {
-    ten = List.filled(10, tape.with_catches(2))
+    ten = List.filled(10, with_catches(2))
     keep_in("tapes", ten)
     game = open_game()
     move("tapes", "moved")
     expect press(game, "t").contains("No tapes yet")
     game.type_text("\x1b")
     scenarios.wait(125ms)
-    play(game, tape.with_catches(1))
+    play(game, with_catches(1))
     expect screen(game).contains("Best 100 ")
-    expect quit(game) == "" and tapes_in("tapes") == [tape.with_catches(1)]
+    expect quit(game) == "" and tapes_in("tapes") == [with_catches(1)]
     expect tapes_in("moved") == ten
   })
 }
 
 test "one tape that's removed makes room for one run" with scenarios {
   on_a_machine(() => {
-    nine = List.filled(9, tape.with_catches(2))
-    keep_in("tapes", nine + [tape.with_catches(3)])
+    nine = List.filled(9, with_catches(2))
+    keep_in("tapes", nine + [with_catches(3)])
     game = open_game()
     move("tapes/{best_file_in("tapes")}", "best")
     expect view.list_rows(press(game, "t")).size == 9
     game.type_text("\x1b")
     scenarios.wait(125ms)
-    play(game, tape.with_catches(1))
-    expect quit(game) == "" and tapes_in("tapes") == nine + [tape.with_catches(1)]
+    play(game, with_catches(1))
+    expect quit(game) == "" and tapes_in("tapes") == nine + [with_catches(1)]
   })
 }
 
@@ -153,7 +154,7 @@ test "the list and Best follow a tape out of the folder and back" with scenarios
 test "Best is the latest run's until another starts, though its tape is gone" with scenarios {
   on_a_machine(() => {
     game = open_game()
-    play(game, tape.with_catches(1))
+    play(game, with_catches(1))
     stand_until_over(game)
     move("tapes", "moved")
     expect press(game, "t").contains("No tapes yet")
@@ -164,7 +165,7 @@ test "Best is the latest run's until another starts, though its tape is gone" wi
 
 test "a tape stays open when its file is removed, and its list keeps a chosen row" with scenarios {
   on_a_machine(() => {
-    keep_in("tapes", [tape.with_catches(2), tape.with_catches(1)])
+    keep_in("tapes", [with_catches(2), with_catches(1)])
     best = best_file_in("tapes")
     game = open_game()
     expect press(game, "ts\r\r").contains("Practice")
@@ -183,7 +184,7 @@ test "if the folder is an ordinary file, the game plays on and leaves it alone" 
   on_a_machine(() => {
     scenarios.write_file("tapes", "my shopping list")
     game = open_game()
-    play(game, tape.with_catches(1))
+    play(game, with_catches(1))
     game.type_text(" ")
     while not screen(game).contains("Game over") { scenarios.wait(20s) }
     list = press(game, "t")
@@ -209,7 +210,7 @@ test "tapes that were cut in half are reported, and kept byte for byte" with sce
     expect list.contains("No tapes yet") and list.contains("Tapes can't be read: ")
     game.type_text("\x1b")
     scenarios.wait(125ms)
-    play(game, tape.with_catches(1))
+    play(game, with_catches(1))
     expect quit(game).starts_with("feedback: Tapes can't be read: ")
     expect halves.size == 3
       and halves.all(((path, half)) => scenarios.read_file_bytes(path) == half)
@@ -219,8 +220,8 @@ test "tapes that were cut in half are reported, and kept byte for byte" with sce
 
 test "a link to a tape outside the folder is refused with one line, and left alone" with scenarios {
   on_a_machine(() => {
-    keep_in("tapes", [tape.with_catches(1)])
-    keep_in("other", [tape.with_catches(2)])
+    keep_in("tapes", [with_catches(1)])
+    keep_in("other", [with_catches(2)])
     move("other/{best_file_in("other")}", "other/good.tape")
     main_host().run_function(() => {
       file_details.make_symlink("../other/good.tape", "tapes/kept.tape")
@@ -232,20 +233,20 @@ test "a link to a tape outside the folder is refused with one line, and left alo
     expect view.list_rows(list) == ["▸ 1 100 1 3 1"] and list.contains(problem)
     expect quit(game) == "feedback: {problem}"
     target = main_host().run_function(() => file_details.link_target("tapes/kept.tape"))
-    expect target == "../other/good.tape".bytes and tapes_in("other") == [tape.with_catches(2)]
+    expect target == "../other/good.tape".bytes and tapes_in("other") == [with_catches(2)]
   })
 }
 
 test "whatever fails as two games save at once, none of the ten best is lost" with scenarios {
   set_time_limit(120s)
   on_a_machine(() => {
-    keep_in("tapes", List.filled(10, tape.with_catches(1)))
+    keep_in("tapes", List.filled(10, with_catches(1)))
     before = kept_in("tapes").shelf.entries
     games = [2, 3].map(groups => {
       game = open_game()
-      play(game, tape.with_catches(groups))
+      play(game, with_catches(groups))
       expect press(game, "p").contains("Paused")
-      (game, tape.with_catches(groups))
+      (game, with_catches(groups))
     })
 
     sim.set_max_delay(100ms)

@@ -51,17 +51,6 @@ test "a tape gives back any run, in any order" (seed: Int, turns: [Heading; 8], 
   }
 }
 
-// Seed 1's run, left as soon as this many routes have been followed. One scores 100, and two 300.
-pub fn with_catches(groups: Int) -> Tape {
-  var run = Game.new(1), tape = Tape.new(1)
-  while run.catches < groups {
-    run.steer_along_route()
-    tape.record_tick(edit run)
-  }
-
-  tape
-}
-
 // Seed 1's run. The player stands still, pressing N all the while, until it has swapped twice, and
 // then follows the new group's route.
 pub fn with_swaps() -> (Tape, List<Game>) {

@@ -1,4 +1,5 @@
 import codec
+import /test/sample_tapes { with_catches }
 
 fn entry_of(take tape: Tape) -> Entry {
   Entry { tape: Frozen.of(tape), ended_at: Moment.from_seconds(1_800_000_000), id: 7 }
@@ -11,13 +12,13 @@ fn holding(entry: Entry) -> Shelf {
 }
 
 test "a tape is read back as it was saved, whether its run was lost or left" {
-  entry = entry_of(each(tape.ring_walk(2), tape.with_catches(1), tape.with_swaps().0))
-  known = each(Shelf.new(), holding(entry), holding(entry_of(tape.with_catches(2))))
+  entry = entry_of(each(tape.ring_walk(2), with_catches(1), tape.with_swaps().0))
+  known = each(Shelf.new(), holding(entry), holding(entry_of(with_catches(2))))
   expect decode(encode(entry), known) == entry
 }
 
 test "a file is damaged if it's cut short, added to, or has any byte changed" {
-  entry = entry_of(tape.with_catches(1))
+  entry = entry_of(with_catches(1))
   known = each(Shelf.new(), holding(entry))
   whole = encode(entry)
   expect decode(whole + [0], known) is none
@@ -57,6 +58,6 @@ test "a file that was saved before there were swaps is still read" {
   ])
 
   contents = codec.from_hex(hex) else panic("it's hex")
-  entry = entry_of(tape.with_catches(1))
+  entry = entry_of(with_catches(1))
   expect decode(contents, each(Shelf.new(), holding(entry))) == entry
 }

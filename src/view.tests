@@ -1,4 +1,4 @@
-import ./tape
+import /test/sample_tapes { with_catches }
 
 // A Session runs the view with no terminal.
 type Player { app: App, session: ui.Session }
@@ -759,7 +759,7 @@ test "a tape's keys fit beside the longest news, and an hour's score beside its 
   player.wait(1)
   expect player.line(23).starts_with("A spark burned your copy from 1 s ago!  ")
 
-  player.app.review.watch(Frozen.of(tape.with_catches(444)))
+  player.app.review.watch(Frozen.of(with_catches(444)))
   player.press("p")
   for _ in 0..720 { player.session.send_keys(right) }
   expect not player.screen().contains("…")

@@ -4,6 +4,7 @@ import sim
 import tasks
 import unix { InputMode, SignalKind }
 import server/scenarios { HostProcess, becomes_true }
+import /test/sample_tapes { with_catches }
 import ./app { Mode }
 import ./machine { last_words, on_a_machine, open_game, play, press, screen, tapes_in }
 import ./main {
@@ -156,11 +157,11 @@ test "Ctrl-Z gives the screen back before the game stops, and the game then take
 test "a run is kept however it's left, playing or paused" with scenarios {
   on_a_machine(() => {
     game = open_game()
-    play(game, tape.with_catches(1))
+    play(game, with_catches(1))
     if each(false, true) { expect press(game, "p").contains("Paused") }
     exit = each(Exit.all)
     leave_by(exit, game)
-    expect last_words(game, exit.code) == "" and tapes_in("tapes") == [tape.with_catches(1)]
+    expect last_words(game, exit.code) == "" and tapes_in("tapes") == [with_catches(1)]
   })
 }
 
@@ -291,7 +292,7 @@ test "after a slow save, a stalled terminal still has ten seconds to come back" 
   terminal = Stalled { from: signaled_at - 1s, until: signaled_at + 18s }
   scenarios.run(() => with Stdout = terminal { main.main() }, autostart: false, () => {
     game = open_game()
-    play(game, tape.with_catches(1))
+    play(game, with_catches(1))
     expect press(game, "p").contains("Paused")
     scenarios.wait(signaled_at - Clock.now())
     exit = each(Exit.sigterm, Exit.sigint)
@@ -302,7 +303,7 @@ test "after a slow save, a stalled terminal still has ten seconds to come back" 
     })
 
     expect game.wait_for_exit(13s) is none
-    expect last_words(game, exit.code) == "" and tapes_in("tapes") == [tape.with_catches(1)]
+    expect last_words(game, exit.code) == "" and tapes_in("tapes") == [with_catches(1)]
   })
 }
 
@@ -311,14 +312,14 @@ test "after a slow save, a stalled terminal still has ten seconds to come back" 
 test "on a slow disk, a signal saves the run as Q does" with scenarios {
   on_a_machine(() => {
     game = open_game()
-    play(game, tape.with_catches(1))
+    play(game, with_catches(1))
     expect press(game, "p").contains("Paused")
     (read, save) = each((3s, 3s), (4.5s, 4.5s), (6s, 3ms))
     exit = each(Exit.q, Exit.sigterm, Exit.sighup)
     slow_down_disk(read, save, () => leave_by(exit, game))
     words = last_words(game, exit.code)
     expect words == if read > 5s { "feedback: Tapes can't be read: it's busy (tapes)" } else { "" }
-    expect tapes_in("tapes") == [tape.with_catches(1)]
+    expect tapes_in("tapes") == [with_catches(1)]
   })
 }
 
@@ -336,7 +337,7 @@ test "whatever the way out, and however often it's tried, each read and save has
   set_time_limit(120s)
   on_a_machine(() => {
     game = open_game()
-    play(game, tape.with_catches(1))
+    play(game, with_catches(1))
     if stage is :paused { game.type_text("p") } else { fail_to_save(game) }
 
     // What's left of a stall after the read has given up counts toward the save's time.
@@ -356,7 +357,7 @@ test "a disk that doesn't answer holds up neither a run nor a signal for long" w
   on_a_machine(() => {
     game = open_game()
     scenarios.set_disk_fault(:stalled("tapes"))
-    play(game, tape.with_catches(0))
+    play(game, with_catches(0))
     expect becomes_true(6s, () => screen(game).contains("Score 0"))
     game.signal(:term)
     expect last_words(game, 143).starts_with("feedback: Tapes can't be ")

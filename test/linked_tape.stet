@@ -1,21 +1,15 @@
 // Gives the built program, PROGRAM, a tape that's a link. Only there can the runtime add lines of
 // its own to standard error.
 import exec
-import /src/game { Game }
 import /src/library { Library }
-import /src/tape { Tape }
 import /src/tape_file
+import ./sample_tapes { with_catches }
 import ./terminal_driver { start_game }
 
 // Saves a tape of this many catches, and returns its file's name.
 fn keep_in(folder: Path, catches: Int) -> Text {
-  var run = Game.new(1), tape = Tape.new(1), library = Library.new(folder)
-  while run.catches < catches {
-    run.steer_along_route()
-    tape.record_tick(edit run)
-  }
-
-  _ = library.keep(tape)
+  var library = Library.new(folder)
+  _ = library.keep(with_catches(catches))
   tape_file.name_for(library.shelf.entries[0])
 }
 
