@@ -1,5 +1,5 @@
 import ./dodge
-import ./hints
+import ./ring_walker
 
 // A game in which no spark appears by itself.
 fn quiet_game() -> Game { Game { ..Game.new(0), next_spark_at: 1_000_000 } }
@@ -155,38 +155,31 @@ test "copies that are on all of a new group's targets don't go without a score" 
   expect not is_touched or run.catches == 2
 }
 
-fn Game.walk_rings_until(edit self, tick: Int) {
-  while @now < tick and not @is_over() {
-    @steer(hints.toward_next_ring(self))
-    @tick()
-  }
-}
-
 test "a step from before the group can't take the last life" {
   var run = Game.new(65)
-  run.walk_rings_until(1118)
+  ring_walker.walk_to(edit run, 1118)
   expect run.group.route.starts_at == 1087 and run.lives == 1 and run.score == 11_400
   others = run.sparks.filter(spark => not spark.burns(3, run.trail.ago(1118 - 1059), 1119))
   expect others.size == run.sparks.size - 1
 
-  run.walk_rings_until(1119)
+  ring_walker.walk_to(edit run, 1119)
   expect run.lives == 1 and run.multiplier() == 2 and not run.is_shielded()
   expect run.sparks == others
 }
 
 test "with more lives than one, a step from before the group still burns" {
   var run = Game.new(0)
-  run.walk_rings_until(415)
+  ring_walker.walk_to(edit run, 415)
   expect run.group.route.starts_at == 410 and run.lives == 5
-  run.walk_rings_until(416)
+  ring_walker.walk_to(edit run, 416)
   expect run.last_burn == Burn { depth: 1, tick: 416 } and run.lives == 4
-  run.walk_rings_until(6000)
+  ring_walker.walk_to(edit run, 6000)
   expect run.now == 1650 and run.score == 25_800
 }
 
 test "a copy's step from after the group appeared takes the last life" {
   var run = Game.new(2)
-  run.walk_rings_until(6000)
+  ring_walker.walk_to(edit run, 6000)
   expect run.group.route.starts_at == 1450 and run.last_burn == Burn { depth: 1, tick: 1570 }
   expect run.is_over() and run.score == 27_000
 }
@@ -200,7 +193,7 @@ test "a seed and the same moves give the run that they always have" {
     (59, 2412, 57_600),
   )
   var run = Game.new(seed)
-  run.walk_rings_until(6000)
+  ring_walker.walk_to(edit run, 6000)
   expect run.now == ends_at and run.score == score
 }
 

@@ -1,28 +1,8 @@
 import random
 import ./floor { Heading }
-import ./game { Game }
 import ./group { TargetCount }
+import ./ring_walker { toward }
 import ./spark { FallTime }
-
-fn toward(from: Spot, goal: Spot) -> Heading {
-  dx = goal.x - from.x
-  dy = goal.y - from.y
-  if dx.abs() > 1 {
-    return if dx < 0 { :left } else { :right }
-  }
-
-  if dy.abs() > 1 {
-    return if dy < 0 { :up } else { :down }
-  }
-
-  :still
-}
-
-// How the ring walker steers: toward the first ring that has no check mark, and never dodging.
-pub fn toward_next_ring(run: Game) -> Heading {
-  target = run.group.targets.get(visited_count(run.group, run.trail)) else return :still
-  toward(run.trail.figure(0), target.spot)
-}
 
 test "going to each ring in turn, and waiting there until it's ticked, catches the group" (
   seed: Int,

@@ -1,11 +1,11 @@
-import ./hints
+import ./ring_walker
 
 fn Practice.wait(edit self, ticks: Int) {
   for _ in 0..ticks { @tick() }
 }
 
 test "the run-up shows the three seconds before, whatever is pressed, and counts them" {
-  (recorded, seen) = tape.played(0, 420, run => hints.toward_next_ring(run))
+  (recorded, seen) = tape.played(0, 420, run => ring_walker.toward_next_ring(run))
   from = each(0, 1, 25, 59, 60, 61, 400, 420)
   var practice = Practice(Frozen.of(recorded), Size(from))
   for ticks in 0..60 {

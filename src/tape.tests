@@ -1,5 +1,5 @@
 import ./floor { Heading }
-import ./hints
+import ./ring_walker
 
 // Plays a run for at most this many ticks. Returns its tape, and the run as it was at each tick.
 pub fn played(seed: Int, ticks: Int, steer: fn(Game) -> Heading) -> (Tape, List<Game>) {
@@ -17,7 +17,9 @@ fn played_by(seed: Int, ticks: Int, decide: fn(Game) -> Move) -> (Tape, List<Gam
   (tape, seen)
 }
 
-pub fn ring_walk(seed: Int) -> Tape { played(seed, 6000, run => hints.toward_next_ring(run)).0 }
+pub fn ring_walk(seed: Int) -> Tape {
+  played(seed, 6000, run => ring_walker.toward_next_ring(run)).0
+}
 
 test "a tape sums up its run" {
   tape = ring_walk(2)
@@ -32,7 +34,7 @@ test "a life that was saved isn't one of a tape's burns" {
 }
 
 test "a tape gives back every tick of its run" {
-  (tape, seen) = played(each(0, 2, 65), 6000, run => hints.toward_next_ring(run))
+  (tape, seen) = played(each(0, 2, 65), 6000, run => ring_walker.toward_next_ring(run))
   var run = tape.picture(0)
   for tick, picture in seen {
     tape.wind(edit run, tick)

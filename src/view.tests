@@ -1,4 +1,5 @@
 import /test/sample_tapes { with_catches }
+import ./ring_walker
 
 // A Session runs the view with no terminal.
 type Player { app: App, session: ui.Session }
@@ -191,11 +192,11 @@ test "a cross is shown beside the hanging spark that has its cell" {
 
 test "a cross is shown beside the falling spark that has its cell" {
   var player = playing(1114)
-  player.walk_rings(until: 577)
+  ring_walker.walk_to(edit player.app, 577)
   expect player.cell(6, 49).0 == '✶' and player.cell(6, 48) == ('✕', palette.bright(1))
-  player.walk_rings(until: 582)
+  ring_walker.walk_to(edit player.app, 582)
   expect player.cell(7, 49) == ('✕', palette.bright(1))
-  player.walk_rings()
+  ring_walker.walk_to_end(edit player.app)
   expect player.app.run.now == 911 and player.app.run.score == 7000
 }
 
@@ -323,10 +324,9 @@ const saved = "Your catch saved your copy!"
 
 test "the bottom line tells of a saved copy" {
   var player = playing(65)
-  while player.app.run.now < 1119 {
+  for tick in 1..=1119 {
     expect news(player.app.run).text != saved
-    player.app.steer(hints.toward_next_ring(player.app.run))
-    player.app.tick()
+    ring_walker.walk_to(edit player.app, tick)
   }
 
   lines = player.screen().lines().map(line => "{line}")
@@ -398,14 +398,6 @@ test "beating only the run before isn't the best yet" {
   expect lines == ["Score 300, your best yet", "Score 0", "Score 100"]
 }
 
-// Steers as the ring walker until this tick, or the end of the run.
-fn Player.walk_rings(edit self, until: Int = Int.max_value()) {
-  while @app.mode is :playing and @app.run.now < until {
-    @app.steer(hints.toward_next_ring(@app.run))
-    @app.tick()
-  }
-}
-
 fn Player.line(edit self, row: Int) -> Text { "{@screen().split('\n').get(row) else ""}" }
 
 // The picture that the tape is showing.
@@ -433,7 +425,7 @@ test "R shows the run that just ended, a picture every tick, without its pauses"
       player.press("p")
     }
 
-    player.press(key_for(hints.toward_next_ring(player.app.run)))
+    player.press(key_for(ring_walker.toward_next_ring(player.app.run)))
     player.wait(1)
   }
 
@@ -464,7 +456,7 @@ test "a tape pauses on its last picture, which no box covers" {
 
 test "P or Space pauses a tape and carries on" {
   var player = playing()
-  player.walk_rings()
+  ring_walker.walk_to_end(edit player.app)
   player.press("r")
   player.wait(25)
   player.press(each("p", " "))
@@ -489,7 +481,7 @@ const right = key_for(:right)
 // Watches the ring walker's run with this seed, paused at its start.
 fn watching(seed: Int) -> Player {
   var player = playing(seed)
-  player.walk_rings()
+  ring_walker.walk_to_end(edit player.app)
   player.press("rp")
   player
 }
@@ -580,7 +572,7 @@ fn with_three_tapes() -> Player {
   var player = new_player(0)
   for _ in 0..3 {
     player.press("\r")
-    player.walk_rings()
+    ring_walker.walk_to_end(edit player.app)
   }
 
   player
@@ -667,7 +659,7 @@ test "a tape is taken over three times from one tick, and the list stays as it w
   expect player.watched().run.now == 400 and player.watched().is_paused
   player.press("\r")
   player.wait(60)
-  _ = player.finish_practice(run => hints.toward_next_ring(run))
+  _ = player.finish_practice(run => ring_walker.toward_next_ring(run))
   expect player.practice().run.now == 1650 and player.box_line("Score") == "Score 25,800"
   player.press("t")
   expect list_rows(player.screen()).size == 3 and player.app.library.shelf == shelf
@@ -733,7 +725,7 @@ const review_screens: List<Text> = ["t", "r", "r\r", "r\rp"]
 
 test "Q quits from the list, a tape and practice" {
   var player = playing()
-  player.walk_rings()
+  ring_walker.walk_to_end(edit player.app)
   player.press(each(review_screens) + "q")
   expect player.session.has_quit()
 }
@@ -743,7 +735,7 @@ test "the list, a tape and practice draw on a terminal of any size" {
   rows = each(0, 1, 3, 90)
   var player = new_player(size: (columns, rows))
   player.press("\r")
-  player.walk_rings()
+  ring_walker.walk_to_end(edit player.app)
   for keys in ["t", "\r", "\r", "p"] {
     player.press(keys)
     expect player.screen().lines().all(line => line.char_count() <= columns)
@@ -752,7 +744,7 @@ test "the list, a tape and practice draw on a terminal of any size" {
 
 test "a tape's keys fit beside the longest news, and an hour's score beside its time" {
   var player = playing(2)
-  player.walk_rings()
+  ring_walker.walk_to_end(edit player.app)
   player.press("r{"b".repeat(5)}")
   player.wait(59)
   expect player.line(23).ends_with("p pause  ←→ 5 s  b burn  enter take over")
@@ -805,11 +797,7 @@ fn Player.run_to(edit self, tick: Int) {
 
 // Steers as the ring walker until this many groups have been caught, and then stands still.
 fn Player.catch_groups(edit self, groups: Int) {
-  while @app.run.catches < groups and @app.mode is :playing {
-    @app.steer(hints.toward_next_ring(@app.run))
-    @app.tick()
-  }
-
+  ring_walker.walk_until(edit @app, run => run.catches >= groups)
   @press(" ")
 }
 
@@ -873,19 +861,15 @@ test "a swap keeps the number of targets, though another frame has opened" {
 test "a catch at the swap's tick stands, and the key is forgotten" {
   var player = playing(2761)
   player.run_to(200)
-  while player.app.run.now < 277 {
-    player.app.steer(hints.toward_next_ring(player.app.run))
-    player.app.tick()
-  }
+  ring_walker.walk_to(edit player.app, 277)
 
   var without = copy player.app.run
   player.press("n")
   expect player.app.run.wants_swap
   while player.app.mode is :playing {
-    player.app.steer(hints.toward_next_ring(player.app.run))
-    player.app.tick()
-    without.steer(hints.toward_next_ring(without))
-    without.tick()
+    tick = player.app.run.now + 1
+    ring_walker.walk_to(edit player.app, tick)
+    ring_walker.walk_to(edit without, tick)
     expect game.are_alike(player.app.run, without)
     if without.now == 278 { expect player.line(0).contains("Score 100  ×2") }
   }
