@@ -11,6 +11,7 @@ import terminal
 import unix { SignalKind, Terminal }
 import extra/term_ui as ui
 import ./app { App }
+import ./modes
 import ./output
 import ./stop { Stop }
 import ./view
@@ -52,7 +53,10 @@ fn play(edit app: App, display: output.Interruptible) -> ui.Ending {
 
 // Takes over the terminal and plays. After a signal, putting the terminal back is left to do.
 fn play_on_screen(edit app: App) -> (ui.Ending, SignalKind?) {
-  with Stdout = output.SetAside {} {
+  with Terminal = modes.ShowingSigint {},
+      Terminal = modes.BacklogFirst {},
+      Terminal = modes.HeldAfterSignal.new(),
+      Stdout = output.SetAside {} {
     terminal.full_screen(stop.time_limit, screen => with ScreenIo = screen.io() {
       var ending = ui.Ending.interrupted
       stop.until_signal(stop_signals => {
@@ -69,7 +73,7 @@ fn play_on_screen(edit app: App) -> (ui.Ending, SignalKind?) {
 pub fn run_on_screen(edit app: App) -> ui.Ending {
   with output.Unsent = output.Backlog.new(), Stop = stop.Request.new() {
     stop.within_time_limit(() => {
-      (ending, strongest) = with Terminal = output.Modes.new() { play_on_screen(edit app) }
+      (ending, strongest) = play_on_screen(edit app)
       if (strongest else Stop.signal()) is some(kind) {
         stop.ignoring_signals(() => { _ = tasks.uncanceled(terminal_patience, output.flush) })
         Signals.exit_with_signal(kind)

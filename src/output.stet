@@ -8,7 +8,7 @@ import sockets { SignalQueue }
 import tasks
 import terminal { Screen }
 import unix { InputMode, Terminal }
-import ./stop { Stop }
+import ./stop
 import ./tunnel
 
 // How the terminal is keeping up. A picture is late if it took a tick or more to go.
@@ -49,7 +49,7 @@ pub fn flush() -> Bool {
   true
 }
 
-fn take_unsent() -> List<u8> {
+pub fn take_unsent() -> List<u8> {
   bytes = Unsent.bytes()
   Unsent.remove_first(bytes.size)
   bytes
@@ -69,7 +69,7 @@ pub Interruptible is ScreenIo {
     :done
   }
 
-  // When the program is resumed, the screen sets its mode again, so `Modes` has to know by then.
+  // When the program is resumed, the screen sets its mode again, so modes.stet has to know by then.
   fn wait_for_resize(self) -> ScreenIo.wait_for_resize {
     with Signals = stop.InOrder { stop_signals: @stop_signals } {
       if @screen.wait_for_resize() { :resized } else { :canceled }
@@ -82,7 +82,22 @@ pub Interruptible is ScreenIo {
       tasks.limit_waits(0s, () => @screen.suspend()) catch _ {}
     }
 
-    if flush() { ScreenIo.suspend() } else { :canceled }
+    if not flush() { return :canceled }
+    with Terminal = AlreadyLeft {} {
+      with ScreenIo = @screen.io() { ScreenIo.suspend() }
+    }
+  }
+}
+
+// Drops the bytes that leave the screen, which the dry run has sent.
+data AlreadyLeft {}
+
+AlreadyLeft is Terminal {
+  forward is_terminal, size, set_exit_sequence, redirect_output, restore_output
+
+  fn set_input_mode(self, mode: InputMode) -> Terminal.set_input_mode {
+    if mode is :stopped { _ = take_unsent() }
+    Terminal.set_input_mode(mode)
   }
 }
 
@@ -94,39 +109,11 @@ DryRun is Terminal {
   fn set_input_mode(self, _mode: InputMode) -> Terminal.set_input_mode { :failed(:busy) }
 }
 
-// Provide this around the screen, and `Modes` around that.
+// Sends the screen's own writes to the backlog, so that they can't block.
 pub data SetAside {}
 
 pub SetAside is Stdout {
   forward flush, write_unbuffered
 
   fn write(self, bytes: [u8]) { Unsent.add(bytes) }
-}
-
-// Setting a mode from the background stops the program, unless the runtime has seen a signal. So
-// after one, the mode is left for the program to put back as it exits.
-pub shared type Modes { current: InputMode = :normal }
-
-pub fn Modes.new() -> Modes { Modes {} }
-
-pub Modes is Terminal {
-  forward is_terminal, size, set_exit_sequence, redirect_output, restore_output
-
-  fn set_input_mode(edit self, mode: InputMode) -> Terminal.set_input_mode {
-    if Stop.signal() is not none {
-      return if mode is :normal { :done(@current) } else { :failed(:busy) }
-    }
-
-    // The screen is left before its mode is. This blocks, but only after the save. For a stop, the
-    // dry run has sent the same bytes.
-    if mode is :normal { Stdout.write(take_unsent()) }
-    if mode is :stopped { _ = take_unsent() }
-
-    outcome = stop.showing_sigint(() => Terminal.set_input_mode(mode))
-    if outcome is :done(_) {
-      @current = if mode is :stopped { :normal } else { mode }
-    }
-
-    outcome
-  }
 }
