@@ -65,6 +65,6 @@ test "every key counts, however soon it comes after another" (presses: List<(Pre
   Stdin.after(time + 200ms, "q")
   var app = App.new(1)
   app.start_run()
-  expect run_on_screen(edit app) is :quit
+  expect way_out.play_and_leave(edit app) is :quit
   expect (app.mode is :paused) == is_paused and app.run.heading == heading
 }

@@ -4,9 +4,10 @@ import tasks
 import extra/term_ui as ui
 import ./app { App }
 import ./floor { Heading }
-import ./main { Keyboard, press, run_on_screen, score_100, screen, wait }
+import ./main { Keyboard, press, score_100, screen, wait }
 import ./stall { Stalled }
 import ./tape { Tape }
+import ./way_out { play_and_leave }
 
 with main
 
@@ -24,7 +25,7 @@ fn beside_player(game: fn() -> ui.Ending, player: concurrent fn()) {
 
 fn sit_at(edit app: App, terminal: Stalled, player: concurrent fn()) {
   beside_player(
-    () => with Stdin = Keyboard {}, Stdout = terminal { run_on_screen(edit app) },
+    () => with Stdin = Keyboard {}, Stdout = terminal { play_and_leave(edit app) },
     player,
   )
 }
@@ -145,7 +146,7 @@ fn sent_at(bytes_per_second: Int) -> List<u8> {
   var app = App.new(1)
   terminal = Trickling { from: Clock.now() + 2025ms, bytes_per_second }
   beside_player(
-    () => with Stdin = Keyboard {}, Stdout = terminal { run_on_screen(edit app) },
+    () => with Stdin = Keyboard {}, Stdout = terminal { play_and_leave(edit app) },
     () => {
       score_100()
       while not Stdout.out.contains("♥♥♥♥·") { wait(1s) }
@@ -194,7 +195,7 @@ fn play_on(terminal: Uneven, moving: Moving) -> (List<u8>, Int, Duration) {
   }
 
   start = Clock.monotonic()
-  _ = with Stdout = terminal { run_on_screen(edit app) }
+  _ = with Stdout = terminal { play_and_leave(edit app) }
   tick = match app.review.top() {
     some(:watching(playback)) => playback.run.now
     some(:practicing(practice)) => practice.run.now - practice.run_up
@@ -241,6 +242,6 @@ test "a picture that couldn't be written to the terminal doesn't count as taken"
   var app = App.new(1)
   app.start_run()
   Stdin.after(1s, "q")
-  ending = with Stdout = Broken {} { run_on_screen(edit app) }
+  ending = with Stdout = Broken {} { play_and_leave(edit app) }
   expect ending is :quit and app.run.now == 0
 }

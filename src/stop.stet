@@ -30,7 +30,8 @@ fn note(signal: SignalKind?) {
   Stop.news().wake_all()
 }
 
-// Leaves out any that were being ignored when the program started.
+// Leaves out any that were being ignored when the program started, as under nohup. A queue would
+// catch those too, and only `Signals.catch` tells which they are, so this catches just to ask.
 fn heeded_kinds() -> List<SignalKind> {
   :held(level, caught) = Signals.catch(kinds, mutes: false, time_limit.ms()) else return []
   _ = Signals.release(level, failed: false)
@@ -40,6 +41,7 @@ fn heeded_kinds() -> List<SignalKind> {
 // Like `sockets.until_signal`, but a second SIGINT doesn't end the program.
 pub fn until_signal(work: fn(SignalQueue)) {
   sockets.ignore_signals([:int], () => sockets.receive_signals(heeded_kinds(), signals => {
+    // One may have come while the screen was being taken.
     if Stop.signal() is not none { return }
     tasks.cancel_when(
       () => tasks.cancel_on_wake(Stop.news(), () => work(signals)),
@@ -76,7 +78,8 @@ pub fn showing_sigint<R>(call: fn() -> R) -> R {
 
 pub fn ignoring_signals(work: fn()) { sockets.ignore_signals(kinds, work) }
 
-// Ends the program by a signal, if the work outlasts that signal's time limit.
+// Ends the program by a signal, if the work outlasts that signal's time limit. The runtime does the
+// same, but only for the signals that it sees.
 pub fn within_time_limit<R, E>(work: fn() -> R fails E) -> R fails E {
   tasks.cancel_when(work, () => {
     _ = Stop.news().wait_until(() => Stop.signal() is not none)
