@@ -2,6 +2,8 @@
 //
 // Games share it without a lock. A file appears whole and never changes, and it's removed only by a
 // game that has seen ten better ones there, so no order of events can lose one of the ten best.
+part links
+
 import cores
 import file_details
 import io
@@ -22,6 +24,8 @@ fn patiently<R: Owned>(folder: Path, work: concurrent fn() -> R fails io.Error) 
 }
 
 pub data Found { name: Text, entry: Entry }
+
+pub fn entries_in(found: [Found]) -> List<Entry> { found.map(file => file.entry) }
 
 // `problem` says what was wrong with the first file that had to be left out.
 pub data Contents { tapes: List<Found> = [], problem: Text? = none }
@@ -76,55 +80,6 @@ fn read_file(folder: Path, opened: io.Folder, name: Str) -> File {
   File { name, bytes }
 }
 
-// The system takes more links in a row than this for a loop.
-const max_links = 40
-
-// Whether the name is a link that leaves the folder. Any call that followed one would be refused,
-// but would also print advice for programmers, so this only reads what the links say.
-fn leads_outside(folder: Path, opened: io.Folder, name: Str) -> Bool {
-  var reached = List<Text>(), ahead: List<Text> = [name], links = 0
-  while links <= max_links and ahead.pop() is some(step) {
-    if step == ".." {
-      if reached.pop() is none { return true }
-      continue
-    }
-
-    // If this isn't a link, or can't be looked at, reading it will tell.
-    reached.push(step)
-    link = file_details.link_target_in(opened, reached.join("/")) catch _ { continue }
-    target = system.decode_file_name(link)
-    if target.starts_with("/") {
-      reached = []
-      ahead += (steps_below(folder, target) else return true).reversed()
-    } else {
-      _ = reached.pop()
-      ahead += steps_in(target).reversed()
-    }
-
-    links += 1
-  }
-
-  false
-}
-
-// The rest of a full path, if it begins with the folder's real path or the one that it was named
-// by.
-fn steps_below(folder: Path, path: Str) -> List<Text>? {
-  steps = steps_in(path)
-  for top in [io.real_path(folder), folder.display()] {
-    start = steps_in(top)
-    if top.starts_with("/") and steps.first_items(start.size) == start {
-      return copy steps[start.size..]
-    }
-  }
-
-  none
-}
-
-fn steps_in(path: Str) -> List<Text> {
-  path.split('/').filter(step => step is not "" | ".").map(step => "{step}")
-}
-
 // The reason comes first, since the screen may cut off a long path.
 pub fn describe(error: io.Error) -> Text { "{error.reason} ({error.path})" }
 
@@ -154,22 +109,8 @@ fn add_tape(folder: Path, entry: Entry, found: [Found]) {
     io.save_new("{folder}/{tape_file.name_for(entry)}", tape_file.encode(entry))
   }
 
-  best = best_of(found, [entry])
+  best = shelf.best_of([entry] + entries_in(found))
   for file in found { remove_if_beaten(folder, file, best) }
-}
-
-pub fn best_of(found: [Found], others: [Entry]) -> Shelf {
-  claim every file in found { result.accounts_for(file.entry) }
-  claim every other in others { result.accounts_for(other) }
-  claim every kept in result.entries {
-    others.has(kept) or any file in found { file.entry == kept }
-  }
-
-  var best = Shelf.new()
-  for other in others { best.add(other) }
-  for file in found { best.add(file.entry) }
-
-  best
 }
 
 fn remove_if_beaten(folder: Path, file: Found, best: Shelf) {

@@ -72,7 +72,7 @@ fn Library.read(edit self) -> List<Found> {
     return []
   }
 
-  @shelf = folder.best_of(contents.tapes, @unsaved)
+  @shelf = shelf.best_of(@unsaved + folder.entries_in(contents.tapes))
   @read_problem = contents.problem
   contents.tapes
 }
@@ -86,7 +86,7 @@ fn Library.save(edit self, found: [Found], is_last_try: Bool = false) {
     return
   }
 
-  var in_folder = folder.best_of(found, [])
+  var in_folder = shelf.best_of(folder.entries_in(found))
   for entry in replace(edit @unsaved, []).sorted_by(entry => -entry.tape.score) {
     if in_folder.turns_away(entry) { continue }
     if @shelf.rank_of(entry) is none and not is_last_try {

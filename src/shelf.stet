@@ -68,6 +68,15 @@ pub fn Shelf.add(edit self, take entry: Entry) {
   @entries.truncate(capacity)
 }
 
+pub fn best_of(entries: [Entry]) -> Shelf {
+  claim every entry in entries { result.accounts_for(entry) }
+  claim every kept in result.entries { entries.has(kept) }
+
+  var best = Shelf.new()
+  for entry in entries { best.add(entry) }
+  best
+}
+
 // When to say that a run has just ended. That's after every run here, even if the clock has been
 // put back.
 pub fn Shelf.end_time(self, now: Moment) -> Moment {
