@@ -1,6 +1,7 @@
 // The tapes that this game knows of: those that were in the folder when it last looked, and its own
 // runs that wait to be saved.
 import ./folder { Found }
+import ./saving { Round }
 import ./shelf { Entry, Shelf }
 import ./tape { Tape }
 
@@ -26,14 +27,14 @@ pub fn Library.has_unsaved(self) -> Bool { not @unsaved.is_empty() }
 // Lists the folder's tapes afresh, and tries again to save this game's runs that are waiting.
 pub fn Library.refresh(edit self) {
   found = @read()
-  @save(found)
+  @save_listed(found)
 }
 
-// The last try for the runs that are waiting, as the program ends.
+// The last try for the runs that are waiting, listed or not, as the program ends.
 pub fn Library.close(edit self) {
   if not @has_unsaved() { return }
   found = @read()
-  @save(found, is_last_try: true)
+  @save_all(found)
 }
 
 // Keeps the tape of a run that has just ended, if it scored and is among the best. Returns its
@@ -47,7 +48,7 @@ pub fn Library.keep(edit self, tape: Tape) -> Size? {
     @unsaved.push(entry)
   }
 
-  @save(found)
+  @save_listed(found)
   @shelf.rank_of(entry)
 }
 
@@ -77,29 +78,27 @@ fn Library.read(edit self) -> List<Found> {
   contents.tapes
 }
 
-// A run is only given up for ten better tapes in the folder. The list may have others, which have
-// yet to be saved or couldn't be looked for, so a run that's not on it waits until the last try.
-fn Library.save(edit self, found: [Found], is_last_try: Bool = false) {
-  @save_problem = none
-  path = @path else {
-    @save_problem = "HOME isn't set, so name a folder with --tapes"
-    return
+// A run that's not on the list waits. The runs that beat it may never be saved, and the tapes that
+// do may have left a folder that couldn't be read.
+fn Library.save_listed(edit self, take found: List<Found>) {
+  var round = Round.new(@path, found)
+  for entry in @unsaved_by_score() {
+    if @shelf.rank_of(entry) is none { round.hold_back(entry) } else { round.save(entry) }
   }
 
-  var in_folder = shelf.best_of(folder.entries_in(found))
-  for entry in replace(edit @unsaved, []).sorted_by(entry => -entry.tape.score) {
-    if in_folder.turns_away(entry) { continue }
-    if @shelf.rank_of(entry) is none and not is_last_try {
-      @unsaved.push(entry)
-      continue
-    }
+  @end_round(round)
+}
 
-    folder.save(path, entry, found) catch e {
-      @save_problem = folder.describe(e)
-      @unsaved.push(entry)
-      continue
-    }
+fn Library.save_all(edit self, take found: List<Found>) {
+  var round = Round.new(@path, found)
+  for entry in @unsaved_by_score() { round.save(entry) }
+  @end_round(round)
+}
 
-    in_folder.add(entry)
-  }
+// The best go first, so that no run is saved only to be pushed out by the next.
+fn Library.unsaved_by_score(self) -> List<Entry> { @unsaved.sorted_by(entry => -entry.tape.score) }
+
+fn Library.end_round(edit self, take round: Round) {
+  @unsaved = round.unsaved
+  @save_problem = round.problem
 }
