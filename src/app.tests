@@ -106,15 +106,15 @@ test "whatever happens to the folder, only tapes that are really there keep a ru
   for seed in 0..10 { _ = other.keep(with_catches(1, seed)) }
   app.refresh_tapes()
 
-  // `owed` has those of the unsaved runs that the folder has never had ten better tapes than.
-  var unsaved = List<Kept>(), owed = List<Kept>()
+  // `owed` has those of the waiting runs that the folder has never had ten better tapes than.
+  var waiting = List<Kept>(), owed = List<Kept>()
   for number, event in events.first_items(12) {
     _ = tasks.sleep(1s)
     before = listed(app.library)
     match event {
       :run_ends(groups, is_readable) => {
         recorded = with_catches(groups, seed: 10 + number)
-        unsaved.push(Kept { score: recorded.score, seed: recorded.seed })
+        waiting.push(Kept { score: recorded.score, seed: recorded.seed })
         owed.push(Kept { score: recorded.score, seed: recorded.seed })
         if not is_readable { fail_next_read() }
         _ = app.library.keep(recorded)
@@ -135,16 +135,16 @@ test "whatever happens to the folder, only tapes that are really there keep a ru
     }
 
     (shown, real) = (listed(app.library), on_disk(edit seen))
-    unsaved.retain(run => not real.has(run))
+    waiting.retain(run => not real.has(run))
     owed.retain(run => not has_or_beats(real, run))
     if event is :run_ends(_, true) | :list_opens(true) {
-      expect shown.all(run => real.has(run) or unsaved.has(run))
+      expect shown.all(run => real.has(run) or waiting.has(run))
       expect (real + owed).all(run => has_or_beats(shown, run))
     }
   }
 
   Fs.free_bytes = 1_000_000
-  if not is_readable_at_end and app.library.has_unsaved() { fail_next_read() }
+  if not is_readable_at_end and app.library.has_waiting_runs() { fail_next_read() }
   app.leave()
   real = on_disk(edit seen)
   expect owed.all(run => has_or_beats(real, run)) and not removed.any(path => Fs.files.has(path))

@@ -35,7 +35,7 @@ pub type Game {
   pub readonly lives: Size = starting_lives,
   pub readonly last_burn: Burn? = none,
   // The tick at which a spark was last put out to save the last life.
-  pub readonly saved_at: Size? = none,
+  pub readonly life_saved_at: Size? = none,
   pub readonly group: Group,
   pub readonly score: Size = 0,
   pub readonly catches: Size = 0,
@@ -61,7 +61,7 @@ pub type Game {
 pub fn Game.new(seed: Int) -> Game {
   claim result.now == 0 and result.lives == 5 and result.score == 0
   claim result.catches == 0 and result.streak == 0 and result.group.targets.size == 2
-  claim result.last_burn is none and result.saved_at is none and result.sparks.is_empty()
+  claim result.last_burn is none and result.life_saved_at is none and result.sparks.is_empty()
   claim result.next_spark_at == seconds(1) and result.group.route.begins_by(result.heading)
   claim not result.wants_swap and result.last_swap is none
   claim not are_all_touched(result.group.targets, result.trail.path)
@@ -163,7 +163,7 @@ spec fn burns_step_since(spark: Spark, since: Int, path: [Spot], now: Int) -> Bo
 }
 
 // Whether this run's last life would be lost, and only to steps from before its group appeared.
-spec fn needs_saving(run: Game, path: [Spot], now: Int) -> Bool {
+spec fn saves_last_life(run: Game, path: [Spot], now: Int) -> Bool {
   run.lives == 1
     and is_any_burned(run.sparks, path, now)
     and not shields(run.last_burn, now)
@@ -240,17 +240,17 @@ pub fn Game.tick(edit self) {
   // otherwise none is.
   claim if is_any_burned(old @sparks, @trail.path, @now)
       and not shields(old @last_burn, @now)
-      and not needs_saving(old self, @trail.path, @now) {
+      and not saves_last_life(old self, @trail.path, @now) {
     @lives == old @lives - 1 and @last_burn is some(burn) and burn.tick == @now
   } else {
     @lives == old @lives and @last_burn == old @last_burn
   }
 
-  // **Saves.** The sparks that would have taken the last life are put out instead.
-  claim if needs_saving(old self, @trail.path, @now) {
-    @saved_at == @now and not is_any_burned(@sparks, @trail.path, @now)
+  // **Saved lives.** The sparks that would have taken the last life are put out instead.
+  claim if saves_last_life(old self, @trail.path, @now) {
+    @life_saved_at == @now and not is_any_burned(@sparks, @trail.path, @now)
   } else {
-    @saved_at == old @saved_at
+    @life_saved_at == old @life_saved_at
   }
 
   // The figure that's blamed is one that a spark really touched.
@@ -264,7 +264,7 @@ pub fn Game.tick(edit self) {
     @sparks.has(spark)
       or spark.gone_at <= @now
       or has_just_burned(spark, @last_burn, @trail.path, @now)
-      or (needs_saving(old self, @trail.path, @now)
+      or (saves_last_life(old self, @trail.path, @now)
         and burns_step_since(spark, 0, @trail.path, @now))
       or ((@score > old @score or old @wants_swap) and not avoids(@group.route, spark))
   }
@@ -296,13 +296,13 @@ pub fn Game.tick(edit self) {
 fn Game.meet_sparks(edit self) {
   require not @is_over()
 
-  claim if needs_saving(old self, @trail.path, @now) {
-    identical(self, Game { ..old self, sparks: @sparks, saved_at: @now })
+  claim if saves_last_life(old self, @trail.path, @now) {
+    identical(self, Game { ..old self, sparks: @sparks, life_saved_at: @now })
       and not is_any_burned(@sparks, @trail.path, @now)
   } else if is_any_burned(old @sparks, @trail.path, @now) and not shields(old @last_burn, @now) {
     @lives == old @lives - 1
       and @streak == 0
-      and @saved_at == old @saved_at
+      and @life_saved_at == old @life_saved_at
       and @last_burn is some(burn)
       and burn.tick == @now
       and any spark in old @sparks { has_just_burned(spark, @last_burn, @trail.path, @now) }
@@ -314,7 +314,7 @@ fn Game.meet_sparks(edit self) {
   claim every spark in old @sparks {
     @sparks.has(spark)
       or has_just_burned(spark, @last_burn, @trail.path, @now)
-      or (needs_saving(old self, @trail.path, @now)
+      or (saves_last_life(old self, @trail.path, @now)
         and burns_step_since(spark, 0, @trail.path, @now))
   }
 
@@ -325,7 +325,7 @@ fn Game.meet_sparks(edit self) {
   since = @group.route.starts_at
   if @lives == 1 and not @sparks.any(spark => touches_since(spark, since, @trail, @now)) {
     @sparks = @sparks.filter(spark => not touches_since(spark, 0, @trail, @now))
-    @saved_at = @now
+    @life_saved_at = @now
     return
   }
 

@@ -225,11 +225,11 @@ test "only the last life is saved, and only on a step from before the group appe
   run.tick()
   expect run.lives == left and run.sparks.is_empty()
   is_saved = lives == left
-  expect (run.saved_at == 3001) == is_saved and run.is_shielded() != is_saved
+  expect (run.life_saved_at == 3001) == is_saved and run.is_shielded() != is_saved
   expect run.multiplier() == if is_saved { 3 } else { 1 }
 }
 
-test "a save puts out every spark that touches an earlier step, and no other" {
+test "a saved life puts out every spark that touches an earlier step, and no other" {
   var run = about_to_burn(1, 2990)
   harmless = Spark.new(-3000, 200, 2800)
   run.sparks += [harmless, spark_for(run, 3), spark_for(run, 1)]
@@ -237,14 +237,14 @@ test "a save puts out every spark that touches an earlier step, and no other" {
   expect run.lives == 1 and run.sparks == [harmless]
 }
 
-test "there's no save if a spark also touches the player, or a copy on a later step" {
+test "no life is saved if a spark also touches the player, or a copy on a later step" {
   var run = about_to_burn(1, 2970)
   run.sparks.insert(each(0, 1), spark_for(run, Depth(each(0, 1))))
   run.tick()
-  expect run.is_over() and run.saved_at is none
+  expect run.is_over() and run.life_saved_at is none
 }
 
-test "a save gives no shield" {
+test "a saved life gives no shield" {
   var run = about_to_burn(1, 2990)
   run.tick()
   expect with_burn(run).is_over()
@@ -253,7 +253,7 @@ test "a save gives no shield" {
 test "a spark isn't put out while the shield keeps it from burning" {
   var run = Game { ..about_to_burn(1, 2990), last_burn: Burn { depth: 0, tick: 2995 } }
   run.tick()
-  expect run.lives == 1 and run.sparks.size == 1 and run.saved_at is none
+  expect run.lives == 1 and run.sparks.size == 1 and run.life_saved_at is none
 }
 
 // The run a tick later, when the player has pressed N.
@@ -341,12 +341,12 @@ test "a step from before a swap can't take the last life, but one at its tick is
   run = after_n(run)
   run.sparks = [spark_for(run, 3)]
   run.tick()
-  expect run.lives == 1 and run.saved_at == 3002
+  expect run.lives == 1 and run.life_saved_at == 3002
 }
 
 // The run a tick later, when its last life has been saved from a spark on its second copy. That's
 // none if the spark touched a later step too.
-pub fn with_save(take run: Game) -> Game? {
+pub fn with_life_saved(take run: Game) -> Game? {
   spot = run.trail.ago(2 * 20 - 1)
   falling = List.filled_by(400, age => Spark.new(tunnel.point_of(2, spot).x, 200, run.now - age))
   run.sparks = [try falling.first_where(spark => spark.burns(2, spot, run.now + 1))]
@@ -380,8 +380,8 @@ pub fn are_alike(one: Game, other: Game) -> Bool {
       == (other.now, other.heading, other.lives, other.score)
     and (one.sparks, one.group) == (other.sparks, other.group)
     and recent_spots(one) == recent_spots(other)
-    and (one.last_burn, one.saved_at, one.last_catch)
-      == (other.last_burn, other.saved_at, other.last_catch)
+    and (one.last_burn, one.life_saved_at, one.last_catch)
+      == (other.last_burn, other.life_saved_at, other.last_catch)
     and (one.wants_swap, one.last_swap) == (other.wants_swap, other.last_swap)
     and (one.catches, one.streak, one.next_spark_at)
       == (other.catches, other.streak, other.next_spark_at)

@@ -28,18 +28,19 @@ fn visited_for_catch_in(wait: Size, group: Group, walked: Trail) -> Size {
   group.targets.size
 }
 
-// A place in the outermost frame. If the player is there now, this frame's copy will be burned.
-pub data Shadow { depth: Depth, point: Point }
+// A spark as a copy will meet it, at a place in the outermost frame. If the player is there now,
+// this frame's copy will be burned.
+pub data Cross { depth: Depth, point: Point }
 
 // How near the player's middle it has to be to count. A spark is larger beside a smaller copy.
-pub fn Shadow.reach(self) -> Int { tunnel.enlarge(@depth, reach(@depth)) }
+pub fn Cross.reach(self) -> Int { tunnel.enlarge(@depth, reach(@depth)) }
 
-// Harmless shadows that are farther from the player than this would only clutter the display.
+// Harmless crosses that are farther from the player than this would only clutter the display.
 const sight = 22 * step_size
 
 // Where the spark will be, for this copy, when it replays the step that the player takes now.
-pub fn shadow_of(spark: Spark, depth: Depth, now: Size) -> Shadow {
-  Shadow { depth, point: tunnel.unproject(depth, spark.point(now + depth * frame_delay)) }
+pub fn cross_of(spark: Spark, depth: Depth, now: Size) -> Cross {
+  Cross { depth, point: tunnel.unproject(depth, spark.point(now + depth * frame_delay)) }
 }
 
 // Some step that the player could take within a second would lead this copy into the spark.
@@ -51,28 +52,28 @@ pub spec fn could_reach(spark: Spark, depth: Depth, player: Spot, now: Int) -> B
   }
 }
 
-pub fn shadows(sparks: [Spark], player: Spot, now: Size) -> List<Shadow> {
+pub fn crosses(sparks: [Spark], player: Spot, now: Size) -> List<Cross> {
   // **None is left out** that could reach the player within a second, wherever it is now.
   claim every spark in sparks {
     every depth in 1..=6 {
-      if could_reach(spark, depth, player, now) { result.has(shadow_of(spark, depth, now)) }
+      if could_reach(spark, depth, player, now) { result.has(cross_of(spark, depth, now)) }
     }
   }
 
   // **No others are listed,** unless they're in the field and near the player.
-  claim every shadow in result {
+  claim every cross in result {
     any spark in sparks {
-      shadow == shadow_of(spark, shadow.depth, now)
-        and (could_reach(spark, shadow.depth, player, now)
-          or is_in_sight(spark, shadow.depth, player, now))
+      cross == cross_of(spark, cross.depth, now)
+        and (could_reach(spark, cross.depth, player, now)
+          or is_in_sight(spark, cross.depth, player, now))
     }
   }
 
-  var found = List<Shadow>()
+  var found = List<Cross>()
   for spark in sparks {
     for depth in 1..=tunnel.max_depth {
       if is_in_sight(spark, depth, player, now) or is_threat(spark, depth, player, now) {
-        found.push(shadow_of(spark, depth, now))
+        found.push(cross_of(spark, depth, now))
       }
     }
   }
@@ -83,7 +84,7 @@ pub fn shadows(sparks: [Spark], player: Spot, now: Size) -> List<Shadow> {
 fn is_in_sight(spark: Spark, depth: Depth, player: Spot, now: Size) -> Bool {
   replayed_at = now + depth * frame_delay
   if not spark.is_falling(replayed_at) or depth > tunnel.deepest_at(replayed_at) { return false }
-  point = shadow_of(spark, depth, now).point
+  point = cross_of(spark, depth, now).point
   point.is_in_field() and point.is_within(sight, of: tunnel.point_of(0, player))
 }
 
@@ -97,10 +98,10 @@ fn is_threat(spark: Spark, depth: Depth, player: Spot, now: Size) -> Bool {
   false
 }
 
-// Only the spots this few steps from a shadow, across and down, need to be tried.
+// Only the spots this few steps from a cross, across and down, need to be tried.
 const margin = 6
 
-proof fn burns_only_near_its_shadow(spark: Spark, depth: Depth, spot: Spot, tick: Size) {
+proof fn burns_only_near_its_cross(spark: Spark, depth: Depth, spot: Spot, tick: Size) {
   claim if spark.burns(depth, spot, tick) {
     point = tunnel.unproject(depth, spark.point(tick))
     (spot.x - point.x / step_size).abs() <= margin
@@ -125,7 +126,7 @@ fn burns_within(steps: Size, player: Spot, spark: Spark, depth: Depth, tick: Siz
       (spot.x - column).abs() <= margin and (spot.y - row).abs() <= margin
     }
   } by {
-    burns_only_near_its_shadow(spark, depth, spot, tick)
+    burns_only_near_its_cross(spark, depth, spot, tick)
   }
 
   for x in max(column - margin, -floor.max_x)..min(column + margin, floor.max_x) + 1 {

@@ -52,7 +52,7 @@ test "an attempt is forgotten once it's too late for the next ring" {
   expect visited_count(group, walked) == 0
 }
 
-test "a shadow touches the player when a copy is going to be burned, and only then" (
+test "a cross touches the player when a copy is going to be burned, and only then" (
   player: Spot,
   aim: Depth,
   fall_time: FallTime,
@@ -60,31 +60,31 @@ test "a shadow touches the player when a copy is going to be burned, and only th
   spark = Spark.new(tunnel.point_of(aim, player).x, fall_time, each(650, 5000))
   here = tunnel.point_of(0, player)
   for now in spark.appeared_at..spark.gone_at {
-    seen = shadows([spark], player, now)
+    seen = crosses([spark], player, now)
     for depth in 1..=6 {
       // The reach is between these two, since a spark is larger compared with a smaller copy.
-      is_near = seen.any(shadow => shadow.depth == depth and shadow.point.is_within(360, of: here))
-      is_on = seen.any(shadow => shadow.depth == depth and shadow.point.is_within(240, of: here))
+      is_near = seen.any(cross => cross.depth == depth and cross.point.is_within(360, of: here))
+      is_on = seen.any(cross => cross.depth == depth and cross.point.is_within(240, of: here))
       expect if spark.burns(depth, player, now + depth * 20) { is_near } else { not is_on }
     }
   }
 }
 
-test "a harmless shadow is shown only near the player" {
+test "a harmless cross is shown only near the player" {
   // In a second, this spark will be in the middle of the display.
   spark = Spark.new(0, 200, 0)
-  expect shadows([spark], Spot { x: 22, y: 0 }, 140).any(shadow => shadow.depth == 1)
-  expect shadows([spark], Spot { x: 23, y: 0 }, 140).is_empty()
+  expect crosses([spark], Spot { x: 22, y: 0 }, 140).any(cross => cross.depth == 1)
+  expect crosses([spark], Spot { x: 23, y: 0 }, 140).is_empty()
 }
 
-test "a shadow outside the field is shown only if it could reach the player within a second" {
+test "a cross outside the field is shown only if it could reach the player within a second" {
   // The first step on which it could burn the first copy is against the top wall, at tick 57.
   spark = Spark.new(200, 130, 0)
-  expect shadow_of(spark, 1, 37).point.y < -2200
-  expect shadows([spark], Spot { x: 0, y: -18 }, 37).any(shadow => shadow.depth == 1)
-  expect not shadows([spark], Spot { x: 0, y: -18 }, 36).any(shadow => shadow.depth == 1)
-  expect not shadows([spark], Spot { x: 0, y: 3 }, 37).any(shadow => shadow.depth == 1)
+  expect cross_of(spark, 1, 37).point.y < -2200
+  expect crosses([spark], Spot { x: 0, y: -18 }, 37).any(cross => cross.depth == 1)
+  expect not crosses([spark], Spot { x: 0, y: -18 }, 36).any(cross => cross.depth == 1)
+  expect not crosses([spark], Spot { x: 0, y: 3 }, 37).any(cross => cross.depth == 1)
 }
 
-expect [1, 2, 3, 4, 5, 6].map(depth => shadow_of(Spark.new(0, 200, 0), Depth(depth), 0).reach())
+expect [1, 2, 3, 4, 5, 6].map(depth => cross_of(Spark.new(0, 200, 0), Depth(depth), 0).reach())
   == [250, 262, 277, 295, 320, 351]

@@ -9,7 +9,7 @@ import ./tape { Tape }
 pub type Library {
   path: Path?,
   pub readonly shelf: Shelf = Shelf.new(),
-  unsaved: List<Entry> = [],
+  waiting_runs: List<Entry> = [],
   read_problem: Text? = none,
   save_problem: Text? = none,
 }
@@ -22,7 +22,7 @@ pub fn Library.trouble(self) -> Text? {
   "Tapes can't be read: {try @read_problem}"
 }
 
-pub fn Library.has_unsaved(self) -> Bool { not @unsaved.is_empty() }
+pub fn Library.has_waiting_runs(self) -> Bool { not @waiting_runs.is_empty() }
 
 // Lists the folder's tapes afresh, and tries again to save this game's runs that are waiting.
 pub fn Library.refresh(edit self) {
@@ -32,7 +32,7 @@ pub fn Library.refresh(edit self) {
 
 // The last try for the runs that are waiting, listed or not, as the program ends.
 pub fn Library.close(edit self) {
-  if not @has_unsaved() { return }
+  if not @has_waiting_runs() { return }
   found = @read()
   @save_all(found)
 }
@@ -45,7 +45,7 @@ pub fn Library.keep(edit self, tape: Tape) -> Size? {
   entry = Entry { tape: Frozen.of(tape), ended_at, id: Random.below(1 << 32) }
   if tape.score > 0 {
     @shelf.add(entry)
-    @unsaved.push(entry)
+    @waiting_runs.push(entry)
   }
 
   @save_listed(found)
@@ -56,16 +56,16 @@ fn Library.read(edit self) -> List<Found> {
   // **The list is the folder's,** with this game's runs that wait to be saved, and no others.
   claim if folder.read returned _ {
     (every file in result { @shelf.accounts_for(file.entry) })
-      and (every entry in @unsaved { @shelf.accounts_for(entry) })
+      and (every entry in @waiting_runs { @shelf.accounts_for(entry) })
       and every kept in @shelf.entries {
-        @unsaved.has(kept) or any file in result { file.entry == kept }
+        @waiting_runs.has(kept) or any file in result { file.entry == kept }
       }
   } else {
     identical(@shelf, old @shelf)
   }
 
   claim every folder.read returned contents { identical(result, contents.tapes) }
-  claim identical(@unsaved, old @unsaved)
+  claim identical(@waiting_runs, old @waiting_runs)
 
   path = @path else return []
   contents = folder.read(path, @shelf) catch e {
@@ -73,7 +73,7 @@ fn Library.read(edit self) -> List<Found> {
     return []
   }
 
-  @shelf = shelf.best_of(@unsaved + folder.entries_in(contents.tapes))
+  @shelf = shelf.best_of(@waiting_runs + folder.entries_in(contents.tapes))
   @read_problem = contents.problem
   contents.tapes
 }
@@ -82,7 +82,7 @@ fn Library.read(edit self) -> List<Found> {
 // do may have left a folder that couldn't be read.
 fn Library.save_listed(edit self, take found: List<Found>) {
   var round = Round.new(@path, found)
-  for entry in @unsaved_by_score() {
+  for entry in @waiting_by_score() {
     if @shelf.rank_of(entry) is none { round.hold_back(entry) } else { round.save(entry) }
   }
 
@@ -91,14 +91,16 @@ fn Library.save_listed(edit self, take found: List<Found>) {
 
 fn Library.save_all(edit self, take found: List<Found>) {
   var round = Round.new(@path, found)
-  for entry in @unsaved_by_score() { round.save(entry) }
+  for entry in @waiting_by_score() { round.save(entry) }
   @end_round(round)
 }
 
 // The best go first, so that no run is saved only to be pushed out by the next.
-fn Library.unsaved_by_score(self) -> List<Entry> { @unsaved.sorted_by(entry => -entry.tape.score) }
+fn Library.waiting_by_score(self) -> List<Entry> {
+  @waiting_runs.sorted_by(entry => -entry.tape.score)
+}
 
 fn Library.end_round(edit self, take round: Round) {
-  @unsaved = round.unsaved
+  @waiting_runs = round.waiting_runs
   @save_problem = round.problem
 }

@@ -128,7 +128,7 @@ test "a run that only unread tapes beat waits for a read, and is saved if the la
   is_readable = each(true, false)
   if not is_readable { Fs.list.answer_next(:failed(:denied)) }
   library.close()
-  expect not library.has_unsaved() and Fs.files.size == if is_readable { 10 } else { 11 }
+  expect not library.has_waiting_runs() and Fs.files.size == if is_readable { 10 } else { 11 }
 }
 
 test "a save that fails at any point is made good by the next attempt, and only once" {

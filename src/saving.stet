@@ -8,7 +8,7 @@ pub type Round {
   path: Path?,
   found: List<Found>,
   in_folder: Shelf,
-  pub readonly unsaved: List<Entry> = [],
+  pub readonly waiting_runs: List<Entry> = [],
   pub readonly problem: Text?,
 }
 
@@ -23,7 +23,7 @@ fn Round.gives_up(self, entry: Entry) -> Bool { @in_folder.turns_away(entry) }
 
 // Leaves a run for another round.
 pub fn Round.hold_back(edit self, entry: Entry) {
-  if not @gives_up(entry) { @unsaved.push(entry) }
+  if not @gives_up(entry) { @waiting_runs.push(entry) }
 }
 
 // A run that can't be saved is held back.

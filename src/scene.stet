@@ -5,7 +5,7 @@ import ./dots { Dot, Ink, Picture, rounded_div }
 import ./floor { Spot }
 import ./game { Game }
 import ./group as groups { Group }
-import ./hints { Shadow, could_reach, shadow_of }
+import ./hints { Cross, could_reach, cross_of }
 import ./palette
 import ./spark as sparks { Spark }
 import ./trail { spot_before }
@@ -23,7 +23,7 @@ type Layer =
   | copies
   | player
   | labels  // The player waits on a ring for its label to change.
-  | shadows
+  | crosses
   | sparks
 
 // A shape is a list of straight strokes, each from (x, y) to (x, y) around its own middle.
@@ -196,31 +196,31 @@ fn Scene.rings(edit self, run: Game) {
   }
 }
 
-fn Scene.shadows(edit self, run: Game) {
+fn Scene.crosses(edit self, run: Game) {
   claim are_threats_drawn(run)
 
   player = run.trail.figure(0)
-  for shadow in hints.shadows(run.sparks, player, run.now) {
-    @shadow(shadow)
-    is_near = shadow.point.is_within(arms_within, of: tunnel.point_of(0, player))
-    if is_near and shadow.point.is_in_field() { @arms(shadow) }
+  for cross in hints.crosses(run.sparks, player, run.now) {
+    @cross(cross)
+    is_near = cross.point.is_within(arms_within, of: tunnel.point_of(0, player))
+    if is_near and cross.point.is_in_field() { @arms(cross) }
   }
 }
 
-fn Scene.shadow(edit self, shadow: Shadow) {
-  claim is_drawn(shadow)
+fn Scene.cross(edit self, cross: Cross) {
+  claim is_drawn(cross)
 
-  is_inside = shadow.point.is_in_field()
-  color = if is_inside { palette.bright(shadow.depth) } else { palette.faint(shadow.depth) }
-  @glyph('✕', shadow.point.nearest_in_field(), color, :shadows)
+  is_inside = cross.point.is_in_field()
+  color = if is_inside { palette.bright(cross.depth) } else { palette.faint(cross.depth) }
+  @glyph('✕', cross.point.nearest_in_field(), color, :crosses)
 }
 
 // Four diagonal arms show how far a cross reaches. Each goes across and down by its length over
 // the root of two, which is 70/99 of it.
-fn Scene.arms(edit self, shadow: Shadow) {
-  middle = @dot_at(shadow.point)
-  side = rounded_div(70 * shadow.reach() * @span, 99 * 2 * half_width)
-  ink = Ink { color: palette.bright(shadow.depth), layer: Int(Layer.arms) }
+fn Scene.arms(edit self, cross: Cross) {
+  middle = @dot_at(cross.point)
+  side = rounded_div(70 * cross.reach() * @span, 99 * 2 * half_width)
+  ink = Ink { color: palette.bright(cross.depth), layer: Int(Layer.arms) }
   for (x, y) in [(-side, -side), (side, -side), (-side, side), (side, side)] {
     @picture.line(middle, Dot { x: middle.x + x, y: middle.y + y }, ink)
   }
@@ -252,17 +252,17 @@ fn Scene.figures(edit self, run: Game) {
   }
 }
 
-// The shadow's cross is bright where it lies in the field, or else dimmed on the nearest border.
-spec fn is_drawn(shadow: Shadow) -> Bool {
+// The cross is bright where it lies in the field, or else dimmed on the nearest border.
+spec fn is_drawn(cross: Cross) -> Bool {
   any Scene.glyph(_, glyph, point, color, _) returned _ {
     glyph == '✕'
-      and point.x == shadow.point.x.clamp(-4000, 4000)
-      and point.y == shadow.point.y.clamp(-2200, 2200)
+      and point.x == cross.point.x.clamp(-4000, 4000)
+      and point.y == cross.point.y.clamp(-2200, 2200)
       and color
-        == if point == shadow.point {
-          palette.bright(shadow.depth)
+        == if point == cross.point {
+          palette.bright(cross.depth)
         } else {
-          palette.faint(shadow.depth)
+          palette.faint(cross.depth)
         }
   }
 }
@@ -271,7 +271,7 @@ spec fn are_threats_drawn(run: Game) -> Bool {
   every spark in run.sparks {
     every depth in 1..=6 {
       if could_reach(spark, depth, spot_before(run.trail.path, 0), run.now) {
-        is_drawn(shadow_of(spark, depth, run.now))
+        is_drawn(cross_of(spark, depth, run.now))
       }
     }
   }
@@ -305,12 +305,15 @@ pub fn draw(edit frame: Frame, run: Game) {
   scene.bursts(run)
   scene.targets(run.group)
   scene.rings(run)
-  scene.shadows(run)
+  scene.crosses(run)
   scene.figures(run)
-  crosses = scene.picture.marks(Int(Layer.shadows))
+
+  // A spark takes any cell that it's in, but mustn't hide a warning. So the crosses' cells are
+  // noted before the sparks are drawn, and afterward each cross that was covered is moved aside.
+  cross_cells = scene.picture.marks(Int(Layer.crosses))
 
   // Sparks fall in the order that they came, so the oldest is the one to show in a shared cell.
   for spark in reverse run.sparks { scene.spark(spark, run.now) }
-  for cross in crosses { scene.picture.uncover(cross) }
+  for cell in cross_cells { scene.picture.uncover(cell) }
   scene.picture.paint(edit frame)
 }

@@ -245,17 +245,17 @@ test "every cross is on the screen, in the color of its copy" {
   var tour = Tour { run: Game.new(1) }, shown = List.filled(7, 0)
   for tick in 0..4000 {
     tour.go_to(tick)
-    shadows = hints.shadows(tour.run.sparks, tour.figure(0), tick)
+    crosses = hints.crosses(tour.run.sparks, tour.figure(0), tick)
 
     // A deep copy's crosses pass quickly, so look at each depth's first one.
-    if tick % 40 != 0 and shadows.all(shadow => shown[shadow.depth] > 0) { continue }
+    if tick % 40 != 0 and crosses.all(cross => shown[cross.depth] > 0) { continue }
     screen = screen_of(tour.run, (160, 46))
-    for shadow in shadows {
-      (x, y) = (shadow.point.x.clamp(-4000, 4000), shadow.point.y.clamp(-2200, 2200))
+    for cross in crosses {
+      (x, y) = (cross.point.x.clamp(-4000, 4000), cross.point.y.clamp(-2200, 2200))
       place = screen.dot_for(0, x, y)
       expect screen.has_cross_for(place)
-      if around(place).any(dot => screen.cell(dot) == ('✕', palette.bright(shadow.depth))) {
-        shown[shadow.depth] += 1
+      if around(place).any(dot => screen.cell(dot) == ('✕', palette.bright(cross.depth))) {
+        shown[cross.depth] += 1
       }
     }
   }
@@ -442,7 +442,7 @@ fn with_cross_in_middle(depth: Depth, player: Spot, size: (Int, Int)) -> Screen 
 }
 
 fn crosses_of(run: Game, size: (Int, Int)) -> Screen {
-  picture_of(size, (edit scene) => scene.shadows(run))
+  picture_of(size, (edit scene) => scene.crosses(run))
 }
 
 // A screen with only some parts of a scene.

@@ -30,7 +30,7 @@ test "a tape sums up its run" {
 
 test "a life that was saved isn't one of a tape's burns" {
   tape = ring_walk(65)
-  expect tape.picture(1119).saved_at == 1119 and tape.burns.all(burn => burn.tick != 1119)
+  expect tape.picture(1119).life_saved_at == 1119 and tape.burns.all(burn => burn.tick != 1119)
 }
 
 test "a tape gives back every tick of its run" {

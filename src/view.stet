@@ -287,8 +287,8 @@ fn news(run: Game, keys: Str = "") -> Run {
   }
 
   // Within a tick, a catch comes after a save.
-  if run.saved_at is some(saved_at) and run.now - saved_at < news_time {
-    has_caught_since = run.last_catch is some(caught) and caught.tick >= saved_at
+  if run.life_saved_at is some(life_saved_at) and run.now - life_saved_at < news_time {
+    has_caught_since = run.last_catch is some(caught) and caught.tick >= life_saved_at
     if not has_caught_since {
       // The group is still the one that saved it. A save comes in a group's first six seconds, so
       // this news is over before that can be swapped.
@@ -319,7 +319,7 @@ fn news(run: Game, keys: Str = "") -> Run {
 // A burn or a save at the swap's own tick matters more than the swap.
 fn is_swap_news(run: Game) -> Bool {
   swapped = run.last_swap else return false
-  others = [run.last_catch?.tick, run.last_burn?.tick, run.saved_at]
+  others = [run.last_catch?.tick, run.last_burn?.tick, run.life_saved_at]
   run.now - swapped.tick < news_time
     and not others.any(other => other is some(tick) and tick >= swapped.tick)
 }

@@ -152,9 +152,9 @@ test "the rings are numbered, and one that has been visited is ticked" {
   expect player.screen().contains("✓")
 }
 
-test "a shadow is drawn when a spark is coming for a copy" {
+test "a cross is drawn when a spark is coming for a copy" {
   var player = playing()
-  while hints.shadows(player.app.run.sparks, floor.middle, player.app.run.now).is_empty() {
+  while hints.crosses(player.app.run.sparks, floor.middle, player.app.run.now).is_empty() {
     player.wait(1)
   }
 
@@ -333,7 +333,7 @@ test "the bottom line tells of a saved copy" {
   expect lines[0].contains("♥····   Score 11,400  ×2") and lines[23].trim() == saved
 }
 
-test "a save is news for two seconds, over an older catch" {
+test "a saved life is news for two seconds, over an older catch" {
   var run = game.with_catch_at(3000, game.about_to_burn(1, 3000))
   for tick in 1..=41 {
     run.tick()
@@ -341,7 +341,7 @@ test "a save is news for two seconds, over an older catch" {
   }
 }
 
-test "a catch or a burn that follows a save takes over the news" {
+test "a catch or a burn that follows a saved life takes over the news" {
   var run = game.about_to_burn(1, 2990)
   run.tick()
   expect news(game.with_catch_at(3001, run)).text == "2 together!  +100"
@@ -975,7 +975,7 @@ test "a swap is news for two seconds" {
   }
 }
 
-test "a swap takes over from an older burn or save, but not from one at its tick or later" {
+test "a swap takes over from an older burn or saved life, but not from one at its tick or later" {
   (lives, words) = each((1, saved), (2, "A spark burned your copy from 3 s ago!"))
   var run = game.about_to_burn(Size(lives), 2990)
   run.tick()
@@ -1003,7 +1003,7 @@ test "a copy that's saved after a swap is said to be saved by the swap, for two 
   }
 }
 
-test "a save is put down to whatever brought the group that was up just before it" (
+test "a saved life is put down to whatever brought the group that was up just before it" (
   seed: Int,
   swaps: [Bool; 3],
   wait: u8,
@@ -1027,7 +1027,7 @@ test "a save is put down to whatever brought the group that was up just before i
   // From here on, a lucky catch would take over the news.
   score = run.score
   for _ in 0..wait % 30 { run.tick() }
-  run = game.with_save(run) else return
+  run = game.with_life_saved(run) else return
   for _ in 0..40 {
     if run.score > score or run.is_over() { return }
     expect news(run).text == if is_from_swap { saved_by_swap } else { saved }

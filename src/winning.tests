@@ -26,5 +26,5 @@ test "a perfect player reaches the deepest frame with every life" {
 test "a route scores on the last life, though a spark is about to meet an earlier step" {
   var run = game.about_to_burn(1, 3000)
   expect play_route(edit run).is_empty()
-  expect run.lives == 1 and run.saved_at == 3001 and run.score == 300
+  expect run.lives == 1 and run.life_saved_at == 3001 and run.score == 300
 }
