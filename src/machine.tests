@@ -4,8 +4,8 @@ import extra/tui
 import server/scenarios { HostProcess, main_host, start_command }
 import ./library { Library }
 import ./main
+import ./player { key_for }
 import ./tape { Tape }
-import ./view
 
 // The machine's calls take no time, so that keys can be typed between two given ticks.
 pub fn on_a_machine(scene: fn()) {
@@ -39,7 +39,7 @@ pub fn play(game: HostProcess, steps: Tape) {
   game.resize(1, 1)
   game.type_text("\r")
   for move in steps.moves {
-    game.type_text(view.key_for(move.heading))
+    game.type_text(key_for(move.heading))
     if move.wants_swap { game.type_text("n") }
     scenarios.wait(50ms)
   }

@@ -9,9 +9,9 @@ import ./machine {
   keep_in, kept_in, last_words, on_a_machine, open_game, play, press, quit, screen,
   stand_until_over, tapes_in,
 }
+import ./player { list_rows }
 import ./tape
 import ./tape_file
-import ./view
 
 fn move(from: Path, to: Path) { main_host().run_function(() => io.rename(from, to)) }
 
@@ -33,7 +33,7 @@ test "three sittings' runs are ranked, and listed at the fourth" with scenarios 
     }
 
     fourth = open_game("")
-    expect view.list_rows(press(fourth, "t"))
+    expect list_rows(press(fourth, "t"))
       == ["▸ 1 27,000 18 78 2", "2 25,800 19 82 0", "3 12,600 16 60 65"]
     expect press(fourth, "\x1b\r").contains("Best 27,000")
     expect tapes_in("/home/me/.local/share/me-and-my-feedback")
@@ -61,8 +61,7 @@ test "two games on one folder each keep their run, up to where it was left" with
     first.type_text("q")
     second.signal(:hup)
     expect last_words(first) == "" and last_words(second, 129) == ""
-    expect view.list_rows(press(open_game(), "t")).map(row => row.contains(" 300 "))
-      == [true, false]
+    expect list_rows(press(open_game(), "t")).map(row => row.contains(" 300 ")) == [true, false]
     expect tapes_in("tapes") == [with_catches(2), with_catches(1)]
   })
 }
@@ -92,7 +91,7 @@ test "the list is whole, wherever in its read another game replaces the tenth ta
     if operation == 60 { expect other_save is none }  // So no operation was left out.
 
     scenarios.wait(2s)
-    rows = view.list_rows(screen(game))
+    rows = list_rows(screen(game))
     expect rows.size == 10 and rows[0].starts_with("▸ 1 300 ") == (other_save is not none)
     expect not screen(game).contains("Tapes can't")
     expect quit(game) == "" and game.stderr() == ""
@@ -121,7 +120,7 @@ test "one tape that's removed makes room for one run" with scenarios {
     keep_in("tapes", nine + [with_catches(3)])
     game = open_game()
     move("tapes/{best_file_in("tapes")}", "best")
-    expect view.list_rows(press(game, "t")).size == 9
+    expect list_rows(press(game, "t")).size == 9
     game.type_text("\x1b")
     scenarios.wait(125ms)
     play(game, with_catches(1))
@@ -136,18 +135,18 @@ test "the list and Best follow a tape out of the folder and back" with scenarios
     best = best_file_in("tapes")
     game = open_game()
     move("tapes/{best}", "best")
-    expect view.list_rows(press(game, "t")) == ["▸ 1 25,800 19 82 0", "2 12,600 16 60 65"]
+    expect list_rows(press(game, "t")) == ["▸ 1 25,800 19 82 0", "2 12,600 16 60 65"]
     expect press(game, "\x1b\r").contains("Best 25,800")
 
     move("best", "tapes/{best}")
     stand_until_over(game)
     expect screen(game).contains("Best 27,000")
-    rows = view.list_rows(press(game, "t"))
+    rows = list_rows(press(game, "t"))
     expect rows == ["▸ 1 27,000 18 78 2", "2 25,800 19 82 0", "3 12,600 16 60 65"]
 
     main_host().edit_disk(disk => disk.denied.push("tapes"))
     list = press(game, "\x1bt")
-    expect view.list_rows(list) == rows and list.contains("Tapes can't be read: access is denied")
+    expect list_rows(list) == rows and list.contains("Tapes can't be read: access is denied")
   })
 }
 
@@ -173,10 +172,10 @@ test "a tape stays open when its file is removed, and its list keeps a chosen ro
     main_host().run_function(() => io.make_folders("tapes"))
     move("moved/{best}", "tapes/{best}")
     stand_until_over(game)
-    rows = view.list_rows(press(game, "t"))
+    rows = list_rows(press(game, "t"))
     expect rows.size == 1 and rows[0].starts_with("▸ 1 300 ")
     expect press(game, "\x1br").contains("Tape 0:00 / 0:03")
-    expect view.list_rows(press(game, "\x1bx")) == rows
+    expect list_rows(press(game, "\x1bx")) == rows
   })
 }
 
@@ -230,7 +229,7 @@ test "a link to a tape outside the folder is refused with one line, and left alo
     game = open_game()
     problem = "Tapes can't be read: access is denied (tapes/kept.tape)"
     list = press(game, "t")
-    expect view.list_rows(list) == ["▸ 1 100 1 3 1"] and list.contains(problem)
+    expect list_rows(list) == ["▸ 1 100 1 3 1"] and list.contains(problem)
     expect quit(game) == "feedback: {problem}"
     target = main_host().run_function(() => file_details.link_target("tapes/kept.tape"))
     expect target == "../other/good.tape".bytes and tapes_in("other") == [with_catches(2)]

@@ -1,35 +1,8 @@
 import /test/sample_tapes { with_catches }
+import ./player {
+  Button, key_for, left, list_rows, new_player, playing, right, watching, with_three_tapes, Player,
+}
 import ./ring_walker
-
-// A Session runs the view with no terminal.
-type Player { app: App, session: ui.Session }
-
-fn new_player(seed: Int = 1, size: (Int, Int) = (80, 24)) -> Player {
-  Player { app: App.new(seed), session: ui.Session.new(size) }
-}
-
-fn playing(seed: Int = 1) -> Player {
-  var player = new_player(seed)
-  player.press("\r")
-  player
-}
-
-fn Player.screen(edit self) -> Text {
-  edit state = @app
-  @session.render((edit provider) => with ui.View = edit provider { show(edit state) }).text()
-}
-
-fn Player.press(edit self, keys: Str) {
-  @session.send_keys(keys)
-  _ = @screen()
-}
-
-fn Player.wait(edit self, ticks: Int) {
-  for _ in 0..ticks {
-    @session.advance(50ms)
-    _ = @screen()
-  }
-}
 
 test "the figure keeps walking until Space stops it" {
   var player = playing()
@@ -117,14 +90,6 @@ test "a spark is on the screen from the tick that it appears" {
   expect player.screen().contains("✶")
 }
 
-pub table key_for(heading: Heading) -> Str {
-  :up    => "\x1b[A"
-  :down  => "\x1b[B"
-  :right => "\x1b[C"
-  :left  => "\x1b[D"
-  :still => " "
-}
-
 test "typing a group's route scores it" {
   var player = playing()
   expect player.screen().contains("♥♥♥♥♥   Score 0  ×1   Best 0   Frames ■ ■")
@@ -160,16 +125,6 @@ test "a cross is drawn when a spark is coming for a copy" {
 
   player.wait(60)
   expect player.screen().contains("✕")
-}
-
-// Rows and columns count from 1.
-fn Player.cell(edit self, row: Int, column: Int) -> (Char, Color) {
-  edit state = @app
-  frame = @session.render((edit provider) => with ui.View = edit provider { show(edit state) })
-  cells = frame.runs()[row - 1]
-    .flat_map(part => { part.text.char_list().map(char => (char, part.style.color)) })
-
-  cells[column - 1]
 }
 
 test "a cross is shown beside the hanging spark that has its cell" {
@@ -262,19 +217,6 @@ test "nothing covers or cuts off the field during play, even with every frame op
 type Action = press(Button) | wait(Moments)
 type Moments = Int where 1 <= it <= 30
 
-table Button | keys: Str {
-  up         | "\x1b[A"
-  down       | "s"
-  left       | "H"
-  right      | "\x1b[C"
-  space      | " "
-  pause      | "p"
-  escape     | "\x1b"
-  enter      | "\r"
-  swap       | "n"
-  other      | "x"
-}
-
 test "the figures go where the keys say, and no key starts a run again" (actions: List<Action>) {
   var player = playing(), path: List<(Int, Int)> = [(0, 0)], way = (0, 0), is_paused = false
 
@@ -351,20 +293,6 @@ test "a catch or a burn that follows a saved life takes over the news" {
   expect news(game.with_burn(run)).text == "A spark burned you!"
 }
 
-// Starts a run, follows this many groups' routes, and stands still until it ends. Returns the line
-// of the closing notice that has the score.
-fn Player.score_line_after(edit self, groups: Int) -> Text {
-  @press("\r")
-  while @app.mode is :playing {
-    route = @app.run.group.route.heading_at(@app.run.now)
-    @app.steer(if @app.run.catches < groups { route else :still } else { :still })
-    @app.tick()
-  }
-
-  line = @screen().lines()[1..].first_where(line => line.contains("Score")) else panic("no score")
-  "{line.split_text("│").get(1) else ""}".trim()
-}
-
 test "a tie isn't called the best yet" {
   var player = new_player(1)
   expect player.score_line_after(1) == "Score 100, your best yet"
@@ -396,22 +324,6 @@ test "beating only the run before isn't the best yet" {
   var player = new_player(1)
   lines = [player.score_line_after(2), player.score_line_after(0), player.score_line_after(1)]
   expect lines == ["Score 300, your best yet", "Score 0", "Score 100"]
-}
-
-fn Player.line(edit self, row: Int) -> Text { "{@screen().split('\n').get(row) else ""}" }
-
-// The picture that the tape is showing.
-fn Player.watched(self) -> Playback {
-  some(:watching(playback)) = @app.review.top() else panic("no tape is being watched")
-  playback
-}
-
-// What a tape has to show again: the lives, score and multiplier, the field, and any news.
-fn Player.picture(edit self) -> (Text, Text, Text) {
-  lines = @screen().split('\n').map(line => "{line}")
-  status = lines[0].cut_text("   Best").0.cut_text("   Tape").0
-  news = lines[23].cut_text("arrows steer").0.cut_text("p p").0
-  (status.trim(), lines[1..23].join("\n"), news.trim())
 }
 
 test "R shows the run that just ended, a picture every tick, without its pauses" {
@@ -475,17 +387,6 @@ test "R does nothing until a run has ended" {
   }
 }
 
-const left = key_for(:left)
-const right = key_for(:right)
-
-// Watches the ring walker's run with this seed, paused at its start.
-fn watching(seed: Int) -> Player {
-  var player = playing(seed)
-  ring_walker.walk_to_end(edit player.app)
-  player.press("rp")
-  player
-}
-
 test "left and right jump five seconds, and stop at either end" {
   var player = watching(0)
   player.press(left)
@@ -523,17 +424,6 @@ test "a jump leaves a tape playing" {
   expect player.watched().run.now == tick + 2
 }
 
-// The line of the box that begins with this word.
-fn Player.box_line(edit self, word: Str) -> Text {
-  lines =
-    @screen().lines().filter_map(line => line.split_text("│").get(1).map(text => "{text.trim()}"))
-  lines.first_where(line => line.starts_with(word)) else panic("the box has no {word}")
-}
-
-fn Player.kept(self) -> List<(Int, Int)> {
-  @app.library.shelf.entries.map(entry => (Int(entry.tape.score), entry.tape.seed))
-}
-
 test "only the ten best runs are kept, and any can be watched when it ends" {
   var player = new_player(1)
   for groups in [1, 1, 1, 2, 1, 1, 1, 1, 1, 1] { _ = player.score_line_after(groups) }
@@ -559,23 +449,6 @@ test "the box has room for the longest seed and rank" {
   var player = new_player(Int.max_value() - 8)
   for _ in 0..10 { _ = player.score_line_after(1) }
   expect player.box_line("Seed") == "Seed -9223372036854775808, rank 10"
-}
-
-// The words of each row of the list.
-pub fn list_rows(screen: Str) -> List<Text> {
-  lines = screen.lines().map(line => line.words().map(word => "{word}").join(" "))
-  lines.filter(line => line.trim_prefix("▸ ").get(0) is some('1'..='9'))
-}
-
-// Has the ring walker play three runs, and is at the third's game-over screen.
-fn with_three_tapes() -> Player {
-  var player = new_player(0)
-  for _ in 0..3 {
-    player.press("\r")
-    ring_walker.walk_to_end(edit player.app)
-  }
-
-  player
 }
 
 test "T on the title screen says that there are no tapes, and Esc goes back" {
@@ -614,24 +487,6 @@ test "up and down choose a tape, Enter watches it, and Esc goes back a screen at
   expect player.screen() == list
   player.press("\x1b")
   expect player.screen() == box
-}
-
-fn Player.practice(self) -> Practice {
-  some(:practicing(practice)) = @app.review.top() else panic("this isn't practice")
-  practice
-}
-
-// Practices until it ends, and returns the first burn. The run-up has to be over.
-fn Player.finish_practice(edit self, steer: fn(Game) -> Heading?) -> game.Burn? {
-  var first: game.Burn? = none
-  while not @practice().run.is_over() {
-    run = @practice().run
-    if steer(run) is some(heading) and heading != run.heading { @press(key_for(heading)) }
-    @app.review.tick()
-    if first is none { first = @practice().run.last_burn }
-  }
-
-  first
 }
 
 test "a tape is taken over three times from one tick, and the list stays as it was" {
@@ -790,16 +645,6 @@ test "no keys change a tape, the list, Best or the next seed while they're being
 }
 
 const offer = "n new group"
-
-fn Player.run_to(edit self, tick: Int) {
-  while @app.run.now < tick { @app.tick() }
-}
-
-// Steers as the ring walker until this many groups have been caught, and then stands still.
-fn Player.catch_groups(edit self, groups: Int) {
-  ring_walker.walk_until(edit @app, run => run.catches >= groups)
-  @press(" ")
-}
 
 test "N isn't offered before a group's ten seconds are up, and isn't remembered" {
   var player = playing(2761)
