@@ -1,12 +1,12 @@
 // What the screen shows, and what each key does.
 import extra/term_ui as ui
-import extra/tui { Color, Key, Run, Style }
+import extra/tui { Color, Key, Run }
 import ./app { App }
-import ./dots
 import ./floor { Heading }
 import ./game { Game }
-import ./hints
+import ./lettering { colored, on_black, plain }
 import ./library { Library }
+import ./news
 import ./output { Pace }
 import ./palette
 import ./playback { Playback }
@@ -152,7 +152,7 @@ const instructions: List<(Text, Color, Text)> = [
 fn play_screen(state: App) {
   centered(status(state.run, state.best_score()))
   ui.canvas((edit frame) => scene.draw(edit frame, state.run))
-  centered([news(state.run, keys: "{playing_keys(state.can_swap())}   q quit")])
+  centered([news.headline(state.run, keys: "{playing_keys(state.can_swap())}   q quit")])
   if state.mode is :paused { notice("Paused", ["p carry on   q quit"]) }
   if state.mode is :over {
     keys: List<Text> = ["", "enter play again   q quit", "r watch this run   t tapes"]
@@ -210,7 +210,7 @@ fn tape_screen(playback: Playback) {
   line_with_keys(lives_and_score(run) + [plain(time + state)], "esc back  q quit")
   ui.canvas((edit frame) => scene.draw(edit frame, run))
   pause = if playback.is_paused { "play" } else { "pause" }
-  line_with_keys([news(run)], "p {pause}  ←→ 5 s  b burn  enter take over")
+  line_with_keys([news.headline(run)], "p {pause}  ←→ 5 s  b burn  enter take over")
 }
 
 fn practice_screen(practice: Practice, best_score: Size) {
@@ -220,7 +220,7 @@ fn practice_screen(practice: Practice, best_score: Size) {
   count = if practice.count() is some(number) { "Your turn in {number}   " } else { "" }
   centered([
     colored(count, palette.bright(4)),
-    news(run, keys: "{playing_keys(practice.can_swap())}   r tape   q quit"),
+    news.headline(run, keys: "{playing_keys(practice.can_swap())}   r tape   q quit"),
   ])
 
   if practice.is_paused { notice("Paused", ["p carry on   r tape   q quit"]) }
@@ -275,59 +275,4 @@ fn playing_keys(can_swap: Bool) -> Text {
   "arrows steer   space stop   {if can_swap { "n new group   " } else { "" }}p pause"
 }
 
-const news_time = 2 * ticks_per_second
-
-// Tells of whatever matters most just now, or else lists the keys.
-fn news(run: Game, keys: Str = "") -> Run {
-  if is_swap_news(run) { return colored("New group", palette.bright(0)) }
-
-  if run.last_burn is some(burn) and run.is_shielded() {
-    if burn.depth == 0 { return colored("A spark burned you!", palette.fire) }
-    return colored("A spark burned your copy from {burn.depth} s ago!", palette.fire)
-  }
-
-  // Within a tick, a catch comes after a save.
-  if run.life_saved_at is some(life_saved_at) and run.now - life_saved_at < news_time {
-    has_caught_since = run.last_catch is some(caught) and caught.tick >= life_saved_at
-    if not has_caught_since {
-      // The group is still the one that saved it. A save comes in a group's first six seconds, so
-      // this news is over before that can be swapped.
-      cause = if run.is_group_from_swap() { "swap" } else { "catch" }
-      return colored("Your {cause} saved your copy!", palette.bright(0))
-    }
-  }
-
-  if run.last_catch is some(caught) and run.now - caught.tick < news_time {
-    return colored(
-      "{caught.targets.size} together!  +{caught.points.with_commas()}",
-      palette.bright(0),
-    )
-  }
-
-  if hints.visited_count(run.group, run.trail) == run.group.targets.size {
-    return colored("That's it. Now watch your copies…", palette.bright(0))
-  }
-
-  if tunnel.next_frame_in(run.now) is some(wait) and wait <= scene.preview_time {
-    seconds = wait.ceil_div(ticks_per_second)
-    return colored("A deeper frame opens in {seconds}", palette.bright(run.deepest() + 1))
-  }
-
-  colored(keys, palette.faint(0))
-}
-
-// A burn or a save at the swap's own tick matters more than the swap.
-fn is_swap_news(run: Game) -> Bool {
-  swapped = run.last_swap else return false
-  others = [run.last_catch?.tick, run.last_burn?.tick, run.life_saved_at]
-  run.now - swapped.tick < news_time
-    and not others.any(other => other is some(tick) and tick >= swapped.tick)
-}
-
 fn centered(parts: [Run]) { ui.styled_text(parts, wraps: false, align: :center) }
-
-fn plain(text: Str) -> Run { colored(text, palette.bright(0)) }
-
-fn colored(text: Str, color: Color) -> Run { Run { text, style: on_black(color) } }
-
-fn on_black(color: Color) -> Style { Style { color, background: dots.black } }
