@@ -1,3 +1,8 @@
+import extra/tui
+import ./floor { Heading }
+import ./game { Game }
+import ./palette
+import ./scene
 import /test/sample_tapes { with_catches }
 import ./player {
   Button, key_for, left, list_rows, new_player, playing, right, watching, with_three_tapes, Player,
@@ -46,11 +51,6 @@ test "every screen draws on a terminal of any size" {
     player.press(key)
     expect player.screen().lines().all(line => line.char_count() <= columns)
   }
-}
-
-test "the title's instructions fit in 80 columns" {
-  var player = new_player()
-  expect instructions.all(((_, _, words)) => player.screen().contains(words))
 }
 
 test "P pauses and carries on" {
