@@ -41,6 +41,16 @@ test "typing a group's route scores it" {
   expect player.screen().contains("2 together!  +100")
 }
 
+test "README.md's first catch works, whether the player sets off at once or looks around first" {
+  var player = playing(1)
+  expect player.screen().contains("✓")
+  player.wait(each(0, 20, 40, 100))
+  player.press(key_for(:left))
+  player.wait(31)
+  expect player.line(0).contains("Score 100 ")
+  expect player.line(23).trim() == "2 together!  +100"
+}
+
 test "P pauses and carries on" {
   var player = playing()
   player.press("p")
